@@ -1,0 +1,28 @@
+# Notes
+
+## Open questions
+SPEC.md is silent on these. Each has the answer that the library gives today.
+
+1. **Do the leads of an owned account use up the owner's turn?** No. Nobody else could have had
+   them, so they're totaled in a column of their own. If they counted, one large account would push
+   everyone else's claim up without limit, and a newcomer would get nothing for months.
+2. **Does declining cost a turn?** No, but it forfeits the person's share of that lead, and so does
+   missing the deadline. Someone at the front of the line can therefore wait there for a large lead,
+   though they gain no claim while they wait.
+3. **Who knows an account's owner?** The service, which keeps the customer records, and names the
+   owner with each lead. Accepting a lead doesn't make anyone an account's owner, so two leads from
+   a new account can be offered to two people unless the service assigns the second.
+4. **What if an account's owner is away?** The lead is still theirs. Its notice says that they're
+   away, so that the service can arrange cover.
+5. **Is fairness by value or by count, and across what?** By estimated value, in each territory
+   separately, with no reset. To deal by count, give every lead the value 1.
+
+## Rules that must always hold
+1. A lead has at most one owner or open offer, and an owned lead never changes hands.
+2. A lead from an account that I own comes to me.
+3. An unowned lead goes to the eligible person who is furthest behind.
+4. Time away builds up no claim, and costs none either.
+5. A disqualified lead reverses exactly the credit that it was given, once. So does an offer that
+   ends without being accepted.
+6. The books balance: what people were credited with is what people were due.
+7. No lead is forgotten: if someone could take it, the next deal offers it.

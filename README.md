@@ -1,0 +1,2 @@
+# Sales Lead Dealer
+A library, for a Rust sales service, that offers incoming leads by territory and weighted turn.
