@@ -1,0 +1,36 @@
+// Who works in each territory, with what weight, and who is away.
+
+must only panic explicitly
+
+// A person's part of a territory, relative to the others in it. Someone with 0 gets no turn.
+pub type Weight = u32
+
+pub type Roster {
+  // By territory, and then by person. A weight of 0 isn't stored.
+  weights: Map<Text, Map<Text, Weight>> = Map(),
+  away: Set<Text> = Set(),
+}
+
+pub fn Roster.new() -> Roster { Roster {} }
+
+pub fn Roster.weight(self, territory: Str, person: Str) -> Weight {
+  team = @weights.get(territory) else return 0
+  team.get(person) else 0
+}
+
+pub fn Roster.is_away(self, person: Str) -> Bool { @away.has(person) }
+
+// Returns the people who have a weight in a territory, including those who are away.
+pub fn Roster.members(self, territory: Str) -> List<Text> {
+  team = @weights.get(territory) else return []
+  team.keys()
+}
+
+pub fn Roster.set_weight(edit self, territory: Str, person: Str, weight: Weight) {
+  edit team = @weights.get_or_insert(territory, Map())
+  if weight == 0 { team.swap_remove(person) } else { team[person] = weight }
+}
+
+pub fn Roster.set_available(edit self, person: Str, is_available: Bool) {
+  if is_available { @away.swap_remove(person) } else { @away.add(person) }
+}
