@@ -1,0 +1,43 @@
+// A lead, and where it stands.
+
+import ./turn { Candidate, Value }
+
+// A lead that was dealt to someone by turn, with the facts that decided it.
+pub data Offer {
+  person: Text,
+  // The offer can be accepted before this moment, and not at it.
+  deadline: Moment,
+  // Everyone who was eligible, in the order of their turns.
+  line: List<Candidate>,
+}
+
+// A lead has one status, so it can't have two owners, two offers, or one of each.
+pub type Status =
+  // The next deal will try to offer it.
+  | queued
+  // Nobody is eligible for it.
+  | stalled
+  | offered(Offer)
+  | accepted(Offer)
+
+pub data Lead { id: Text, territory: Text, value: Value, status: Status }
+
+// Returns the offer that the lead is credited by. An open one counts, or a burst of leads would all
+// go to one person before they had answered the first.
+pub fn Lead.credited_offer(self) -> read Offer? {
+  match @status {
+    :offered(offer) | :accepted(offer) => offer
+    :queued | :stalled => none
+  }
+}
+
+pub fn Lead.open_offer(self) -> read Offer? {
+  if @status is :offered(offer) { offer } else { none }
+}
+
+pub fn Lead.owner(self) -> Str? {
+  match @status {
+    :accepted(offer) => offer.person
+    :queued | :stalled | :offered(_) => none
+  }
+}

@@ -1,0 +1,50 @@
+// The fairness record: each person's running totals in each territory.
+
+import ./lead { Lead }
+import ./turn { Amount, amount_of }
+
+must only panic explicitly
+
+pub data Totals {
+  // Their shares of the leads that were dealt while they were eligible.
+  fair_share: Amount = 0,
+  // The value of the leads that they have accepted by turn, or have on offer.
+  credit: Amount = 0,
+}
+
+pub fn Totals.behind(self) -> Amount { add(@fair_share, @credit, -1) }
+
+// By territory, and then by person.
+pub type Ledger { totals: Map<Text, Map<Text, Totals>> = Map() }
+
+pub fn Ledger.new() -> Ledger { Ledger {} }
+
+pub fn Ledger.totals_of(self, territory: Str, person: Str) -> Totals {
+  team = @totals.get(territory) else return Totals {}
+  team.get(person) else Totals {}
+}
+
+// 1 posts a lead, and -1 reverses it.
+pub type Sign = Int where it == 1 or it == -1
+
+// The amounts are read from the lead and never worked out again, so a reversal is exact however
+// the roster has changed.
+pub fn Ledger.post(edit self, lead: Lead, sign: Sign) {
+  offer = lead.credited_offer() else return
+  @change(lead.territory, offer.person, Totals { credit: amount_of(lead.value) }, sign)
+  for candidate in offer.line {
+    @change(lead.territory, candidate.person, Totals { fair_share: candidate.share }, sign)
+  }
+}
+
+fn Ledger.change(edit self, territory: Str, person: Str, by: Totals, sign: Sign) {
+  edit totals = @totals.get_or_insert(territory, Map()).get_or_insert(person, Totals {})
+  totals.fair_share = add(totals.fair_share, by.fair_share, sign)
+  totals.credit = add(totals.credit, by.credit, sign)
+}
+
+// An overflow would take over ten trillion leads of the largest value.
+fn add(total: Amount, amount: Amount, sign: Sign) -> Amount {
+  sum = if sign == 1 { total.checked_add(amount) } else { total.checked_sub(amount) }
+  sum else panic("the leads that fit in memory add up to less than an i128")
+}
