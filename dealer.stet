@@ -1,1 +1,97 @@
 // Offers sales leads by territory and weighted turn, and keeps the record of who is owed what.
+//
+// Report what has happened, and then call `deal`, which is the only call that makes offers.
+
+import ./src/book { Book }
+import ./src/lead { Lead, Offer }
+import ./src/notice { Notice, Refusal }
+import ./src/roster { Roster, Weight }
+import ./src/turn { Amount, Candidate, Value, line_up }
+
+must only panic explicitly
+
+// A sales team's roster, its leads and its fairness record.
+pub type Dealer { roster: Roster, book: Book }
+
+export fn Dealer.new() -> Dealer { Dealer { roster: Roster.new(), book: Book.new() } }
+
+// Sets a person's weight in a territory, for the leads that are offered from now on. A weight of 0
+// takes them out of the territory, and keeps their record in case they return.
+export fn Dealer.set_weight(edit self, territory: Str, person: Str, weight: Weight) {
+  @roster.set_weight(territory, person, weight)
+}
+
+// Reports that a person is away, or is back. People are available until they're reported away.
+export fn Dealer.set_available(edit self, person: Str, is_available: Bool) {
+  @roster.set_available(person, is_available)
+}
+
+pub data NewLead { id: Text, territory: Text, value: Value }
+
+// Reports a new lead, which waits for the next deal.
+export fn Dealer.add_lead(edit self, new: NewLead) fails Refusal {
+  if @book.leads.has(new.id) { fail :duplicate_lead }
+  @book.put(Lead { id: new.id, territory: new.territory, value: new.value, status: :queued })
+}
+
+// Offers each waiting lead, oldest first, to the eligible person who is furthest behind.
+export fn Dealer.deal(edit self, now: Moment, time_to_answer: Duration) -> List<Notice> {
+  require time_to_answer > 0s, "an offer needs some time to be answered in"
+
+  var notices = List<Notice>()
+  for id in @book.oldest_first(@book.queued.keys()) {
+    notices.push(@deal_lead(id, now + time_to_answer))
+  }
+
+  notices
+}
+
+fn Dealer.deal_lead(edit self, id: Str, deadline: Moment) -> Notice {
+  offer = @offer_for(@book.lead(id), deadline) else {
+    @book.set_status(id, :stalled)
+    return :stalled(lead: id)
+  }
+
+  notice = Notice.offered(lead: id, person: offer.person, deadline)
+  @book.set_status(id, :offered(offer))
+  notice
+}
+
+// Returns none if nobody is eligible.
+fn Dealer.offer_for(self, lead: Lead, deadline: Moment) -> Offer? {
+  var candidates = List<Candidate>()
+  for person in @roster.members(lead.territory) {
+    if not @is_eligible(lead, person) { continue }
+    candidates.push(Candidate {
+      person,
+      weight: @roster.weight(lead.territory, person),
+      behind: @book.ledger.totals_of(lead.territory, person).behind(),
+    })
+  }
+
+  if candidates.is_empty() { return none }
+  line = line_up(candidates, lead.value)
+  Offer { person: line[0].person, deadline, line }
+}
+
+fn Dealer.is_eligible(self, lead: Lead, person: Str) -> Bool {
+  @roster.weight(lead.territory, person) > 0 and not @roster.is_away(person)
+}
+
+// Makes a person the owner of a lead that's on offer to them.
+export fn Dealer.accept(edit self, lead: Str, person: Str, now: Moment) fails Refusal {
+  offer = @offer_to(lead, person)
+  if now >= offer.deadline { fail :too_late(offer.deadline) }
+  @book.set_status(lead, :accepted(offer))
+}
+
+fn Dealer.offer_to(self, id: Str, person: Str) -> read Offer fails Refusal {
+  lead = @book.leads.get(id) else fail :unknown_lead
+  if lead.owner() is some(owner) { fail :already_owned(owner) }
+  offer = lead.open_offer() else fail :no_open_offer
+  if offer.person != person { fail :no_open_offer }
+  offer
+}
+
+// Returns a lead and its status, or none if it was never reported.
+export fn Dealer.lead(self, id: Str) -> Lead? { @book.leads.get(id) }

@@ -1,0 +1,116 @@
+const start = Moment.from_seconds(1_800_000_000)
+const window = 30m
+
+// Returns a dealer with these people and weights in the north.
+fn team(people: [(Str, Weight)]) -> Dealer {
+  var dealer = Dealer.new()
+  for (person, weight) in people { dealer.set_weight("north", person, weight) }
+  dealer
+}
+
+fn pair() -> Dealer { team([("ann", 1), ("bob", 1)]) }
+
+fn Dealer.report(edit self, id: Str, value: Value) {
+  @add_lead(NewLead { id, territory: "north", value })
+}
+
+fn Dealer.holder(self, id: Str) -> Text? { @lead(id)?.open_offer()?.person }
+
+// Reports a lead and deals it, and returns who it was offered to.
+fn Dealer.offer(edit self, id: Str, value: Value) -> Text? {
+  @report(id, value)
+  _ = @deal(start, window)
+  @holder(id)
+}
+
+// Deals a run of leads that are all accepted, and returns who got each.
+fn Dealer.sell(edit self, values: [Value]) -> List<Text> {
+  var owners = List<Text>()
+  for value in values {
+    id = "lead {@book.leads.size}"
+    person = @offer(id, value) else panic("someone is eligible")
+    @accept(id, person, start)
+    owners.push(person)
+  }
+
+  owners
+}
+
+test "turns follow the weights, even when leads are only counted" {
+  var dealer = team([("ann", 3), ("bob", 2), ("cy", 1)])
+  owners = dealer.sell(List.filled(600, each(1, 5000)))
+  expect ["ann", "bob", "cy"].map(name => owners.count(owner => owner == name)) == [300, 200, 100]
+}
+
+test "one large lead is made up for by several small ones" {
+  var dealer = pair()
+  expect dealer.sell([900, 300, 300, 300, 300]) == ["ann", "bob", "bob", "bob", "ann"]
+}
+
+test "a burst of leads is spread out before anyone has answered" {
+  var dealer = pair()
+  for id in ["b", "a"] { dealer.report(id, 100) }
+  expect dealer.deal(start, window).map(notice => "{notice}") == [
+    "b is offered to ann until 2027-01-15T08:30:00.000Z",
+    "a is offered to bob until 2027-01-15T08:30:00.000Z",
+  ]
+
+  expect dealer.deal(start, window).is_empty()
+}
+
+test "each territory has its own turns" {
+  var dealer = pair()
+  for person in ["ann", "bob"] { dealer.set_weight("south", person, 1) }
+  dealer.add_lead(NewLead { id: "a", territory: "south", value: 9000 })
+  expect dealer.offer("b", 100) == "ann" and dealer.holder("a") == "ann"
+}
+
+test "someone back from vacation has no backlog to claim" {
+  var dealer = pair()
+  dealer.set_available("bob", false)
+  expect dealer.sell([500, 500, 500]) == ["ann", "ann", "ann"]
+  dealer.set_available("bob", true)
+  expect dealer.sell([500, 500, 500, 500]) == ["ann", "bob", "ann", "bob"]
+}
+
+test "a claim from before a vacation is still there after it" {
+  var dealer = pair()
+  expect dealer.sell([1000]) == ["ann"]
+  dealer.set_available("bob", false)
+  _ = dealer.sell([700, 700])
+  dealer.set_available("bob", true)
+  expect dealer.sell([500, 500, 500]) == ["bob", "bob", "ann"]
+}
+
+test "a newcomer has no claim on earlier leads" {
+  var dealer = pair()
+  _ = dealer.sell([800, 800])
+  dealer.set_weight("north", "cy", 1)
+  expect dealer.sell([300, 300, 300]) == ["ann", "bob", "cy"]
+}
+
+test "a lead that nobody can take is reported once" {
+  var dealer = Dealer.new()
+  dealer.report("a", 100)
+  expect dealer.deal(start, window) == [:stalled(lead: "a")]
+  expect dealer.deal(start, window).is_empty()
+}
+
+test "only the person with the offer can accept it, once, before the deadline" {
+  var dealer = pair()
+  dealer.report("a", 100)
+  expect dealer.accept("a", "ann", start) fails :no_open_offer
+  _ = dealer.deal(start, window)
+  expect dealer.accept("b", "ann", start) fails :unknown_lead
+  expect dealer.accept("a", "bob", start) fails :no_open_offer
+  expect dealer.accept("a", "ann", start + window) fails :too_late(_)
+  dealer.accept("a", "ann", start + window - 1us)
+  expect dealer.accept("a", each("ann", "bob"), start) fails :already_owned("ann")
+}
+
+test "a lead that's reported twice is dealt once" {
+  var dealer = pair()
+  expect dealer.offer("a", 100) == "ann"
+  expect dealer.report("a", 200) fails :duplicate_lead
+  expect dealer.deal(start, window).is_empty() and dealer.lead("a")?.value == 100
+}

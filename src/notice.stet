@@ -1,0 +1,38 @@
+// What the library tells the service, which sends the messages.
+
+pub type Notice =
+  // Ask this person to accept or decline before the deadline.
+  | offered(lead: Text, person: Text, deadline: Moment)
+  // Nobody is eligible, so the lead waits.
+  | stalled(lead: Text)
+
+Notice is Shown {
+  fn text(self) -> Text {
+    match self {
+      :offered(lead, person, deadline) => "{lead} is offered to {person} until {deadline}"
+      :stalled(lead) => "{lead} is waiting, since nobody is eligible"
+    }
+  }
+}
+
+// Why a call was refused. A refused call changes nothing.
+pub type Refusal =
+  | unknown_lead
+  // A lead with this id has been reported before.
+  | duplicate_lead
+  // The lead isn't on offer to this person.
+  | no_open_offer
+  | too_late(deadline: Moment)
+  | already_owned(owner: Text)
+
+Refusal is Shown {
+  fn text(self) -> Text {
+    match self {
+      :unknown_lead => "there's no such lead"
+      :duplicate_lead => "that lead has already been reported"
+      :no_open_offer => "the lead isn't on offer to that person"
+      :too_late(deadline) => "the offer ended at {deadline}"
+      :already_owned(owner) => "the lead already belongs to {owner}"
+    }
+  }
+}
