@@ -1,0 +1,51 @@
+//! Checks the library as a Rust service sees it.
+
+use std::time::{Duration, SystemTime};
+use stet_dealer::{stet, Dealer, NewLead, Notice, Refusal};
+
+const WINDOW: Duration = Duration::from_secs(30 * 60);
+
+fn start() -> SystemTime {
+    SystemTime::UNIX_EPOCH + Duration::from_secs(1_800_000_000)
+}
+
+fn pair() -> Dealer {
+    let mut dealer = Dealer::new().unwrap();
+    for person in ["ann", "bob"] {
+        dealer.set_weight("north", person, 1).unwrap();
+    }
+    dealer
+}
+
+fn lead(id: &str, value: i64) -> NewLead {
+    NewLead { id: id.into(), territory: "north".into(), value }
+}
+
+#[test]
+fn an_offer_names_a_person_and_a_deadline() {
+    let mut dealer = pair();
+    dealer.add_lead(&lead("a", 100)).unwrap();
+    let notices = dealer.deal(start(), WINDOW.into()).unwrap();
+    let [Notice::Offered { lead, person, deadline }] = &notices[..] else {
+        panic!("expected one offer, and got {notices:?}");
+    };
+    assert_eq!((lead.as_str(), person.as_str(), *deadline), ("a", "ann", start() + WINDOW));
+}
+
+#[test]
+fn a_refusal_arrives_as_its_own_type() {
+    let mut dealer = pair();
+    dealer.add_lead(&lead("a", 100)).unwrap();
+    dealer.deal(start(), WINDOW.into()).unwrap();
+    let late = dealer.accept("a", "ann", start() + WINDOW);
+    assert!(matches!(late, Err(stet::Error::Failed(Refusal::TooLate { .. }))));
+}
+
+#[test]
+fn a_bad_argument_is_rejected_and_the_dealer_carries_on() {
+    let mut dealer = pair();
+    assert!(matches!(dealer.add_lead(&lead("a", -1)), Err(stet::Error::Call(_))));
+    dealer.add_lead(&lead("a", i64::MAX)).unwrap();
+    assert!(dealer.deal(start(), Duration::ZERO.into()).is_err());
+    assert_eq!(dealer.deal(start(), WINDOW.into()).unwrap().len(), 1);
+}
