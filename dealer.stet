@@ -34,16 +34,27 @@ export fn Dealer.add_lead(edit self, new: NewLead) fails Refusal {
   @book.put(Lead { id: new.id, territory: new.territory, value: new.value, status: :queued })
 }
 
-// Offers each waiting lead, oldest first, to the eligible person who is furthest behind.
+// Ends the offers whose deadlines have come. Then offers each queued lead, oldest first, to the
+// eligible person who is furthest behind.
 export fn Dealer.deal(edit self, now: Moment, time_to_answer: Duration) -> List<Notice> {
   require time_to_answer > 0s, "an offer needs some time to be answered in"
 
   var notices = List<Notice>()
+  for id in @book.oldest_first(@book.overdue(now)) { notices.push(@expire(id)) }
   for id in @book.oldest_first(@book.queued.keys()) {
     notices.push(@deal_lead(id, now + time_to_answer))
   }
 
   notices
+}
+
+// Returns when `deal` next has an offer to end, or none if no offer is open.
+export fn Dealer.next_deadline(self) -> Moment? { @book.deadlines.values().min() }
+
+fn Dealer.expire(edit self, id: Str) -> Notice {
+  person: Text = @book.lead(id).open_offer()?.person else panic("only an open offer has a deadline")
+  @book.pass_on(id, person, :missed_deadline)
+  :expired(lead: id, person)
 }
 
 fn Dealer.deal_lead(edit self, id: Str, deadline: Moment) -> Notice {
@@ -75,7 +86,9 @@ fn Dealer.offer_for(self, lead: Lead, deadline: Moment) -> Offer? {
 }
 
 fn Dealer.is_eligible(self, lead: Lead, person: Str) -> Bool {
-  @roster.weight(lead.territory, person) > 0 and not @roster.is_away(person)
+  @roster.weight(lead.territory, person) > 0
+    and not @roster.is_away(person)
+    and not lead.passes.has(person)
 }
 
 // Makes a person the owner of a lead that's on offer to them.
@@ -83,6 +96,19 @@ export fn Dealer.accept(edit self, lead: Str, person: Str, now: Moment) fails Re
   offer = @offer_to(lead, person)
   if now >= offer.deadline { fail :too_late(offer.deadline) }
   @book.set_status(lead, :accepted(offer))
+}
+
+// Ends a person's offer and reverses its credit. The next deal offers the lead to someone else.
+export fn Dealer.decline(edit self, lead: Str, person: Str) fails Refusal {
+  _ = @offer_to(lead, person)
+  @book.pass_on(lead, person, :declined)
+}
+
+// Gives a stalled lead another round, by forgetting who has let it go.
+export fn Dealer.offer_again(edit self, lead: Str) fails Refusal {
+  found = @book.leads.get(lead) else fail :unknown_lead
+  if found.status is not :stalled { fail :not_stalled }
+  @book.put(Lead { ..found, status: :queued, passes: Map() })
 }
 
 fn Dealer.offer_to(self, id: Str, person: Str) -> read Offer fails Refusal {

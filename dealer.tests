@@ -114,3 +114,61 @@ test "a lead that's reported twice is dealt once" {
   expect dealer.report("a", 200) fails :duplicate_lead
   expect dealer.deal(start, window).is_empty() and dealer.lead("a")?.value == 100
 }
+
+test "a declined lead goes to the next in line, and the decliner keeps their place" {
+  var dealer = team([("ann", 1), ("bob", 1), ("cy", 1)])
+  expect dealer.offer("a", 600) == "ann"
+  expect dealer.decline("a", "bob") fails :no_open_offer
+  dealer.decline("a", "ann")
+  expect dealer.accept("a", "ann", start) fails :no_open_offer
+  _ = dealer.deal(start, window)
+  expect dealer.holder("a") == "bob"
+
+  // Only Bob and Cy had shares in it, so Cy is behind, Ann is level and Bob is ahead.
+  expect dealer.sell([450, 450]) == ["cy", "ann"]
+}
+
+test "declining lead after lead builds up no claim" {
+  var dealer = pair()
+  for id in ["a", "b", "c"] {
+    expect dealer.offer(id, 500) == "ann"
+    dealer.decline(id, "ann")
+    _ = dealer.deal(start, window)
+  }
+
+  expect dealer.sell([500, 500]) == ["ann", "bob"]
+}
+
+test "an offer moves on at its deadline, and not before" {
+  var dealer = pair()
+  expect dealer.next_deadline() is none
+  expect dealer.offer("a", 100) == "ann" and dealer.next_deadline() == start + window
+  expect dealer.deal(each(start - 24h, start + window - 1us), window).is_empty()
+  expect dealer.deal(start + window, 1h)
+    is [:expired(lead: "a", person: "ann"), :offered(lead: "a", person: "bob", ..)]
+  expect dealer.next_deadline() == start + window + 1h
+
+  // An answer that was held up on its way can't take the lead from Bob.
+  expect dealer.accept("a", "ann", start) fails :no_open_offer
+}
+
+test "after a long outage, the next person still gets their whole time to answer" {
+  var dealer = team([("ann", 1), ("bob", 1), ("cy", 1)])
+  _ = dealer.offer("a", 100)
+  _ = dealer.deal(start + 1000h, window)
+  expect dealer.holder("a") == "bob" and dealer.next_deadline() == start + 1000h + window
+}
+
+test "a lead that everyone let go waits until it's offered again" {
+  var dealer = pair()
+  _ = dealer.offer("a", 100)
+  expect dealer.offer_again("a") fails :not_stalled
+  expect dealer.offer_again("b") fails :unknown_lead
+  _ = dealer.deal(start + window, window)
+  dealer.decline("a", "bob")
+  expect dealer.deal(start + window, window) == [:stalled(lead: "a")]
+
+  dealer.offer_again("a")
+  _ = dealer.deal(start + window, window)
+  expect dealer.holder("a") == "ann"
+}

@@ -1,7 +1,7 @@
 // Every lead, along with the totals and the indexes that follow from them. All changes go through
 // `put`, which keeps those in step.
 
-import ./lead { Lead, Status }
+import ./lead { Lead, Pass, Status }
 import ./ledger { Ledger }
 
 must only panic explicitly
@@ -42,6 +42,23 @@ pub fn Book.lead(self, id: Str) -> read Lead {
 
 pub fn Book.set_status(edit self, id: Str, take status: Status) {
   @put(Lead { ..@lead(id), status })
+}
+
+// Queues a lead again, for anyone but the person who has let it go.
+pub fn Book.pass_on(edit self, id: Str, person: Str, pass: Pass) {
+  var lead = Lead { ..@lead(id), status: :queued }
+  lead.passes[person] = pass
+  @put(lead)
+}
+
+// Returns the ids of the open offers that can no longer be accepted.
+pub fn Book.overdue(self, now: Moment) -> List<Text> {
+  var ids = List<Text>()
+  for id, deadline in @deadlines {
+    if deadline <= now { ids.push(id) }
+  }
+
+  ids
 }
 
 pub fn Book.oldest_first(self, take ids: List<Text>) -> List<Text> {

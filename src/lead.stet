@@ -20,7 +20,17 @@ pub type Status =
   | offered(Offer)
   | accepted(Offer)
 
-pub data Lead { id: Text, territory: Text, value: Value, status: Status }
+// How someone let an offer go.
+pub type Pass = declined | missed_deadline
+
+pub data Lead {
+  id: Text,
+  territory: Text,
+  value: Value,
+  status: Status,
+  // The people who have let this lead go. They aren't eligible for it, so they have no share in it.
+  passes: Map<Text, Pass> = Map(),
+}
 
 // Returns the offer that the lead is credited by. An open one counts, or a burst of leads would all
 // go to one person before they had answered the first.

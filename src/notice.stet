@@ -5,12 +5,15 @@ pub type Notice =
   | offered(lead: Text, person: Text, deadline: Moment)
   // Nobody is eligible, so the lead waits.
   | stalled(lead: Text)
+  // The deadline came without an answer.
+  | expired(lead: Text, person: Text)
 
 Notice is Shown {
   fn text(self) -> Text {
     match self {
       :offered(lead, person, deadline) => "{lead} is offered to {person} until {deadline}"
       :stalled(lead) => "{lead} is waiting, since nobody is eligible"
+      :expired(lead, person) => "{lead} is no longer on offer to {person}, who missed the deadline"
     }
   }
 }
@@ -24,6 +27,7 @@ pub type Refusal =
   | no_open_offer
   | too_late(deadline: Moment)
   | already_owned(owner: Text)
+  | not_stalled
 
 Refusal is Shown {
   fn text(self) -> Text {
@@ -33,6 +37,7 @@ Refusal is Shown {
       :no_open_offer => "the lead isn't on offer to that person"
       :too_late(deadline) => "the offer ended at {deadline}"
       :already_owned(owner) => "the lead already belongs to {owner}"
+      :not_stalled => "the lead isn't stalled"
     }
   }
 }
