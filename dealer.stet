@@ -16,14 +16,40 @@ pub type Dealer { roster: Roster, book: Book }
 export fn Dealer.new() -> Dealer { Dealer { roster: Roster.new(), book: Book.new() } }
 
 // Sets a person's weight in a territory, for the leads that are offered from now on. A weight of 0
-// takes them out of the territory, and keeps their record in case they return.
-export fn Dealer.set_weight(edit self, territory: Str, person: Str, weight: Weight) {
+// takes them out of the territory and withdraws their open offers there. Their record is kept, in
+// case they return.
+export fn Dealer.set_weight(
+  edit self,
+  territory: Str,
+  person: Str,
+  weight: Weight,
+) -> List<Notice> {
   @roster.set_weight(territory, person, weight)
+  @reconsider(person)
 }
 
-// Reports that a person is away, or is back. People are available until they're reported away.
-export fn Dealer.set_available(edit self, person: Str, is_available: Bool) {
+// Reports that a person is away, which withdraws their open offers, or that they're back. People
+// are available until they're reported away.
+export fn Dealer.set_available(edit self, person: Str, is_available: Bool) -> List<Notice> {
   @roster.set_available(person, is_available)
+  @reconsider(person)
+}
+
+// Queues the leads that a change in one person's eligibility bears on: those that were stalled and
+// that they can now take, and those on offer to them that they no longer can.
+fn Dealer.reconsider(edit self, person: Str) -> List<Notice> {
+  for id in @book.stalled.keys() {
+    if @is_eligible(@book.lead(id), person) { @book.set_status(id, :queued) }
+  }
+
+  var notices = List<Notice>()
+  for id in @book.oldest_first(@book.on_offer_to(person)) {
+    if @is_eligible(@book.lead(id), person) { continue }
+    @book.set_status(id, :queued)
+    notices.push(:withdrawn(lead: id, person))
+  }
+
+  notices
 }
 
 pub data NewLead { id: Text, territory: Text, value: Value }

@@ -4,7 +4,7 @@ const window = 30m
 // Returns a dealer with these people and weights in the north.
 fn team(people: [(Str, Weight)]) -> Dealer {
   var dealer = Dealer.new()
-  for (person, weight) in people { dealer.set_weight("north", person, weight) }
+  for (person, weight) in people { _ = dealer.set_weight("north", person, weight) }
   dealer
 }
 
@@ -60,32 +60,32 @@ test "a burst of leads is spread out before anyone has answered" {
 
 test "each territory has its own turns" {
   var dealer = pair()
-  for person in ["ann", "bob"] { dealer.set_weight("south", person, 1) }
+  for person in ["ann", "bob"] { _ = dealer.set_weight("south", person, 1) }
   dealer.add_lead(NewLead { id: "a", territory: "south", value: 9000 })
   expect dealer.offer("b", 100) == "ann" and dealer.holder("a") == "ann"
 }
 
 test "someone back from vacation has no backlog to claim" {
   var dealer = pair()
-  dealer.set_available("bob", false)
+  _ = dealer.set_available("bob", false)
   expect dealer.sell([500, 500, 500]) == ["ann", "ann", "ann"]
-  dealer.set_available("bob", true)
+  _ = dealer.set_available("bob", true)
   expect dealer.sell([500, 500, 500, 500]) == ["ann", "bob", "ann", "bob"]
 }
 
 test "a claim from before a vacation is still there after it" {
   var dealer = pair()
   expect dealer.sell([1000]) == ["ann"]
-  dealer.set_available("bob", false)
+  _ = dealer.set_available("bob", false)
   _ = dealer.sell([700, 700])
-  dealer.set_available("bob", true)
+  _ = dealer.set_available("bob", true)
   expect dealer.sell([500, 500, 500]) == ["bob", "bob", "ann"]
 }
 
 test "a newcomer has no claim on earlier leads" {
   var dealer = pair()
   _ = dealer.sell([800, 800])
-  dealer.set_weight("north", "cy", 1)
+  _ = dealer.set_weight("north", "cy", 1)
   expect dealer.sell([300, 300, 300]) == ["ann", "bob", "cy"]
 }
 
@@ -171,4 +171,43 @@ test "a lead that everyone let go waits until it's offered again" {
   dealer.offer_again("a")
   _ = dealer.deal(start + window, window)
   expect dealer.holder("a") == "ann"
+}
+
+test "going away withdraws an open offer, which doesn't count as letting it go" {
+  var dealer = team([("ann", 1)])
+  expect dealer.offer("a", 100) == "ann"
+  expect dealer.set_available("ann", false) == [:withdrawn(lead: "a", person: "ann")]
+  expect dealer.accept("a", "ann", start) fails :no_open_offer
+  expect dealer.deal(start, window) == [:stalled(lead: "a")]
+
+  _ = dealer.set_available("ann", true)
+  expect dealer.deal(start, window) is [:offered(lead: "a", person: "ann", ..)]
+}
+
+test "leaving a territory only withdraws the offers there, and a new weight withdraws none" {
+  var dealer = pair()
+  _ = dealer.set_weight("south", "ann", 1)
+  dealer.add_lead(NewLead { id: "a", territory: "south", value: 100 })
+  expect dealer.offer("b", 100) == "ann"
+  expect dealer.set_weight("north", "ann", 7).is_empty()
+  expect dealer.set_weight("north", "ann", 0) == [:withdrawn(lead: "b", person: "ann")]
+  _ = dealer.deal(start, window)
+  expect dealer.holder("a") == "ann" and dealer.holder("b") == "bob"
+}
+
+test "leads that piled up are shared by everyone who is back before the next deal" {
+  var dealer = Dealer.new()
+  for id in ["a", "b"] { expect dealer.offer(id, 100) is none }
+  for person in ["ann", "bob"] { _ = dealer.set_weight("north", person, 1) }
+  _ = dealer.deal(start, window)
+  expect dealer.holder("a") == "ann" and dealer.holder("b") == "bob"
+}
+
+test "a day off doesn't bring back a lead that was declined" {
+  var dealer = team([("ann", 1)])
+  _ = dealer.offer("a", 100)
+  dealer.decline("a", "ann")
+  _ = dealer.deal(start, window)
+  for is_available in [false, true] { _ = dealer.set_available("ann", is_available) }
+  expect dealer.deal(start, window).is_empty()
 }

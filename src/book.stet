@@ -61,6 +61,10 @@ pub fn Book.overdue(self, now: Moment) -> List<Text> {
   ids
 }
 
+pub fn Book.on_offer_to(self, person: Str) -> List<Text> {
+  @deadlines.keys().filter(id => @lead(id).open_offer()?.person == person)
+}
+
 pub fn Book.oldest_first(self, take ids: List<Text>) -> List<Text> {
   ids.sort_by(id => @leads.position(id) else panic("an index only has the ids of leads"))
   ids

@@ -7,6 +7,8 @@ pub type Notice =
   | stalled(lead: Text)
   // The deadline came without an answer.
   | expired(lead: Text, person: Text)
+  // The offer ended early, through no fault of the person's.
+  | withdrawn(lead: Text, person: Text)
 
 Notice is Shown {
   fn text(self) -> Text {
@@ -14,6 +16,7 @@ Notice is Shown {
       :offered(lead, person, deadline) => "{lead} is offered to {person} until {deadline}"
       :stalled(lead) => "{lead} is waiting, since nobody is eligible"
       :expired(lead, person) => "{lead} is no longer on offer to {person}, who missed the deadline"
+      :withdrawn(lead, person) => "{lead} is no longer on offer to {person}"
     }
   }
 }
