@@ -3,7 +3,7 @@
 // Report what has happened, and then call `deal`, which is the only call that makes offers.
 
 import ./src/book { Book }
-import ./src/lead { Lead, Offer }
+import ./src/lead { Lead, Offer, Status }
 import ./src/notice { Notice, Refusal }
 import ./src/roster { Roster, Weight }
 import ./src/turn { Amount, Candidate, Value, line_up }
@@ -52,12 +52,38 @@ fn Dealer.reconsider(edit self, person: Str) -> List<Notice> {
   notices
 }
 
-pub data NewLead { id: Text, territory: Text, value: Value }
+pub data NewLead {
+  id: Text,
+  territory: Text,
+  value: Value,
+  // Who owns the lead's account in the customer records, if anyone does.
+  account_owner: Text?,
+}
 
-// Reports a new lead, which waits for the next deal.
-export fn Dealer.add_lead(edit self, new: NewLead) fails Refusal {
+// Reports a new lead. It goes straight to its account's owner, or else is queued for the next deal.
+export fn Dealer.add_lead(edit self, new: NewLead) -> List<Notice> fails Refusal {
   if @book.leads.has(new.id) { fail :duplicate_lead }
   @book.put(Lead { id: new.id, territory: new.territory, value: new.value, status: :queued })
+  owner = new.account_owner else return []
+  @assign(new.id, owner)
+}
+
+// Gives a lead that has no owner yet to the owner of its account, for when the service learns of
+// one after reporting the lead. An offer to anyone else is withdrawn.
+export fn Dealer.assign(edit self, lead: Str, owner: Str) -> List<Notice> fails Refusal {
+  found = @unowned_lead(lead)
+  var notices = List<Notice>(), status = Status.assigned(owner)
+  if found.open_offer() is some(offer) {
+    // Someone who got the lead by turn keeps its credit, or this would hand them a free turn.
+    if offer.person == owner {
+      status = :accepted(offer)
+    } else {
+      notices.push(:withdrawn(lead, person: offer.person))
+    }
+  }
+
+  @book.set_status(lead, status)
+  notices + [:assigned(lead, owner, is_away: @roster.is_away(owner))]
 }
 
 // Ends the offers whose deadlines have come. Then offers each queued lead, oldest first, to the
@@ -138,11 +164,15 @@ export fn Dealer.offer_again(edit self, lead: Str) fails Refusal {
 }
 
 fn Dealer.offer_to(self, id: Str, person: Str) -> read Offer fails Refusal {
-  lead = @book.leads.get(id) else fail :unknown_lead
-  if lead.owner() is some(owner) { fail :already_owned(owner) }
-  offer = lead.open_offer() else fail :no_open_offer
+  offer = @unowned_lead(id).open_offer() else fail :no_open_offer
   if offer.person != person { fail :no_open_offer }
   offer
+}
+
+fn Dealer.unowned_lead(self, id: Str) -> read Lead fails Refusal {
+  lead = @book.leads.get(id) else fail :unknown_lead
+  if lead.owner() is some(owner) { fail :already_owned(owner) }
+  lead
 }
 
 // Returns a lead and its status, or none if it was never reported.

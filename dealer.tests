@@ -10,8 +10,12 @@ fn team(people: [(Str, Weight)]) -> Dealer {
 
 fn pair() -> Dealer { team([("ann", 1), ("bob", 1)]) }
 
-fn Dealer.report(edit self, id: Str, value: Value) {
-  @add_lead(NewLead { id, territory: "north", value })
+fn new_lead(id: Str, value: Value, territory: Str = "north", owner: Str? = none) -> NewLead {
+  NewLead { id, territory, value, account_owner: owner }
+}
+
+fn Dealer.report(edit self, id: Str, value: Value, territory: Str = "north") {
+  _ = @add_lead(new_lead(id, value, territory))
 }
 
 fn Dealer.holder(self, id: Str) -> Text? { @lead(id)?.open_offer()?.person }
@@ -61,7 +65,7 @@ test "a burst of leads is spread out before anyone has answered" {
 test "each territory has its own turns" {
   var dealer = pair()
   for person in ["ann", "bob"] { _ = dealer.set_weight("south", person, 1) }
-  dealer.add_lead(NewLead { id: "a", territory: "south", value: 9000 })
+  dealer.report("a", 9000, "south")
   expect dealer.offer("b", 100) == "ann" and dealer.holder("a") == "ann"
 }
 
@@ -187,7 +191,7 @@ test "going away withdraws an open offer, which doesn't count as letting it go" 
 test "leaving a territory only withdraws the offers there, and a new weight withdraws none" {
   var dealer = pair()
   _ = dealer.set_weight("south", "ann", 1)
-  dealer.add_lead(NewLead { id: "a", territory: "south", value: 100 })
+  dealer.report("a", 100, "south")
   expect dealer.offer("b", 100) == "ann"
   expect dealer.set_weight("north", "ann", 7).is_empty()
   expect dealer.set_weight("north", "ann", 0) == [:withdrawn(lead: "b", person: "ann")]
@@ -210,4 +214,38 @@ test "a day off doesn't bring back a lead that was declined" {
   _ = dealer.deal(start, window)
   for is_available in [false, true] { _ = dealer.set_available("ann", is_available) }
   expect dealer.deal(start, window).is_empty()
+}
+
+test "a lead from an owned account goes to its owner, and uses nobody's turn" {
+  var dealer = pair()
+  owner = each("ann", "someone in no territory")
+  expect dealer.add_lead(new_lead("a", 9000, owner: owner))
+    == [:assigned(lead: "a", owner, is_away: false)]
+  expect dealer.deal(start, window).is_empty() and dealer.lead("a")?.owner() == owner
+  expect dealer.sell([100, 100]) == ["ann", "bob"]
+}
+
+test "an owner who is away still gets the lead, and the notice says so" {
+  var dealer = pair()
+  _ = dealer.set_available("bob", false)
+  expect dealer.add_lead(new_lead("a", 100, owner: "bob")).map(notice => "{notice}")
+    == ["a goes to bob, who owns the account but is away"]
+}
+
+test "an owner who is found later takes the lead from whoever had the offer" {
+  var dealer = pair()
+  expect dealer.offer("a", 100) == "ann"
+  expect dealer.assign("a", "bob")
+    == [:withdrawn(lead: "a", person: "ann"), :assigned(lead: "a", owner: "bob", is_away: false)]
+  expect dealer.accept("a", "ann", start) fails :already_owned("bob")
+  expect dealer.assign("a", "ann") fails :already_owned("bob")
+  expect dealer.sell([100]) == ["ann"]
+}
+
+test "assigning a lead to the person who has it by turn doesn't give them a free turn" {
+  var dealer = pair()
+  expect dealer.offer("a", 100) == "ann"
+  expect dealer.assign("a", "ann") == [:assigned(lead: "a", owner: "ann", is_away: false)]
+  expect dealer.assign("a", "ann") fails :already_owned("ann")
+  expect dealer.sell([100]) == ["bob"]
 }

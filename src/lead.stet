@@ -19,6 +19,8 @@ pub type Status =
   | stalled
   | offered(Offer)
   | accepted(Offer)
+  // It went to its account's owner, outside the turns.
+  | assigned(owner: Text)
 
 // How someone let an offer go.
 pub type Pass = declined | missed_deadline
@@ -37,7 +39,7 @@ pub data Lead {
 pub fn Lead.credited_offer(self) -> read Offer? {
   match @status {
     :offered(offer) | :accepted(offer) => offer
-    :queued | :stalled => none
+    :queued | :stalled | :assigned(_) => none
   }
 }
 
@@ -48,6 +50,7 @@ pub fn Lead.open_offer(self) -> read Offer? {
 pub fn Lead.owner(self) -> Str? {
   match @status {
     :accepted(offer) => offer.person
+    :assigned(owner) => owner
     :queued | :stalled | :offered(_) => none
   }
 }

@@ -10,6 +10,8 @@ pub data Totals {
   fair_share: Amount = 0,
   // The value of the leads that they have accepted by turn, or have on offer.
   credit: Amount = 0,
+  // The value of the leads that they got as an account's owner, which has no bearing on turns.
+  account_credit: Amount = 0,
 }
 
 pub fn Totals.behind(self) -> Amount { add(@fair_share, @credit, -1) }
@@ -30,6 +32,10 @@ pub type Sign = Int where it == 1 or it == -1
 // The amounts are read from the lead and never worked out again, so a reversal is exact however
 // the roster has changed.
 pub fn Ledger.post(edit self, lead: Lead, sign: Sign) {
+  if lead.status is :assigned(owner) {
+    @change(lead.territory, owner, Totals { account_credit: amount_of(lead.value) }, sign)
+  }
+
   offer = lead.credited_offer() else return
   @change(lead.territory, offer.person, Totals { credit: amount_of(lead.value) }, sign)
   for candidate in offer.line {
@@ -41,6 +47,7 @@ fn Ledger.change(edit self, territory: Str, person: Str, by: Totals, sign: Sign)
   edit totals = @totals.get_or_insert(territory, Map()).get_or_insert(person, Totals {})
   totals.fair_share = add(totals.fair_share, by.fair_share, sign)
   totals.credit = add(totals.credit, by.credit, sign)
+  totals.account_credit = add(totals.account_credit, by.account_credit, sign)
 }
 
 // An overflow would take over ten trillion leads of the largest value.

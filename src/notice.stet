@@ -3,6 +3,8 @@
 pub type Notice =
   // Ask this person to accept or decline before the deadline.
   | offered(lead: Text, person: Text, deadline: Moment)
+  // The lead now belongs to its account's owner. If they're away, it may need cover.
+  | assigned(lead: Text, owner: Text, is_away: Bool)
   // Nobody is eligible, so the lead waits.
   | stalled(lead: Text)
   // The deadline came without an answer.
@@ -14,6 +16,9 @@ Notice is Shown {
   fn text(self) -> Text {
     match self {
       :offered(lead, person, deadline) => "{lead} is offered to {person} until {deadline}"
+      :assigned(lead, owner, is_away) => {
+        "{lead} goes to {owner}, who owns the account" + if is_away { " but is away" } else { "" }
+      }
       :stalled(lead) => "{lead} is waiting, since nobody is eligible"
       :expired(lead, person) => "{lead} is no longer on offer to {person}, who missed the deadline"
       :withdrawn(lead, person) => "{lead} is no longer on offer to {person}"

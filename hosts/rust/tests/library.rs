@@ -18,7 +18,7 @@ fn pair() -> Dealer {
 }
 
 fn lead(id: &str, value: i64) -> NewLead {
-    NewLead { id: id.into(), territory: "north".into(), value }
+    NewLead { id: id.into(), territory: "north".into(), value, account_owner: None }
 }
 
 #[test]
