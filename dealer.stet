@@ -4,6 +4,7 @@
 
 import ./src/book { Book }
 import ./src/lead { Lead, Offer, Status }
+import ./src/ledger { Totals }
 import ./src/notice { Notice, Refusal }
 import ./src/roster { Roster, Weight }
 import ./src/turn { Amount, Candidate, Value, line_up }
@@ -177,3 +178,29 @@ fn Dealer.unowned_lead(self, id: Str) -> read Lead fails Refusal {
 
 // Returns a lead and its status, or none if it was never reported.
 export fn Dealer.lead(self, id: Str) -> Lead? { @book.leads.get(id) }
+
+// A person's line in a territory's fairness record.
+pub data Standing {
+  person: Text,
+  weight: Weight,
+  is_away: Bool,
+  totals: Totals,
+  // Their fair share less their credit. It's negative if they're ahead.
+  behind: Amount,
+}
+
+// Returns a territory's fairness record, in order of name. It has everyone with a weight there, and
+// anyone else who has a share or a credit there.
+export fn Dealer.standings(self, territory: Str) -> List<Standing> {
+  people = Set.of(@roster.members(territory) + @book.ledger.people(territory))
+  people.keys().sorted().map(person => {
+    totals = @book.ledger.totals_of(territory, person)
+    Standing {
+      person,
+      weight: @roster.weight(territory, person),
+      is_away: @roster.is_away(person),
+      totals,
+      behind: totals.behind(),
+    }
+  })
+}

@@ -249,3 +249,22 @@ test "assigning a lead to the person who has it by turn doesn't give them a free
   expect dealer.assign("a", "ann") fails :already_owned("ann")
   expect dealer.sell([100]) == ["bob"]
 }
+
+test "the standings show everyone with a weight or a record" {
+  var dealer = team([("cy", 1), ("ann", 3)])
+  expect dealer.sell([1000]) == ["ann"]
+  _ = dealer.add_lead(new_lead("b", 50, owner: "bob"))
+  _ = dealer.set_weight("north", "ann", 0)
+  _ = dealer.set_available("cy", false)
+
+  rows = dealer.standings("north")
+  expect rows.map(row => (row.person, row.weight, row.is_away, row.behind / 1_000_000))
+    == [("ann", 0, false, -250), ("bob", 0, false, 0), ("cy", 1, true, 250)]
+  expect rows.map(row => row.totals) == [
+    Totals { fair_share: 750_000_000, credit: 1_000_000_000 },
+    Totals { account_credit: 50_000_000 },
+    Totals { fair_share: 250_000_000 },
+  ]
+
+  expect dealer.standings("south").is_empty()
+}

@@ -26,6 +26,12 @@ pub fn Ledger.totals_of(self, territory: Str, person: Str) -> Totals {
   team.get(person) else Totals {}
 }
 
+// Returns the people who have anything to their name in a territory.
+pub fn Ledger.people(self, territory: Str) -> List<Text> {
+  team = @totals.get(territory) else return []
+  team.filter((_, totals) => totals != Totals {}).keys()
+}
+
 // 1 posts a lead, and -1 reverses it.
 pub type Sign = Int where it == 1 or it == -1
 
