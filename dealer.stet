@@ -159,9 +159,17 @@ export fn Dealer.decline(edit self, lead: Str, person: Str) fails Refusal {
 
 // Gives a stalled lead another round, by forgetting who has let it go.
 export fn Dealer.offer_again(edit self, lead: Str) fails Refusal {
-  found = @book.leads.get(lead) else fail :unknown_lead
+  found = @live_lead(lead)
   if found.status is not :stalled { fail :not_stalled }
   @book.put(Lead { ..found, status: :queued, passes: Map() })
+}
+
+// Closes a lead that has proved worthless, whatever its status. Its credit and its shares are
+// reversed as they were given, even if weights have changed or people have left since.
+export fn Dealer.disqualify(edit self, lead: Str) -> List<Notice> fails Refusal {
+  holder: Text? = @live_lead(lead).holder()
+  @book.set_status(lead, :disqualified)
+  if holder is some(person) { [:disqualified(lead, person)] } else { [] }
 }
 
 fn Dealer.offer_to(self, id: Str, person: Str) -> read Offer fails Refusal {
@@ -171,8 +179,14 @@ fn Dealer.offer_to(self, id: Str, person: Str) -> read Offer fails Refusal {
 }
 
 fn Dealer.unowned_lead(self, id: Str) -> read Lead fails Refusal {
-  lead = @book.leads.get(id) else fail :unknown_lead
+  lead = @live_lead(id)
   if lead.owner() is some(owner) { fail :already_owned(owner) }
+  lead
+}
+
+fn Dealer.live_lead(self, id: Str) -> read Lead fails Refusal {
+  lead = @book.leads.get(id) else fail :unknown_lead
+  if lead.status is :disqualified { fail :already_disqualified }
   lead
 }
 

@@ -268,3 +268,48 @@ test "the standings show everyone with a weight or a record" {
 
   expect dealer.standings("south").is_empty()
 }
+
+test "a worthless lead gives its owner their turn back" {
+  var dealer = pair()
+  expect dealer.sell([5000, 100]) == ["ann", "bob"]
+  expect dealer.disqualify("lead 0") == [:disqualified(lead: "lead 0", person: "ann")]
+  expect dealer.sell([100]) == ["ann"]
+}
+
+test "a reversal is exact after the team has changed" {
+  var dealer = team([("ann", 1), ("bob", 2), ("cy", 4)])
+  _ = dealer.sell([1000])
+  before = dealer.standings("north").map(row => row.totals)
+  _ = dealer.sell([333])
+  _ = dealer.set_weight("north", "ann", 9)
+  _ = dealer.set_weight("north", "bob", 0)
+  _ = dealer.set_available("cy", false)
+  _ = dealer.disqualify("lead 1")
+  expect dealer.standings("north").map(row => row.totals) == before
+
+  expect dealer.disqualify("lead 1") fails :already_disqualified
+  expect dealer.standings("north").map(row => row.totals) == before
+}
+
+test "a lead can be disqualified at any stage, and stays closed" {
+  var dealer = pair()
+  before = dealer.standings("north")
+  match each("queued", "stalled", "offered", "assigned") {
+    "queued" => dealer.report("a", 100)
+    "stalled" => {
+      dealer.report("a", 100, "west")
+      _ = dealer.deal(start, window)
+    }
+    "offered" => _ = dealer.offer("a", 100)
+    else => _ = dealer.add_lead(new_lead("a", 100, owner: "cy"))
+  }
+
+  _ = dealer.disqualify("a")
+  _ = dealer.set_weight("west", "ann", 1)
+  expect dealer.deal(start + window, window).is_empty() and dealer.standings("north") == before
+  expect dealer.accept("a", "ann", start) fails :already_disqualified
+  expect dealer.assign("a", "ann") fails :already_disqualified
+  expect dealer.offer_again("a") fails :already_disqualified
+  expect dealer.report("a", 100) fails :duplicate_lead
+  expect dealer.disqualify("b") fails :unknown_lead
+}

@@ -21,6 +21,8 @@ pub type Status =
   | accepted(Offer)
   // It went to its account's owner, outside the turns.
   | assigned(owner: Text)
+  // It proved worthless. This is final.
+  | disqualified
 
 // How someone let an offer go.
 pub type Pass = declined | missed_deadline
@@ -39,7 +41,7 @@ pub data Lead {
 pub fn Lead.credited_offer(self) -> read Offer? {
   match @status {
     :offered(offer) | :accepted(offer) => offer
-    :queued | :stalled | :assigned(_) => none
+    :queued | :stalled | :assigned(_) | :disqualified => none
   }
 }
 
@@ -51,6 +53,9 @@ pub fn Lead.owner(self) -> Str? {
   match @status {
     :accepted(offer) => offer.person
     :assigned(owner) => owner
-    :queued | :stalled | :offered(_) => none
+    :queued | :stalled | :offered(_) | :disqualified => none
   }
 }
+
+// Returns whoever owns the lead or has it on offer.
+pub fn Lead.holder(self) -> Str? { @owner() else @open_offer()?.person }

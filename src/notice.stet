@@ -11,6 +11,8 @@ pub type Notice =
   | expired(lead: Text, person: Text)
   // The offer ended early, through no fault of the person's.
   | withdrawn(lead: Text, person: Text)
+  // A lead that this person owned or had on offer is closed, and no longer counts against them.
+  | disqualified(lead: Text, person: Text)
 
 Notice is Shown {
   fn text(self) -> Text {
@@ -22,6 +24,7 @@ Notice is Shown {
       :stalled(lead) => "{lead} is waiting, since nobody is eligible"
       :expired(lead, person) => "{lead} is no longer on offer to {person}, who missed the deadline"
       :withdrawn(lead, person) => "{lead} is no longer on offer to {person}"
+      :disqualified(lead, person) => "{lead} is disqualified, and {person}'s credit is reversed"
     }
   }
 }
@@ -35,6 +38,7 @@ pub type Refusal =
   | no_open_offer
   | too_late(deadline: Moment)
   | already_owned(owner: Text)
+  | already_disqualified
   | not_stalled
 
 Refusal is Shown {
@@ -45,6 +49,7 @@ Refusal is Shown {
       :no_open_offer => "the lead isn't on offer to that person"
       :too_late(deadline) => "the offer ended at {deadline}"
       :already_owned(owner) => "the lead already belongs to {owner}"
+      :already_disqualified => "the lead has been disqualified"
       :not_stalled => "the lead isn't stalled"
     }
   }
