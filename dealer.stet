@@ -3,7 +3,8 @@
 // Report what has happened, and then call `deal`, which is the only call that makes offers.
 
 import ./src/book { Book }
-import ./src/lead { Lead, Offer, Status }
+import ./src/explanation { explain }
+import ./src/lead { Exclusion, Lead, Offer, Status }
 import ./src/ledger { Totals }
 import ./src/notice { Notice, Refusal }
 import ./src/roster { Roster, Weight }
@@ -116,16 +117,21 @@ fn Dealer.deal_lead(edit self, id: Str, deadline: Moment) -> Notice {
     return :stalled(lead: id)
   }
 
-  notice = Notice.offered(lead: id, person: offer.person, deadline)
+  explanation = explain(@book.lead(id), offer)
+  notice = Notice.offered(lead: id, person: offer.person, deadline, explanation)
   @book.set_status(id, :offered(offer))
   notice
 }
 
 // Returns none if nobody is eligible.
 fn Dealer.offer_for(self, lead: Lead, deadline: Moment) -> Offer? {
-  var candidates = List<Candidate>()
+  var candidates = List<Candidate>(), excluded = Map<Text, Exclusion>()
   for person in @roster.members(lead.territory) {
-    if not @is_eligible(lead, person) { continue }
+    if @exclusion(lead, person) is some(exclusion) {
+      excluded[person] = exclusion
+      continue
+    }
+
     candidates.push(Candidate {
       person,
       weight: @roster.weight(lead.territory, person),
@@ -135,13 +141,18 @@ fn Dealer.offer_for(self, lead: Lead, deadline: Moment) -> Offer? {
 
   if candidates.is_empty() { return none }
   line = line_up(candidates, lead.value)
-  Offer { person: line[0].person, deadline, line }
+  Offer { person: line[0].person, deadline, line, excluded }
 }
 
-fn Dealer.is_eligible(self, lead: Lead, person: Str) -> Bool {
-  @roster.weight(lead.territory, person) > 0
-    and not @roster.is_away(person)
-    and not lead.passes.has(person)
+fn Dealer.is_eligible(self, lead: Lead, person: Str) -> Bool { @exclusion(lead, person) is none }
+
+fn Dealer.exclusion(self, lead: Lead, person: Str) -> Exclusion? {
+  if @roster.weight(lead.territory, person) == 0 { return :not_in_territory }
+  if @roster.is_away(person) { return :away }
+  match try lead.passes.get(person) {
+    :declined => :declined
+    :missed_deadline => :missed_deadline
+  }
 }
 
 // Makes a person the owner of a lead that's on offer to them.
@@ -192,6 +203,13 @@ fn Dealer.live_lead(self, id: Str) -> read Lead fails Refusal {
 
 // Returns a lead and its status, or none if it was never reported.
 export fn Dealer.lead(self, id: Str) -> Lead? { @book.leads.get(id) }
+
+// Returns the explanation that came with a lead's open or accepted offer, or none if it has
+// neither.
+export fn Dealer.explanation(self, lead: Str) -> Text? {
+  found = try @book.leads.get(lead)
+  explain(found, try found.credited_offer())
+}
 
 // A person's line in a territory's fairness record.
 pub data Standing {

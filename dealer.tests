@@ -313,3 +313,29 @@ test "a lead can be disqualified at any stage, and stays closed" {
   expect dealer.report("a", 100) fails :duplicate_lead
   expect dealer.disqualify("b") fails :unknown_lead
 }
+
+test "an offer explains itself, and the explanation outlasts later changes" {
+  var dealer = team([("ann", 1), ("bob", 1), ("cy", 1), ("dee", 1), ("eve", 1), ("fay", 1)])
+  expect dealer.sell([1000]) == ["ann"]
+  _ = dealer.set_available("bob", false)
+  expect dealer.offer("a", 600) == "cy"
+  dealer.decline("a", "cy")
+  _ = dealer.deal(start, window)
+  _ = dealer.set_weight("north", "fay", 0)
+
+  expected = """
+    eve was offered this lead, worth 600, as the eligible person furthest behind.
+    - eve (weight 1) was 166.67 behind
+    - ann (weight 1) was 833.33 ahead
+    - bob was away
+    - cy had declined it
+    - dee had missed its deadline
+    """
+
+  expect dealer.deal(start + window, window) is [_, :offered(_, _, _, text)] and text == expected
+
+  dealer.accept("a", "eve", start + window)
+  _ = dealer.disqualify("lead 0")
+  expect dealer.explanation("a") == expected
+  expect dealer.explanation(each("lead 0", "never reported")) is none
+}

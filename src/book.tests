@@ -11,6 +11,7 @@ fn offer() -> Offer {
       Candidate { person: "ann", weight: 3, behind: 0, share: amount_of(75) },
       Candidate { person: "bob", weight: 1, behind: 0, share: amount_of(25) },
     ],
+    excluded: Map(),
   }
 }
 

@@ -2,6 +2,9 @@
 
 import ./turn { Candidate, Value }
 
+// Why a person isn't eligible for a lead.
+pub type Exclusion = not_in_territory | away | declined | missed_deadline
+
 // A lead that was dealt to someone by turn, with the facts that decided it.
 pub data Offer {
   person: Text,
@@ -9,6 +12,8 @@ pub data Offer {
   deadline: Moment,
   // Everyone who was eligible, in the order of their turns.
   line: List<Candidate>,
+  // The rest of the territory's people.
+  excluded: Map<Text, Exclusion>,
 }
 
 // A lead has one status, so it can't have two owners, two offers, or one of each.

@@ -2,7 +2,7 @@
 
 pub type Notice =
   // Ask this person to accept or decline before the deadline.
-  | offered(lead: Text, person: Text, deadline: Moment)
+  | offered(lead: Text, person: Text, deadline: Moment, explanation: Text)
   // The lead now belongs to its account's owner. If they're away, it may need cover.
   | assigned(lead: Text, owner: Text, is_away: Bool)
   // Nobody is eligible, so the lead waits.
@@ -17,7 +17,7 @@ pub type Notice =
 Notice is Shown {
   fn text(self) -> Text {
     match self {
-      :offered(lead, person, deadline) => "{lead} is offered to {person} until {deadline}"
+      :offered(lead, person, deadline, _) => "{lead} is offered to {person} until {deadline}"
       :assigned(lead, owner, is_away) => {
         "{lead} goes to {owner}, who owns the account" + if is_away { " but is away" } else { "" }
       }

@@ -20,10 +20,10 @@ pub fn Roster.weight(self, territory: Str, person: Str) -> Weight {
 
 pub fn Roster.is_away(self, person: Str) -> Bool { @away.has(person) }
 
-// Returns the people who have a weight in a territory, including those who are away.
+// Returns the people who have a weight in a territory, by name, even if they're away.
 pub fn Roster.members(self, territory: Str) -> List<Text> {
   team = @weights.get(territory) else return []
-  team.keys()
+  team.keys().sorted()
 }
 
 pub fn Roster.set_weight(edit self, territory: Str, person: Str, weight: Weight) {

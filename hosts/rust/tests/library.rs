@@ -22,14 +22,15 @@ fn lead(id: &str, value: i64) -> NewLead {
 }
 
 #[test]
-fn an_offer_names_a_person_and_a_deadline() {
+fn an_offer_names_a_person_a_deadline_and_a_reason() {
     let mut dealer = pair();
     dealer.add_lead(&lead("a", 100)).unwrap();
     let notices = dealer.deal(start(), WINDOW.into()).unwrap();
-    let [Notice::Offered { lead, person, deadline }] = &notices[..] else {
+    let [Notice::Offered { lead, person, deadline, explanation }] = &notices[..] else {
         panic!("expected one offer, and got {notices:?}");
     };
     assert_eq!((lead.as_str(), person.as_str(), *deadline), ("a", "ann", start() + WINDOW));
+    assert!(explanation.starts_with("ann was offered this lead, worth 100, in a tie"));
 }
 
 #[test]
