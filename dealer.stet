@@ -8,6 +8,7 @@ import ./src/lead { Exclusion, Lead, Offer, Status }
 import ./src/ledger { Totals }
 import ./src/notice { Notice, Refusal }
 import ./src/roster { Roster, Weight }
+import ./src/snapshot { BadSnapshot }
 import ./src/turn { Amount, Candidate, Value, line_up }
 
 must only panic explicitly
@@ -16,6 +17,15 @@ must only panic explicitly
 pub type Dealer { roster: Roster, book: Book }
 
 export fn Dealer.new() -> Dealer { Dealer { roster: Roster.new(), book: Book.new() } }
+
+// Returns all that the dealer knows, for the service to store.
+export fn Dealer.save(self) -> List<u8> { snapshot.write(@roster, @book) }
+
+// Makes a dealer that carries on from where a saved one was.
+export fn Dealer.restore(saved: [u8]) -> Dealer fails BadSnapshot {
+  (roster, book) = snapshot.parse(saved)
+  Dealer { roster, book }
+}
 
 // Sets a person's weight in a territory, for the leads that are offered from now on. A weight of 0
 // takes them out of the territory and withdraws their open offers there. Their record is kept, in

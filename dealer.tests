@@ -339,3 +339,19 @@ test "an offer explains itself, and the explanation outlasts later changes" {
   expect dealer.explanation("a") == expected
   expect dealer.explanation(each("lead 0", "never reported")) is none
 }
+
+test "a restored dealer carries on where the saved one was" {
+  var dealer = team([("ann", 2), ("bob", 1), ("cy", 1)])
+  _ = dealer.sell([1000, 70])
+  _ = dealer.set_available("cy", false)
+  _ = dealer.offer("declined", 300)
+  dealer.decline("declined", "bob")
+  _ = dealer.offer("open", Int.max_value())
+  dealer.report("queued", 10)
+
+  var restored = Dealer.restore(dealer.save())
+  expect restored.standings("north") == dealer.standings("north")
+  expect restored.deal(start + window, window) == dealer.deal(start + window, window)
+  expect restored.disqualify("lead 0") == dealer.disqualify("lead 0")
+  expect restored.standings("north") == dealer.standings("north")
+}

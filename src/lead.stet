@@ -1,6 +1,8 @@
 // A lead, and where it stands.
 
-import ./turn { Candidate, Value }
+import ./turn { Candidate, Value, amount_of }
+
+must only panic explicitly
 
 // Why a person isn't eligible for a lead.
 pub type Exclusion = not_in_territory | away | declined | missed_deadline
@@ -64,3 +66,15 @@ pub fn Lead.owner(self) -> Str? {
 
 // Returns whoever owns the lead or has it on offer.
 pub fn Lead.holder(self) -> Str? { @owner() else @open_offer()?.person }
+
+// Tests a lead that was read from outside: no share is negative, and they add up to its value.
+pub fn Lead.has_valid_shares(self) -> Bool {
+  offer = @credited_offer() else return true
+  var left = amount_of(@value)
+  for candidate in offer.line {
+    if not 0 <= candidate.share <= left { return false }
+    left -= candidate.share
+  }
+
+  left == 0
+}

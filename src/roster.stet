@@ -1,5 +1,7 @@
 // Who works in each territory, with what weight, and who is away.
 
+import bytes { Bytes }
+
 must only panic explicitly
 
 // A person's part of a territory, relative to the others in it. Someone with 0 gets no turn.
@@ -10,6 +12,8 @@ pub type Roster {
   weights: Map<Text, Map<Text, Weight>> = Map(),
   away: Set<Text> = Set(),
 }
+
+pub Roster is Bytes
 
 pub fn Roster.new() -> Roster { Roster {} }
 

@@ -1,7 +1,7 @@
 //! Checks the library as a Rust service sees it.
 
 use std::time::{Duration, SystemTime};
-use stet_dealer::{stet, Dealer, NewLead, Notice, Refusal};
+use stet_dealer::{stet, BadSnapshot, Dealer, NewLead, Notice, Refusal};
 
 const WINDOW: Duration = Duration::from_secs(30 * 60);
 
@@ -49,4 +49,17 @@ fn a_bad_argument_is_rejected_and_the_dealer_carries_on() {
     dealer.add_lead(&lead("a", i64::MAX)).unwrap();
     assert!(dealer.deal(start(), Duration::ZERO.into()).is_err());
     assert_eq!(dealer.deal(start(), WINDOW.into()).unwrap().len(), 1);
+}
+
+#[test]
+fn an_offer_can_be_accepted_after_a_restart() {
+    let mut dealer = pair();
+    dealer.add_lead(&lead("a", 100)).unwrap();
+    dealer.deal(start(), WINDOW.into()).unwrap();
+    let saved = dealer.save().unwrap();
+    drop(dealer);
+
+    Dealer::restore(&saved).unwrap().accept("a", "ann", start()).unwrap();
+    let cut_short = Dealer::restore(&saved[..saved.len() - 1]);
+    assert!(matches!(cut_short, Err(stet::Error::Failed(BadSnapshot::Unreadable))));
 }
