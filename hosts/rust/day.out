@@ -1,0 +1,64 @@
+# Ann works full time, and Bob and Cy half time.
+weight north ann 2
+weight north bob 1
+weight north cy 1
+account acme bob
+
+lead L1 globex north 8000
+  L1 is offered to ann until 2027-01-15T08:30:00.000Z
+    ann was offered this lead, worth 8000, in a tie that went to the larger weight.
+    - ann (weight 2) was level
+    - bob (weight 1) was level
+    - cy (weight 1) was level
+accept L1 ann
+
+# Bob turns a lead down, and Cy doesn't answer.
+lead L2 initech north 3000
+  L2 is offered to bob until 2027-01-15T08:30:00.000Z
+    bob was offered this lead, worth 3000, in a tie that went by name.
+    - bob (weight 1) was 2000.00 behind
+    - cy (weight 1) was 2000.00 behind
+    - ann (weight 2) was 4000.00 ahead
+decline L2 bob
+  L2 is offered to cy until 2027-01-15T08:30:00.000Z
+    cy was offered this lead, worth 3000, as the eligible person furthest behind.
+    - cy (weight 1) was 2000.00 behind
+    - ann (weight 2) was 4000.00 ahead
+    - bob had declined it
+wait 45
+  L2 is no longer on offer to cy, who missed the deadline
+  L2 is offered to ann until 2027-01-15T09:00:00.000Z
+    ann was offered this lead, worth 3000, as the only eligible person.
+    - ann (weight 2) was 4000.00 ahead
+    - bob had declined it
+    - cy had missed its deadline
+accept L2 ann
+
+# Acme is Bob's account, so this takes nobody's turn.
+lead L3 acme north 20000
+  L3 goes to bob, who owns the account
+
+# Cy has no share in what comes in during a vacation.
+away cy
+lead L4 umbrella north 6000
+  L4 is offered to bob until 2027-01-15T09:15:00.000Z
+    bob was offered this lead, worth 6000, as the eligible person furthest behind.
+    - bob (weight 1) was 2000.00 behind
+    - ann (weight 2) was 4000.00 ahead
+    - cy was away
+accept L4 bob
+back cy
+standings north
+  person  weight  fair share      credit      behind    accounts
+  ann          2    11000.00    11000.00        0.00        0.00
+  bob          1     4000.00     6000.00    -2000.00    20000.00
+  cy           1     2000.00        0.00     2000.00        0.00
+
+# The first lead was worthless.
+disqualify L1
+  L1 is disqualified, and ann's credit is reversed
+standings north
+  person  weight  fair share      credit      behind    accounts
+  ann          2     7000.00     3000.00     4000.00        0.00
+  bob          1     2000.00     6000.00    -4000.00    20000.00
+  cy           1        0.00        0.00        0.00        0.00

@@ -1,0 +1,28 @@
+# Ann works full time, and Bob and Cy half time.
+weight north ann 2
+weight north bob 1
+weight north cy 1
+account acme bob
+
+lead L1 globex north 8000
+accept L1 ann
+
+# Bob turns a lead down, and Cy doesn't answer.
+lead L2 initech north 3000
+decline L2 bob
+wait 45
+accept L2 ann
+
+# Acme is Bob's account, so this takes nobody's turn.
+lead L3 acme north 20000
+
+# Cy has no share in what comes in during a vacation.
+away cy
+lead L4 umbrella north 6000
+accept L4 bob
+back cy
+standings north
+
+# The first lead was worthless.
+disqualify L1
+standings north

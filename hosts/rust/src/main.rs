@@ -1,0 +1,117 @@
+//! A small sales service. It reads a day's events from standard input, and prints the messages
+//! that it would send. It keeps the customer records and the clock, and the library does the rest.
+
+use std::collections::HashMap;
+use std::error::Error;
+use std::io::stdin;
+use std::process::ExitCode;
+use std::time::{Duration, SystemTime};
+use stet_dealer::{Dealer, NewLead, Notice, AMOUNT_PER_UNIT};
+
+type Result<T> = std::result::Result<T, Box<dyn Error>>;
+
+const TIME_TO_ANSWER: Duration = Duration::from_secs(30 * 60);
+
+/// The clock is simulated, and starts at 08:00 UTC on 15 January 2027.
+const START: Duration = Duration::from_secs(1_800_000_000);
+
+struct Desk {
+    dealer: Dealer,
+    account_owners: HashMap<String, String>,
+    now: SystemTime,
+}
+
+impl Desk {
+    fn handle(&mut self, event: &[&str]) -> Result<()> {
+        let dealer = &mut self.dealer;
+        match *event {
+            ["weight", territory, person, weight] => {
+                send(dealer.set_weight(territory, person, weight.parse()?)?)
+            }
+            ["away", person] => send(dealer.set_available(person, false)?),
+            ["back", person] => send(dealer.set_available(person, true)?),
+            ["account", account, owner] => {
+                self.account_owners.insert(account.into(), owner.into());
+            }
+            ["lead", id, account, territory, value] => send(dealer.add_lead(&NewLead {
+                id: id.into(),
+                territory: territory.into(),
+                value: value.parse()?,
+                account_owner: self.account_owners.get(account).cloned(),
+            })?),
+            ["accept", lead, person] => dealer.accept(lead, person, self.now)?,
+            ["decline", lead, person] => dealer.decline(lead, person)?,
+            ["assign", lead, owner] => send(dealer.assign(lead, owner)?),
+            ["again", lead] => dealer.offer_again(lead)?,
+            ["disqualify", lead] => send(dealer.disqualify(lead)?),
+            ["wait", minutes] => self.wait(minutes.parse()?)?,
+            ["standings", territory] => self.print_standings(territory)?,
+            _ => return Err("unknown event".into()),
+        }
+        self.deal()
+    }
+
+    fn deal(&mut self) -> Result<()> {
+        send(self.dealer.deal(self.now, TIME_TO_ANSWER.into())?);
+        Ok(())
+    }
+
+    /// Stops at each deadline on the way, where a real service would set a timer.
+    fn wait(&mut self, minutes: u32) -> Result<()> {
+        let end = self.now + Duration::from_secs(60) * minutes;
+        while let Some(deadline) = self.dealer.next_deadline()?.filter(|&at| at <= end) {
+            self.now = deadline;
+            self.deal()?;
+        }
+        self.now = end;
+        Ok(())
+    }
+
+    fn print_standings(&self, territory: &str) -> Result<()> {
+        let units = |amount: i128| amount as f64 / AMOUNT_PER_UNIT as f64;
+        println!("  person  weight  fair share      credit      behind    accounts");
+        for row in self.dealer.standings(territory)? {
+            println!(
+                "  {:<6} {:>7} {:>11.2} {:>11.2} {:>11.2} {:>11.2}",
+                row.person,
+                row.weight,
+                units(row.totals.fair_share),
+                units(row.totals.credit),
+                units(row.behind),
+                units(row.totals.account_credit),
+            );
+        }
+        Ok(())
+    }
+}
+
+fn send(notices: Vec<Notice>) {
+    for notice in notices {
+        println!("  {notice}");
+        if let Notice::Offered { explanation, .. } = &notice {
+            explanation.lines().for_each(|line| println!("    {line}"));
+        }
+    }
+}
+
+fn main() -> Result<ExitCode> {
+    let mut desk = Desk {
+        dealer: Dealer::new()?,
+        account_owners: HashMap::new(),
+        now: SystemTime::UNIX_EPOCH + START,
+    };
+    let mut status = ExitCode::SUCCESS;
+    for line in stdin().lines() {
+        let line = line?;
+        println!("{line}");
+        let event: Vec<&str> = line.split_whitespace().collect();
+        if event.is_empty() || event[0].starts_with('#') {
+            continue;
+        }
+        if let Err(error) = desk.handle(&event) {
+            println!("  refused: {error}");
+            status = ExitCode::FAILURE;
+        }
+    }
+    Ok(status)
+}
