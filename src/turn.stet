@@ -28,11 +28,42 @@ pub data Candidate {
 // Puts the candidates in the order of their turns, and divides a lead's value among them by weight.
 // The order doesn't depend on the value, so a good lead can't be steered to anyone.
 pub fn line_up(take candidates: List<Candidate>, value: Value) -> List<Candidate> {
-  require not candidates.is_empty(), every candidate in candidates { candidate.weight > 0 }
+  proved require not candidates.is_empty(), every candidate in candidates { candidate.weight > 0 }
+
+  // The same people are in line, and nobody is further behind than the first.
+  claim result.size == old candidates.size
+  claim every placed in result {
+    any given in old candidates { is_same(placed, given) }
+  }
+
+  claim every given in old candidates {
+    any placed in result { is_same(placed, given) }
+  }
+
+  claim every placed in result { placed.behind <= result[0].behind }
+
+  claim is_shared_by_weight(result, value) and adds_up(result, value)
 
   candidates.sort_with(goes_before)
   share_out(edit candidates, value)
   candidates
+}
+
+pub spec fn is_same(a: Candidate, b: Candidate) -> Bool {
+  a.person == b.person and a.weight == b.weight and a.behind == b.behind
+}
+
+// The first in line is left out, since `adds_up` settles their share.
+pub spec fn is_shared_by_weight(line: [Candidate], value: Value) -> Bool {
+  total = line.sum(candidate => candidate.weight)
+  total > 0 and every at in 1..line.size {
+    line[at].share == value * 1_000_000 * line[at].weight / total
+  }
+}
+
+pub spec fn adds_up(line: [Candidate], value: Value) -> Bool {
+  line.sum(candidate => candidate.share) == value * 1_000_000
+    and every candidate in line { candidate.share >= 0 }
 }
 
 fn goes_before(a: Candidate, b: Candidate) -> Bool {
@@ -44,12 +75,27 @@ fn goes_before(a: Candidate, b: Candidate) -> Bool {
 // What's left by rounding down goes to the first in line. That's whoever is offered the lead, so no
 // one person collects it turn after turn.
 fn share_out(edit line: List<Candidate>, value: Value) {
+  proved require not line.is_empty(), every candidate in line { candidate.weight > 0 }
+  claim line.size == old line.size
+    and every at in 0..line.size { is_same(line[at], (old line)[at]) }
+  claim is_shared_by_weight(line, value) and adds_up(line, value)
+
   amount = amount_of(value)
   total_weight = line.sum(candidate => i128(candidate.weight))
+  spec given = line
   var left = amount
-  for edit candidate in line[1..] {
-    candidate.share = amount * candidate.weight / total_weight
-    left -= candidate.share
+  for at in 1..line.size {
+    invariant line.size == given.size and every i in 0..line.size { is_same(line[i], given[i]) }
+    invariant every i in 1..at { line[i].share == amount * line[i].weight / total_weight }
+    invariant every i in 1..at { line[i].share >= 0 }
+    invariant left == amount - line[1..at].sum(candidate => candidate.share)
+    invariant left * total_weight
+      >= amount * (total_weight - given[1..at].sum(candidate => candidate.weight))
+    invariant 0 <= left <= amount
+
+    share = amount * line[at].weight / total_weight
+    line[at].share = share
+    left -= share
   }
 
   line[0].share = left
