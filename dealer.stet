@@ -9,7 +9,7 @@ import ./src/ledger { Totals }
 import ./src/notice { Notice, Refusal }
 import ./src/roster { Roster, Weight }
 import ./src/snapshot { BadSnapshot }
-import ./src/turn { Amount, Candidate, Value, line_up }
+import ./src/turn { Amount, Candidate, Value, adds_up, line_up }
 
 must only panic explicitly
 
@@ -135,6 +135,8 @@ fn Dealer.deal_lead(edit self, id: Str, deadline: Moment) -> Notice {
 
 // Returns none if nobody is eligible.
 fn Dealer.offer_for(self, lead: Lead, deadline: Moment) -> Offer? {
+  claim if result is some(offer) { adds_up(offer.line, lead.value) }
+
   var candidates = List<Candidate>(), excluded = Map<Text, Exclusion>()
   for person in @roster.members(lead.territory) {
     if @exclusion(lead, person) is some(exclusion) {

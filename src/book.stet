@@ -15,11 +15,32 @@ pub type Book {
   pub readonly stalled: Set<Text> = Set(),
   pub readonly deadlines: Map<Text, Moment> = Map(),
 }
+  // Each total is the sum of what the leads, as they stand now, add to it.
+  claim every territory: Text, person: Text {
+    totals = @ledger.totals_of(territory, person)
+    totals.fair_share == @leads.values().sum(lead => lead.share_for(territory, person))
+      and totals.credit == @leads.values().sum(lead => lead.credit_for(territory, person))
+      and totals.account_credit
+        == @leads.values().sum(lead => lead.account_credit_for(territory, person))
+  }
+  claim every id, lead in @leads { lead.id == id and lead.is_balanced() }
+  // The indexes are exact.
+  claim every id: Text { @queued.has(id) == (@leads.get(id)?.status is some(:queued)) }
+  claim every id: Text {
+    @stalled.has(id) == (@leads.get(id)?.status is some(:stalled))
+  }
+  claim every id: Text { @deadlines.get(id) == @leads.get(id)?.open_offer()?.deadline }
 
 pub fn Book.new() -> Book { Book {} }
 
 // Adds a lead, or replaces the one that has its id.
 pub fn Book.put(edit self, take lead: Lead) {
+  proved require lead.is_balanced()
+  claim identical(@leads.get(old lead.id), old lead)
+  claim every other: Text {
+    other == old lead.id or identical(@leads.get(other), (old @leads).get(other))
+  }
+
   if @leads.get(lead.id) is some(before) { @ledger.post(before, -1) }
   @ledger.post(lead, 1)
 
@@ -41,6 +62,8 @@ pub fn Book.lead(self, id: Str) -> read Lead {
 }
 
 pub fn Book.set_status(edit self, id: Str, take status: Status) {
+  proved require if @leads.get(id) is some(lead) { Lead { ..lead, status }.is_balanced() }
+
   @put(Lead { ..@lead(id), status })
 }
 

@@ -1,6 +1,6 @@
 // A lead, and where it stands.
 
-import ./turn { Candidate, Value, amount_of }
+import ./turn { Candidate, Value, adds_up, amount_of }
 
 must only panic explicitly
 
@@ -69,12 +69,52 @@ pub fn Lead.holder(self) -> Str? { @owner() else @open_offer()?.person }
 
 // Tests a lead that was read from outside: no share is negative, and they add up to its value.
 pub fn Lead.has_valid_shares(self) -> Bool {
+  claim result == @is_balanced()
+
   offer = @credited_offer() else return true
   var left = amount_of(@value)
-  for candidate in offer.line {
+  for at, candidate in offer.line {
+    invariant left >= 0 and left == @value * 1_000_000 - offer.line[..at].sum(each => each.share)
+    invariant every each in offer.line[..at] { each.share >= 0 }
+
     if not 0 <= candidate.share <= left { return false }
     left -= candidate.share
   }
 
   left == 0
+}
+
+pub spec fn Lead.is_balanced(self) -> Bool {
+  match @status {
+    :offered(offer) | :accepted(offer) => adds_up(offer.line, @value)
+    else => true
+  }
+}
+
+// These three say what a lead adds to a person's totals in a territory.
+pub spec fn Lead.share_for(self, territory: Str, person: Str) -> Int {
+  match @status {
+    :offered(offer) | :accepted(offer) if @territory == territory => share_in(offer.line, person)
+    else => 0
+  }
+}
+
+pub spec fn Lead.credit_for(self, territory: Str, person: Str) -> Int {
+  match @status {
+    :offered(offer) | :accepted(offer) if @territory == territory and offer.person == person => {
+      @value * 1_000_000
+    }
+    else => 0
+  }
+}
+
+pub spec fn Lead.account_credit_for(self, territory: Str, person: Str) -> Int {
+  match @status {
+    :assigned(owner) if @territory == territory and owner == person => @value * 1_000_000
+    else => 0
+  }
+}
+
+pub spec fn share_in(line: [Candidate], person: Str) -> Int {
+  line.sum(candidate => if candidate.person == person { candidate.share } else { 0 })
 }

@@ -1,6 +1,6 @@
 // The fairness record: each person's running totals in each territory.
 
-import ./lead { Lead }
+import ./lead { Lead, share_in }
 import ./turn { Amount, amount_of }
 
 must only panic explicitly
@@ -38,13 +38,32 @@ pub type Sign = Int where it == 1 or it == -1
 // The amounts are read from the lead and never worked out again, so a reversal is exact however
 // the roster has changed.
 pub fn Ledger.post(edit self, lead: Lead, sign: Sign) {
+  claim every territory: Text, person: Text {
+    was = (old self).totals_of(territory, person)
+    now = @totals_of(territory, person)
+    now.fair_share == was.fair_share + sign * lead.share_for(territory, person)
+      and now.credit == was.credit + sign * lead.credit_for(territory, person)
+      and now.account_credit
+        == was.account_credit + sign * lead.account_credit_for(territory, person)
+  }
+
   if lead.status is :assigned(owner) {
     @change(lead.territory, owner, Totals { account_credit: amount_of(lead.value) }, sign)
   }
 
   offer = lead.credited_offer() else return
   @change(lead.territory, offer.person, Totals { credit: amount_of(lead.value) }, sign)
-  for candidate in offer.line {
+  spec credited = self
+  for at, candidate in offer.line {
+    invariant every territory: Text, person: Text {
+      was = credited.totals_of(territory, person)
+      now = @totals_of(territory, person)
+      posted = if territory == lead.territory { share_in(offer.line[..at], person) } else { 0 }
+      now.fair_share == was.fair_share + sign * posted
+        and now.credit == was.credit
+        and now.account_credit == was.account_credit
+    }
+
     @change(lead.territory, candidate.person, Totals { fair_share: candidate.share }, sign)
   }
 }
