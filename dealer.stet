@@ -3,13 +3,14 @@
 // Report what has happened, and then call `deal`, which is the only call that makes offers.
 
 import ./src/book { Book }
+import ./src/dealing
 import ./src/explanation { explain }
-import ./src/lead { Exclusion, Lead, Offer, Status }
+import ./src/lead { Lead, Offer, Status }
 import ./src/ledger { Totals }
 import ./src/notice { Notice, Refusal }
 import ./src/roster { Roster, Weight }
 import ./src/snapshot { BadSnapshot }
-import ./src/turn { Amount, Candidate, Value, adds_up, line_up }
+import ./src/turn { Amount, Value }
 
 must only panic explicitly
 
@@ -37,31 +38,16 @@ export fn Dealer.set_weight(
   weight: Weight,
 ) -> List<Notice> {
   @roster.set_weight(territory, person, weight)
-  @reconsider(person)
+  dealing.wake_stalled(@roster, edit @book, person)
+  dealing.withdraw_offers(@roster, edit @book, person)
 }
 
 // Reports that a person is away, which withdraws their open offers, or that they're back. People
 // are available until they're reported away.
 export fn Dealer.set_available(edit self, person: Str, is_available: Bool) -> List<Notice> {
   @roster.set_available(person, is_available)
-  @reconsider(person)
-}
-
-// Queues the leads that a change in one person's eligibility bears on: those that were stalled and
-// that they can now take, and those on offer to them that they no longer can.
-fn Dealer.reconsider(edit self, person: Str) -> List<Notice> {
-  for id in @book.stalled.keys() {
-    if @is_eligible(@book.lead(id), person) { @book.set_status(id, :queued) }
-  }
-
-  var notices = List<Notice>()
-  for id in @book.oldest_first(@book.on_offer_to(person)) {
-    if @is_eligible(@book.lead(id), person) { continue }
-    @book.set_status(id, :queued)
-    notices.push(:withdrawn(lead: id, person))
-  }
-
-  notices
+  dealing.wake_stalled(@roster, edit @book, person)
+  dealing.withdraw_offers(@roster, edit @book, person)
 }
 
 pub data NewLead {
@@ -103,69 +89,12 @@ export fn Dealer.assign(edit self, lead: Str, owner: Str) -> List<Notice> fails 
 export fn Dealer.deal(edit self, now: Moment, time_to_answer: Duration) -> List<Notice> {
   require time_to_answer > 0s, "an offer needs some time to be answered in"
 
-  var notices = List<Notice>()
-  for id in @book.oldest_first(@book.overdue(now)) { notices.push(@expire(id)) }
-  for id in @book.oldest_first(@book.queued.keys()) {
-    notices.push(@deal_lead(id, now + time_to_answer))
-  }
-
-  notices
+  expired = dealing.expire_overdue(edit @book, now)
+  expired + dealing.deal_queued(@roster, edit @book, now + time_to_answer)
 }
 
 // Returns when `deal` next has an offer to end, or none if no offer is open.
 export fn Dealer.next_deadline(self) -> Moment? { @book.deadlines.values().min() }
-
-fn Dealer.expire(edit self, id: Str) -> Notice {
-  person: Text = @book.lead(id).open_offer()?.person else panic("only an open offer has a deadline")
-  @book.pass_on(id, person, :missed_deadline)
-  :expired(lead: id, person)
-}
-
-fn Dealer.deal_lead(edit self, id: Str, deadline: Moment) -> Notice {
-  offer = @offer_for(@book.lead(id), deadline) else {
-    @book.set_status(id, :stalled)
-    return :stalled(lead: id)
-  }
-
-  explanation = explain(@book.lead(id), offer)
-  notice = Notice.offered(lead: id, person: offer.person, deadline, explanation)
-  @book.set_status(id, :offered(offer))
-  notice
-}
-
-// Returns none if nobody is eligible.
-fn Dealer.offer_for(self, lead: Lead, deadline: Moment) -> Offer? {
-  claim if result is some(offer) { adds_up(offer.line, lead.value) }
-
-  var candidates = List<Candidate>(), excluded = Map<Text, Exclusion>()
-  for person in @roster.members(lead.territory) {
-    if @exclusion(lead, person) is some(exclusion) {
-      excluded[person] = exclusion
-      continue
-    }
-
-    candidates.push(Candidate {
-      person,
-      weight: @roster.weight(lead.territory, person),
-      behind: @book.ledger.totals_of(lead.territory, person).behind(),
-    })
-  }
-
-  if candidates.is_empty() { return none }
-  line = line_up(candidates, lead.value)
-  Offer { person: line[0].person, deadline, line, excluded }
-}
-
-fn Dealer.is_eligible(self, lead: Lead, person: Str) -> Bool { @exclusion(lead, person) is none }
-
-fn Dealer.exclusion(self, lead: Lead, person: Str) -> Exclusion? {
-  if @roster.weight(lead.territory, person) == 0 { return :not_in_territory }
-  if @roster.is_away(person) { return :away }
-  match try lead.passes.get(person) {
-    :declined => :declined
-    :missed_deadline => :missed_deadline
-  }
-}
 
 // Makes a person the owner of a lead that's on offer to them.
 export fn Dealer.accept(edit self, lead: Str, person: Str, now: Moment) fails Refusal {
