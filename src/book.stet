@@ -33,13 +33,30 @@ pub type Book {
 
 pub fn Book.new() -> Book { Book {} }
 
+// This book is `was` with one lead put in it. The totals have lost exactly what the lead that it
+// replaced had added, and gained exactly what it adds.
+pub spec fn Book.is_after_put(self, was: Book, lead: Lead) -> Bool {
+  replaced = was.leads.get(lead.id) else Lead { ..lead, status: :queued }
+  identical(@leads.get(lead.id), lead)
+    and every other: Text {
+      other == lead.id or identical(@leads.get(other), was.leads.get(other))
+    }
+    and every territory: Text, person: Text {
+      before = was.ledger.totals_of(territory, person)
+      after = @ledger.totals_of(territory, person)
+      after.fair_share + replaced.share_for(territory, person)
+          == before.fair_share + lead.share_for(territory, person)
+        and after.credit + replaced.credit_for(territory, person)
+          == before.credit + lead.credit_for(territory, person)
+        and after.account_credit + replaced.account_credit_for(territory, person)
+          == before.account_credit + lead.account_credit_for(territory, person)
+    }
+}
+
 // Adds a lead, or replaces the one that has its id.
 pub fn Book.put(edit self, take lead: Lead) {
   proved require lead.is_balanced()
-  claim identical(@leads.get(old lead.id), old lead)
-  claim every other: Text {
-    other == old lead.id or identical(@leads.get(other), (old @leads).get(other))
-  }
+  claim @is_after_put(old self, old lead)
 
   if @leads.get(lead.id) is some(before) { @ledger.post(before, -1) }
   @ledger.post(lead, 1)
@@ -63,6 +80,7 @@ pub fn Book.lead(self, id: Str) -> read Lead {
 
 pub fn Book.set_status(edit self, id: Str, take status: Status) {
   proved require if @leads.get(id) is some(lead) { Lead { ..lead, status }.is_balanced() }
+  claim (old @leads).get(id) is some(lead) and @is_after_put(old self, Lead { ..lead, status })
 
   @put(Lead { ..@lead(id), status })
 }
@@ -89,6 +107,9 @@ pub fn Book.on_offer_to(self, person: Str) -> List<Text> {
 }
 
 pub fn Book.oldest_first(self, take ids: List<Text>) -> List<Text> {
+  claim every id: Text { result.has(id) == (old ids).has(id) }
+  claim result.all_distinct(id => id) == (old ids).all_distinct(id => id)
+
   ids.sort_by(id => @leads.position(id) else panic("an index only has the ids of leads"))
   ids
 }

@@ -2,23 +2,62 @@
 
 import ./book { Book }
 import ./explanation { explain }
-import ./lead { Exclusion, Lead, Offer }
+import ./lead { Exclusion, Lead, Offer, share_in }
 import ./ledger { Ledger }
 import ./notice { Notice }
 import ./roster { Roster }
-import ./turn { Candidate, adds_up, line_up }
+import ./rules {
+  behind, is_among_eligible, is_dealt, is_furthest_behind, leaves_absent_alone, may_take,
+  nobody_may_take,
+}
+import ./turn { Candidate, adds_up, is_shared_by_weight, line_up }
 
 must only panic explicitly
 
 pub fn deal_queued(roster: Roster, edit book: Book, deadline: Moment) -> List<Notice> {
+  claim every id: Text {
+    if (old book).queued.has(id) {
+      book.leads.get(id) is some(dealt) and is_dealt(roster, (old book).leads[id], dealt, deadline)
+    } else {
+      identical(book.leads.get(id), (old book).leads.get(id))
+    }
+  }
+
+  claim leaves_absent_alone(roster, old book.ledger, book.ledger)
+
   var notices = List<Notice>()
   ids = book.oldest_first(book.queued.keys())
-  for id in ids { notices.push(deal_lead(roster, edit book, id, deadline)) }
+  for at, id in ids {
+    invariant leaves_absent_alone(roster, old book.ledger, book.ledger)
+    invariant every other: Text {
+      if ids[..at].has(other) {
+        book.leads.get(other) is some(dealt)
+          and is_dealt(roster, (old book).leads[other], dealt, deadline)
+      } else {
+        identical(book.leads.get(other), (old book).leads.get(other))
+      }
+    }
+
+    notices.push(deal_lead(roster, edit book, id, deadline))
+  }
 
   notices
 }
 
 fn deal_lead(roster: Roster, edit book: Book, id: Str, deadline: Moment) -> Notice {
+  spec queued = old book.leads[id]
+  proved require book.queued.has(id)
+  claim book.leads.get(id) is some(dealt) and is_dealt(roster, queued, dealt, deadline)
+  claim book.is_after_put(old book, book.leads[id])
+  claim if book.leads[id].status is :offered(offer) {
+    is_furthest_behind(roster, old book.ledger, queued, offer.person)
+      and is_shared_by_weight(offer.line, queued.value)
+      and result is :offered(lead, person, until, _)
+      and (lead, person, until) == (id, offer.person, deadline)
+  }
+
+  claim leaves_absent_alone(roster, old book.ledger, book.ledger)
+
   offer = offer_for(roster, book.ledger, book.lead(id), deadline) else {
     book.set_status(id, :stalled)
     return :stalled(lead: id)
@@ -26,17 +65,40 @@ fn deal_lead(roster: Roster, edit book: Book, id: Str, deadline: Moment) -> Noti
 
   explanation = explain(book.lead(id), offer)
   notice = Notice.offered(lead: id, person: offer.person, deadline, explanation)
+  prove every person: Text {
+    if roster.is_away(person) { share_in(offer.line, person) == 0 }
+  }
+
   book.set_status(id, :offered(offer))
   notice
 }
 
 // Returns none if nobody is eligible.
 fn offer_for(roster: Roster, ledger: Ledger, lead: Lead, deadline: Moment) -> Offer? {
-  claim if result is some(offer) { adds_up(offer.line, lead.value) }
+  claim (result is none) == nobody_may_take(roster, lead)
+  claim if result is some(offer) {
+    offer.deadline == deadline
+      and is_furthest_behind(roster, ledger, lead, offer.person)
+      and is_among_eligible(roster, lead, offer)
+      and is_shared_by_weight(offer.line, lead.value)
+      and adds_up(offer.line, lead.value)
+  }
 
   var candidates = List<Candidate>(), excluded = Map<Text, Exclusion>()
   members = roster.members(lead.territory)
-  for person in members {
+  for at, person in members {
+    invariant every candidate in candidates {
+      may_take(roster, lead, candidate.person)
+        and candidate.weight == roster.weight(lead.territory, candidate.person)
+        and candidate.behind == behind(ledger, lead.territory, candidate.person)
+    }
+
+    invariant every done in members[..at] {
+      if may_take(roster, lead, done) {
+        any candidate in candidates { candidate.person == done }
+      }
+    }
+
     if exclusion(roster, lead, person) is some(reason) {
       excluded[person] = reason
       continue
@@ -56,6 +118,8 @@ fn offer_for(roster: Roster, ledger: Ledger, lead: Lead, deadline: Moment) -> Of
 
 // Returns none if the person is eligible.
 fn exclusion(roster: Roster, lead: Lead, person: Str) -> Exclusion? {
+  claim (result is none) == may_take(roster, lead, person)
+
   if roster.weight(lead.territory, person) == 0 { return :not_in_territory }
   if roster.is_away(person) { return :away }
   match try lead.passes.get(person) {

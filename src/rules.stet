@@ -1,0 +1,60 @@
+// The terms that the dealer's claims are stated in. None of this runs, and it's kept apart from the
+// code that it judges, so that one slip can't change both.
+
+import ./lead { Lead, Offer }
+import ./ledger { Ledger }
+import ./roster { Roster }
+
+pub spec fn may_take(roster: Roster, lead: Lead, person: Str) -> Bool {
+  roster.weight(lead.territory, person) > 0
+    and not roster.is_away(person)
+    and not lead.passes.has(person)
+}
+
+pub spec fn nobody_may_take(roster: Roster, lead: Lead) -> Bool {
+  every person: Text { not may_take(roster, lead, person) }
+}
+
+pub spec fn behind(ledger: Ledger, territory: Str, person: Str) -> Int {
+  totals = ledger.totals_of(territory, person)
+  totals.fair_share - totals.credit
+}
+
+pub spec fn is_furthest_behind(roster: Roster, ledger: Ledger, lead: Lead, person: Str) -> Bool {
+  every other: Text {
+    if may_take(roster, lead, other) {
+      behind(ledger, lead.territory, other) <= behind(ledger, lead.territory, person)
+    }
+  }
+}
+
+// The offer is to someone eligible, and the people who share in it are just those who are eligible.
+pub spec fn is_among_eligible(roster: Roster, lead: Lead, offer: Offer) -> Bool {
+  may_take(roster, lead, offer.person)
+    and every candidate in offer.line {
+      may_take(roster, lead, candidate.person)
+        and candidate.weight == roster.weight(lead.territory, candidate.person)
+    }
+    and every person: Text {
+      if may_take(roster, lead, person) {
+        any candidate in offer.line { candidate.person == person }
+      }
+    }
+}
+
+// A queued lead has been offered to someone eligible, or has stalled because nobody is.
+pub spec fn is_dealt(roster: Roster, queued: Lead, dealt: Lead, deadline: Moment) -> Bool {
+  identical(dealt, Lead { ..queued, status: dealt.status }) and match dealt.status {
+    :offered(offer) => is_among_eligible(roster, queued, offer) and offer.deadline == deadline
+    :stalled => nobody_may_take(roster, queued)
+    else => false
+  }
+}
+
+pub spec fn leaves_absent_alone(roster: Roster, before: Ledger, after: Ledger) -> Bool {
+  every territory: Text, person: Text {
+    if roster.is_away(person) {
+      after.totals_of(territory, person) == before.totals_of(territory, person)
+    }
+  }
+}
