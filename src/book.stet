@@ -87,6 +87,10 @@ pub fn Book.set_status(edit self, id: Str, take status: Status) {
 
 // Queues a lead again, for anyone but the person who has let it go.
 pub fn Book.pass_on(edit self, id: Str, person: Str, pass: Pass) {
+  claim (old @leads).get(id) is some(lead)
+    and @leads[id].passes.has(person)
+    and @is_after_put(old self, Lead { ..lead, status: :queued, passes: @leads[id].passes })
+
   var lead = Lead { ..@lead(id), status: :queued }
   lead.passes[person] = pass
   @put(lead)
@@ -94,6 +98,12 @@ pub fn Book.pass_on(edit self, id: Str, person: Str, pass: Pass) {
 
 // Returns the ids of the open offers that can no longer be accepted.
 pub fn Book.overdue(self, now: Moment) -> List<Text> {
+  claim every id: Text {
+    result.has(id) == (@deadlines.get(id) is some(at) and at <= now)
+  }
+
+  claim result.all_distinct(id => id)
+
   var ids = List<Text>()
   for id, deadline in @deadlines {
     if deadline <= now { ids.push(id) }
@@ -103,6 +113,12 @@ pub fn Book.overdue(self, now: Moment) -> List<Text> {
 }
 
 pub fn Book.on_offer_to(self, person: Str) -> List<Text> {
+  claim every id: Text {
+    result.has(id) == (@leads.get(id)?.open_offer()?.person == person)
+  }
+
+  claim result.all_distinct(id => id)
+
   @deadlines.keys().filter(id => @lead(id).open_offer()?.person == person)
 }
 

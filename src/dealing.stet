@@ -7,8 +7,8 @@ import ./ledger { Ledger }
 import ./notice { Notice }
 import ./roster { Roster }
 import ./rules {
-  behind, is_among_eligible, is_dealt, is_furthest_behind, leaves_absent_alone, may_take,
-  nobody_may_take,
+  adds_no_share, is_on_offer_to, is_overdue, is_passed_on, is_requeued, behind, is_among_eligible,
+  is_dealt, is_furthest_behind, leaves_absent_alone, may_take, nobody_may_take,
 }
 import ./turn { Candidate, adds_up, is_shared_by_weight, line_up }
 
@@ -129,10 +129,31 @@ fn exclusion(roster: Roster, lead: Lead, person: Str) -> Exclusion? {
 }
 
 pub fn expire_overdue(edit book: Book, now: Moment) -> List<Notice> {
+  claim every id: Text {
+    if (old book).leads.get(id) is some(was) and is_overdue(was, now) {
+      book.leads.get(id) is some(lead) and is_passed_on(was, lead)
+    } else {
+      identical(book.leads.get(id), (old book).leads.get(id))
+    }
+  }
+
+  claim adds_no_share(old book, book)
+
   var notices = List<Notice>()
   ids = book.oldest_first(book.overdue(now))
-  for id in ids {
+  for at, id in ids {
+    invariant adds_no_share(old book, book)
+    invariant every other: Text {
+      if ids[..at].has(other) {
+        book.leads.get(other) is some(lead) and is_passed_on((old book).leads[other], lead)
+      } else {
+        identical(book.leads.get(other), (old book).leads.get(other))
+      }
+    }
+
     person: Text = book.lead(id).open_offer()?.person else panic("only an offer has a deadline")
+    spec ended = book.leads[id]
+    prove every territory: Text, other: Text { ended.share_for(territory, other) >= 0 }
     book.pass_on(id, person, :missed_deadline)
     notices.push(:expired(lead: id, person))
   }
@@ -142,17 +163,47 @@ pub fn expire_overdue(edit book: Book, now: Moment) -> List<Notice> {
 
 // Queues the stalled leads that a person can now take.
 pub fn wake_stalled(roster: Roster, edit book: Book, person: Str) {
+  claim every id: Text {
+    was = (old book).leads.get(id)
+    wakes = was is some(lead) and lead.status is :stalled and may_take(roster, lead, person)
+    is_requeued(was, book.leads.get(id), wakes)
+  }
+
+  claim adds_no_share(old book, book)
+
   ids = book.stalled.keys()
-  for id in ids {
+  for at, id in ids {
+    invariant adds_no_share(old book, book)
+    invariant every other: Text {
+      was = (old book).leads.get(other)
+      wakes = ids[..at].has(other) and was is some(lead) and may_take(roster, lead, person)
+      is_requeued(was, book.leads.get(other), wakes)
+    }
+
     if exclusion(roster, book.lead(id), person) is none { book.set_status(id, :queued) }
   }
 }
 
 // Queues the leads on offer to a person that they can no longer take.
 pub fn withdraw_offers(roster: Roster, edit book: Book, person: Str) -> List<Notice> {
+  claim every id: Text {
+    was = (old book).leads.get(id)
+    ends = was is some(lead) and is_on_offer_to(lead, person) and not may_take(roster, lead, person)
+    is_requeued(was, book.leads.get(id), ends)
+  }
+
+  claim adds_no_share(old book, book)
+
   var notices = List<Notice>()
   ids = book.oldest_first(book.on_offer_to(person))
-  for id in ids {
+  for at, id in ids {
+    invariant adds_no_share(old book, book)
+    invariant every other: Text {
+      was = (old book).leads.get(other)
+      ends = ids[..at].has(other) and was is some(lead) and not may_take(roster, lead, person)
+      is_requeued(was, book.leads.get(other), ends)
+    }
+
     if exclusion(roster, book.lead(id), person) is none { continue }
     book.set_status(id, :queued)
     notices.push(:withdrawn(lead: id, person))

@@ -1,6 +1,7 @@
 // The terms that the dealer's claims are stated in. None of this runs, and it's kept apart from the
 // code that it judges, so that one slip can't change both.
 
+import ./book { Book }
 import ./lead { Lead, Offer }
 import ./ledger { Ledger }
 import ./roster { Roster }
@@ -56,5 +57,36 @@ pub spec fn leaves_absent_alone(roster: Roster, before: Ledger, after: Ledger) -
     if roster.is_away(person) {
       after.totals_of(territory, person) == before.totals_of(territory, person)
     }
+  }
+}
+
+pub spec fn is_overdue(lead: Lead, now: Moment) -> Bool {
+  lead.status is :offered(offer) and offer.deadline <= now
+}
+
+pub spec fn is_on_offer_to(lead: Lead, person: Str) -> Bool {
+  lead.status is :offered(offer) and offer.person == person
+}
+
+// An offer has ended in a pass: the lead is queued, and its holder can't be offered it again.
+pub spec fn is_passed_on(before: Lead, after: Lead) -> Bool {
+  before.status is :offered(offer)
+    and after.passes.has(offer.person)
+    and identical(after, Lead { ..before, status: :queued, passes: after.passes })
+}
+
+// The lead is back in the queue if it should be, and otherwise untouched.
+pub spec fn is_requeued(before: Lead?, after: Lead?, should_be: Bool) -> Bool {
+  if should_be {
+    before is some(lead) and identical(after, Lead { ..lead, status: :queued })
+  } else {
+    identical(after, before)
+  }
+}
+
+pub spec fn adds_no_share(before: Book, after: Book) -> Bool {
+  every territory: Text, person: Text {
+    after.ledger.totals_of(territory, person).fair_share
+      <= before.ledger.totals_of(territory, person).fair_share
   }
 }
