@@ -9,6 +9,7 @@ import ./src/lead { Lead, Offer, Status }
 import ./src/ledger { Totals }
 import ./src/notice { Notice, Refusal }
 import ./src/roster { Roster, Weight }
+import ./src/rules
 import ./src/snapshot { BadSnapshot }
 import ./src/turn { Amount, Value }
 
@@ -16,8 +17,40 @@ must only panic explicitly
 
 // A sales team's roster, its leads and its fairness record.
 pub type Dealer { roster: Roster, book: Book }
+  // An owned lead never changes hands, and a disqualified one never comes back.
+  claim every pub method except [disqualify] { rules.keeps_settled_leads(old @book, @book) }
+  // No lead is dropped, moved or given another value.
+  claim every pub method {
+    every id, was in (old @book).leads {
+      @book.leads.get(id) is some(lead)
+        and (lead.territory, lead.value) == (was.territory, was.value)
+    }
+  }
+  // Only a deal makes an offer.
+  claim every pub method except [deal] {
+    every id, lead in @book.leads {
+      if lead.status is :offered(_) { identical((old @book).leads.get(id), lead) }
+    }
+  }
+  // Time away builds up no claim.
+  claim every pub method {
+    every territory: Text, person: Text {
+      if @roster.is_away(person) {
+        @book.ledger.totals_of(territory, person).fair_share
+          <= (old @book.ledger).totals_of(territory, person).fair_share
+      }
+    }
+  }
+  // No lead is left with someone who can't take it, or stalled while someone can.
+  claim every pub method {
+    if rules.is_current(old @roster, old @book) { rules.is_current(@roster, @book) }
+  }
 
-export fn Dealer.new() -> Dealer { Dealer { roster: Roster.new(), book: Book.new() } }
+export fn Dealer.new() -> Dealer {
+  claim result.book.leads.is_empty()
+
+  Dealer { roster: Roster.new(), book: Book.new() }
+}
 
 // Returns all that the dealer knows, for the service to store.
 export fn Dealer.save(self) -> List<u8> { snapshot.write(@roster, @book) }
@@ -37,6 +70,8 @@ export fn Dealer.set_weight(
   person: Str,
   weight: Weight,
 ) -> List<Notice> {
+  claim @roster.weight(territory, person) == weight
+
   @roster.set_weight(territory, person, weight)
   dealing.wake_stalled(@roster, edit @book, person)
   dealing.withdraw_offers(@roster, edit @book, person)
@@ -45,6 +80,8 @@ export fn Dealer.set_weight(
 // Reports that a person is away, which withdraws their open offers, or that they're back. People
 // are available until they're reported away.
 export fn Dealer.set_available(edit self, person: Str, is_available: Bool) -> List<Notice> {
+  claim @roster.is_away(person) == not is_available
+
   @roster.set_available(person, is_available)
   dealing.wake_stalled(@roster, edit @book, person)
   dealing.withdraw_offers(@roster, edit @book, person)
@@ -60,6 +97,19 @@ pub data NewLead {
 
 // Reports a new lead. It goes straight to its account's owner, or else is queued for the next deal.
 export fn Dealer.add_lead(edit self, new: NewLead) -> List<Notice> fails Refusal {
+  claim fails == (old @book).leads.has(new.id)
+  claim if fails { identical(self, old self) }
+  claim if succeeds {
+    @book.leads.get(new.id) is some(added)
+      and (added.territory, added.value) == (new.territory, new.value)
+      and added.passes.is_empty()
+      and if new.account_owner is some(owner) {
+        added.status == :assigned(owner)
+      } else {
+        added.status is :queued
+      }
+  }
+
   if @book.leads.has(new.id) { fail :duplicate_lead }
   @book.put(Lead { id: new.id, territory: new.territory, value: new.value, status: :queued })
   owner = new.account_owner else return []
@@ -69,6 +119,9 @@ export fn Dealer.add_lead(edit self, new: NewLead) -> List<Notice> fails Refusal
 // Gives a lead that has no owner yet to the owner of its account, for when the service learns of
 // one after reporting the lead. An offer to anyone else is withdrawn.
 export fn Dealer.assign(edit self, lead: Str, owner: Str) -> List<Notice> fails Refusal {
+  claim succeeds == ((old @book).leads.get(lead) is some(was) and not rules.is_settled(was))
+  claim if fails { identical(self, old self) } else { @book.leads.get(lead)?.owner() == owner }
+
   found = @unowned_lead(lead)
   var notices = List<Notice>(), status = Status.assigned(owner)
   if found.open_offer() is some(offer) {
@@ -89,6 +142,20 @@ export fn Dealer.assign(edit self, lead: Str, owner: Str) -> List<Notice> fails 
 export fn Dealer.deal(edit self, now: Moment, time_to_answer: Duration) -> List<Notice> {
   require time_to_answer > 0s, "an offer needs some time to be answered in"
 
+  // The leads that are queued or overdue are all dealt, and no other is touched.
+  claim every id, was in (old @book).leads {
+    @book.leads.get(id) is some(lead)
+      and if was.status is :queued {
+        rules.is_dealt(@roster, was, lead, now + time_to_answer)
+      } else if rules.is_overdue(was, now) {
+        queued = Lead { ..lead, status: :queued }
+        rules.is_passed_on(was, queued)
+          and rules.is_dealt(@roster, queued, lead, now + time_to_answer)
+      } else {
+        identical(lead, was)
+      }
+  }
+
   expired = dealing.expire_overdue(edit @book, now)
   expired + dealing.deal_queued(@roster, edit @book, now + time_to_answer)
 }
@@ -98,6 +165,16 @@ export fn Dealer.next_deadline(self) -> Moment? { @book.deadlines.values().min()
 
 // Makes a person the owner of a lead that's on offer to them.
 export fn Dealer.accept(edit self, lead: Str, person: Str, now: Moment) fails Refusal {
+  spec was = (old @book).leads.get(lead)
+  claim succeeds
+    == (was is some(found)
+      and rules.is_on_offer_to(found, person)
+      and not rules.is_overdue(found, now))
+  claim if fails { identical(self, old self) }
+  claim if succeeds and was is some(found) and found.status is :offered(open) {
+    @book.is_after_put(old @book, Lead { ..found, status: :accepted(open) })
+  }
+
   offer = @offer_to(lead, person)
   if now >= offer.deadline { fail :too_late(offer.deadline) }
   @book.set_status(lead, :accepted(offer))
@@ -105,12 +182,27 @@ export fn Dealer.accept(edit self, lead: Str, person: Str, now: Moment) fails Re
 
 // Ends a person's offer and reverses its credit. The next deal offers the lead to someone else.
 export fn Dealer.decline(edit self, lead: Str, person: Str) fails Refusal {
+  spec was = (old @book).leads.get(lead)
+  claim succeeds == (was is some(found) and rules.is_on_offer_to(found, person))
+  claim if fails { identical(self, old self) }
+  claim if succeeds and was is some(found) {
+    rules.is_passed_on(found, @book.leads[lead])
+      and @book.is_after_put(old @book, @book.leads[lead])
+  }
+
   _ = @offer_to(lead, person)
   @book.pass_on(lead, person, :declined)
 }
 
 // Gives a stalled lead another round, by forgetting who has let it go.
 export fn Dealer.offer_again(edit self, lead: Str) fails Refusal {
+  claim succeeds == (old @book).stalled.has(lead)
+  claim if fails {
+    identical(self, old self)
+  } else {
+    @book.queued.has(lead) and @book.leads[lead].passes.is_empty()
+  }
+
   found = @live_lead(lead)
   if found.status is not :stalled { fail :not_stalled }
   @book.put(Lead { ..found, status: :queued, passes: Map() })
@@ -119,6 +211,13 @@ export fn Dealer.offer_again(edit self, lead: Str) fails Refusal {
 // Closes a lead that has proved worthless, whatever its status. Its credit and its shares are
 // reversed as they were given, even if weights have changed or people have left since.
 export fn Dealer.disqualify(edit self, lead: Str) -> List<Notice> fails Refusal {
+  spec was = (old @book).leads.get(lead)
+  claim succeeds == (was is some(found) and found.status is not :disqualified)
+  claim if fails { identical(self, old self) }
+  claim if succeeds and was is some(found) {
+    @book.is_after_put(old @book, Lead { ..found, status: :disqualified })
+  }
+
   holder: Text? = @live_lead(lead).holder()
   @book.set_status(lead, :disqualified)
   if holder is some(person) { [:disqualified(lead, person)] } else { [] }
@@ -165,6 +264,11 @@ pub data Standing {
 // Returns a territory's fairness record, in order of name. It has everyone with a weight there, and
 // anyone else who has a share or a credit there.
 export fn Dealer.standings(self, territory: Str) -> List<Standing> {
+  claim every row in result {
+    row.totals == @book.ledger.totals_of(territory, row.person)
+      and row.behind == rules.behind(@book.ledger, territory, row.person)
+  }
+
   people = Set.of(@roster.members(territory) + @book.ledger.people(territory))
   people.keys().sorted().map(person => {
     totals = @book.ledger.totals_of(territory, person)

@@ -93,6 +93,8 @@ fn offer_for(roster: Roster, ledger: Ledger, lead: Lead, deadline: Moment) -> Of
         and candidate.behind == behind(ledger, lead.territory, candidate.person)
     }
 
+    invariant candidates.all_distinct(candidate => candidate.person)
+    invariant every candidate in candidates { members[..at].has(candidate.person) }
     invariant every done in members[..at] {
       if may_take(roster, lead, done) {
         any candidate in candidates { candidate.person == done }

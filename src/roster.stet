@@ -30,6 +30,8 @@ pub fn Roster.members(self, territory: Str) -> List<Text> {
     if @weight(territory, person) > 0 { result.has(person) }
   }
 
+  claim result.all_distinct(person => person)
+
   team = @weights.get(territory) else return []
   team.keys().sorted()
 }

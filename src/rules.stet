@@ -32,6 +32,8 @@ pub spec fn is_furthest_behind(roster: Roster, ledger: Ledger, lead: Lead, perso
 // The offer is to someone eligible, and the people who share in it are just those who are eligible.
 pub spec fn is_among_eligible(roster: Roster, lead: Lead, offer: Offer) -> Bool {
   may_take(roster, lead, offer.person)
+    and offer.line.first()?.person == offer.person
+    and offer.line.all_distinct(candidate => candidate.person)
     and every candidate in offer.line {
       may_take(roster, lead, candidate.person)
         and candidate.weight == roster.weight(lead.territory, candidate.person)
@@ -88,5 +90,26 @@ pub spec fn adds_no_share(before: Book, after: Book) -> Bool {
   every territory: Text, person: Text {
     after.ledger.totals_of(territory, person).fair_share
       <= before.ledger.totals_of(territory, person).fair_share
+  }
+}
+
+// Every open offer is held by someone eligible, and no lead is stalled that someone could take.
+pub spec fn is_current(roster: Roster, book: Book) -> Bool {
+  every _, lead in book.leads {
+    match lead.status {
+      :offered(offer) => may_take(roster, lead, offer.person)
+      :stalled => nobody_may_take(roster, lead)
+      else => true
+    }
+  }
+}
+
+pub spec fn is_settled(lead: Lead) -> Bool {
+  lead.status is :accepted(_) | :assigned(_) | :disqualified
+}
+
+pub spec fn keeps_settled_leads(before: Book, after: Book) -> Bool {
+  every id, lead in before.leads {
+    if is_settled(lead) { identical(after.leads.get(id), lead) }
   }
 }

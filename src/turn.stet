@@ -40,6 +40,10 @@ pub fn line_up(take candidates: List<Candidate>, value: Value) -> List<Candidate
     any placed in result { is_same(placed, given) }
   }
 
+  claim if (old candidates).all_distinct(each => each.person) {
+    result.all_distinct(each => each.person)
+  }
+
   claim every placed in result { placed.behind <= result[0].behind }
 
   claim is_shared_by_weight(result, value) and adds_up(result, value)
