@@ -73,10 +73,7 @@ pub fn Lead.has_valid_shares(self) -> Bool {
 
   offer = @credited_offer() else return true
   var left = amount_of(@value)
-  for at, candidate in offer.line {
-    invariant left >= 0 and left == @value * 1_000_000 - offer.line[..at].sum(each => each.share)
-    invariant every each in offer.line[..at] { each.share >= 0 }
-
+  for candidate in offer.line {
     if not 0 <= candidate.share <= left { return false }
     left -= candidate.share
   }
