@@ -110,6 +110,8 @@ export fn Dealer.add_lead(edit self, new: NewLead) -> List<Notice> fails Refusal
       }
   }
 
+  claim if succeeds { @book.is_after_put(old @book, @book.leads[new.id]) }
+
   if @book.leads.has(new.id) { fail :duplicate_lead }
   @book.put(Lead { id: new.id, territory: new.territory, value: new.value, status: :queued })
   owner = new.account_owner else return []
@@ -121,6 +123,7 @@ export fn Dealer.add_lead(edit self, new: NewLead) -> List<Notice> fails Refusal
 export fn Dealer.assign(edit self, lead: Str, owner: Str) -> List<Notice> fails Refusal {
   claim succeeds == ((old @book).leads.get(lead) is some(was) and not rules.is_settled(was))
   claim if fails { identical(self, old self) } else { @book.leads.get(lead)?.owner() == owner }
+  claim if succeeds { @book.is_after_put(old @book, @book.leads[lead]) }
 
   found = @unowned_lead(lead)
   var notices = List<Notice>(), status = Status.assigned(owner)

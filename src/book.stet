@@ -79,7 +79,7 @@ pub fn Book.lead(self, id: Str) -> read Lead {
 }
 
 pub fn Book.set_status(edit self, id: Str, take status: Status) {
-  proved require if @leads.get(id) is some(lead) { Lead { ..lead, status }.is_balanced() }
+  proved require @leads.get(id) is some(lead) and Lead { ..lead, status }.is_balanced()
   claim (old @leads).get(id) is some(lead) and @is_after_put(old self, Lead { ..lead, status })
 
   @put(Lead { ..@lead(id), status })
