@@ -26,3 +26,21 @@ SPEC.md is silent on these. Each has the answer that the library gives today.
    ends without being accepted.
 6. The books balance: what people were credited with is what people were due.
 7. No lead is forgotten: if someone could take it, the next deal offers it.
+
+## Other rules
+- Who is furthest behind is measured before the lead is shared, so its value can't steer it. A tie
+  goes to the larger weight, and then to the name that sorts first.
+- Shares are rounded down to a millionth, and what's left goes to the person with the offer.
+- A lead worth 0 is dealt like any other, and moves nobody's turn.
+- A newcomer starts level. Someone who leaves a territory keeps their record, in case they return.
+- A new weight only applies to later offers.
+- Going away or leaving the territory withdraws a person's open offers. That isn't a pass, so they
+  can be offered the same lead again.
+- A reversal reaches people who are away or have left, since it corrects an earlier turn.
+- An offer can't be accepted at its deadline. It can be declined until a deal has ended it.
+- A lead that nobody is eligible for stalls, with one notice. It's queued again when someone becomes
+  eligible, or by `offer_again`. A territory that nobody works in is treated the same way.
+- Assigning a lead to the person who has its offer counts as accepting, even past the deadline, so
+  it stays on their turn.
+- A repeated report of a lead, an acceptance or a disqualification is refused.
+- Names are compared exactly, and needn't be registered. An account's owner needn't have a weight.

@@ -1,2 +1,107 @@
 # Sales Lead Dealer
-A library, for a Rust sales service, that offers incoming leads by territory and weighted turn.
+A library, for a Rust sales service, that offers incoming leads by territory and weighted turn. It
+keeps a fairness record that survives vacations, declined offers and leads that prove worthless.
+The service keeps the customer records, the messages and the clock.
+
+## How a lead is dealt
+A lead from an owned account goes straight to its owner. Any other is offered to the **eligible**
+person who is furthest **behind**, with a deadline and an explanation.
+
+- Someone is eligible if they have a weight in the lead's territory, aren't away, and haven't
+  declined this lead or missed its deadline.
+- An offer adds the lead's value to its holder's **credit**, and divides the same value by weight
+  among the **fair shares** of everyone eligible. Behind is fair share less credit.
+- If the offer isn't accepted, or the lead is disqualified later, those same amounts are taken back.
+
+NOTES.md has the smaller rules, and the choices that the owner may want to change.
+
+## Try it
+Build the crate, and run the small caller in hosts/rust/ on a sample day. It prints
+[hosts/rust/day.out](hosts/rust/day.out).
+
+```sh
+stet release dealer.stet --lib rust -o dist/rust
+cargo run --quiet --manifest-path hosts/rust/Cargo.toml < hosts/rust/day.txt
+```
+
+## Use it
+Add `stet_dealer = { path = "dist/rust" }` to your dependencies.
+
+```rust
+use std::time::{Duration, SystemTime};
+use stet_dealer::{Dealer, NewLead, Notice};
+
+fn main() -> Result<(), Box<dyn std::error::Error>> {
+    let mut dealer = Dealer::new()?;
+    dealer.set_weight("north", "ann", 2)?;
+    dealer.set_weight("north", "bob", 1)?;
+    dealer.add_lead(&NewLead {
+        id: "L1".into(),
+        territory: "north".into(),
+        value: 9000,
+        account_owner: None,
+    })?;
+
+    for notice in dealer.deal(SystemTime::now(), Duration::from_secs(1800).into())? {
+        println!("{notice}");
+        if let Notice::Offered { lead, person, explanation, .. } = notice {
+            println!("{explanation}");
+            dealer.accept(&lead, &person, SystemTime::now())?;
+        }
+    }
+    Ok(())
+}
+```
+
+| To | Call |
+|-|-|
+| Report on staff | `set_weight`, `set_available` |
+| Report on a lead | `add_lead`, `accept`, `decline`, `disqualify` |
+| Give a waiting or offered lead to its account's owner | `assign` |
+| Start again on a lead that everyone let go | `offer_again` |
+| End overdue offers and make new ones | `deal`, `next_deadline` |
+| Answer a complaint | `standings`, `explanation`, `lead` |
+| Survive a restart | `save`, `restore` |
+
+- **Only `deal` makes offers.** Call it after each report or batch of reports, and at
+  `next_deadline`. Report a whole shift's return before you deal, or the first person back is
+  offered everything that has piled up.
+- **Send on the notices** that a call returns, but store what `save` returns first, so that a crash
+  can't forget an offer that someone has seen. Where that's too slow, log each call with its time,
+  and save now and then. The same calls always give the same results.
+- **A value** is a whole number, in any one unit. Shares and totals are in millionths of that unit.
+- **Threads** can share a dealer in a `Mutex`.
+
+The dealer keeps every lead in memory, so that any can be explained or reversed. With 100,000 leads
+in a territory of 20 people, a lead takes about 12 µs to report, deal and accept. A snapshot is then
+39 MB and takes half a second, and saving and restoring it peaks at 500 MB of memory.
+
+## What's proved
+These hold for every call that returns.
+
+- A lead has at most one owner or open offer. An offer can be accepted just by its holder, before
+  its deadline. An owned lead never changes hands, and a disqualified one never comes back.
+- A lead that's reported with an account owner goes to that person, and moves nobody's turn.
+- A deal ends every overdue offer, and offers every queued lead unless nobody is eligible. No call
+  drops a lead, leaves one stalled that someone could take, or leaves an offer with someone who is
+  no longer eligible. (After a restore, those last two rely on the snapshot being unaltered.)
+- Each offer goes to an eligible person, and nobody eligible was further behind just before it.
+- The people who share in an offer are exactly those who are eligible. Their shares follow their
+  weights, and add up to the lead's value.
+- While someone is away their fair share never grows, and new offers don't change their totals.
+- The totals in the standings are the sums of what each lead adds as it now stands. A decline or a
+  disqualification takes back exactly what that lead had added, and can't do so twice.
+- A refused call changes nothing.
+
+## What's only tested
+- How ties are broken, that older leads are dealt first, which people the standings list,
+  `next_deadline`, the notices, and that a restored dealer carries on the same. These are compared
+  with a slow model, in tests/model.tests.
+- The wording of explanations, that turns follow the weights over a long run, and the Rust caller.
+
+## What's checked at run time
+- A negative value, or a time to answer that isn't positive, is rejected.
+- `restore` refuses a snapshot that's cut short, repeats a lead or has shares that don't add up. A
+  snapshot has no checksum, so other damage is for the service's storage to catch.
+- The library panics if a total outgrows 128 bits, which would take ten trillion leads of the
+  largest value, or if an id in one of its own indexes isn't what it expects.
