@@ -122,8 +122,14 @@ export fn Dealer.add_lead(edit self, new: NewLead) -> List<Notice> fails Refusal
 // one after reporting the lead. An offer to anyone else is withdrawn.
 export fn Dealer.assign(edit self, lead: Str, owner: Str) -> List<Notice> fails Refusal {
   claim succeeds == ((old @book).leads.get(lead) is some(was) and not rules.is_settled(was))
-  claim if fails { identical(self, old self) } else { @book.leads.get(lead)?.owner() == owner }
-  claim if succeeds { @book.is_after_put(old @book, @book.leads[lead]) }
+  claim if fails { identical(self, old self) }
+  claim if succeeds and (old @book).leads.get(lead) is some(was) {
+    if was.status is :offered(open) and open.person == owner {
+      @book.is_after_put(old @book, Lead { ..was, status: :accepted(open) })
+    } else {
+      @book.is_after_put(old @book, Lead { ..was, status: :assigned(owner) })
+    }
+  }
 
   found = @unowned_lead(lead)
   var notices = List<Notice>(), status = Status.assigned(owner)
