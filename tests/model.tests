@@ -3,7 +3,8 @@
 
 import random
 import /dealer { Dealer, NewLead }
-import /src/notice { Notice }
+import /src/lead { Pass }
+import /src/notice { Notice, Refusal }
 
 type Person = ann | bob | cy
 type Area = north | south
@@ -15,16 +16,18 @@ type Step =
   | set_available(Person, Bool)
   | add(Area, u16)
   | add_owned(Area, u16, Person)
+  | add_again(Number)
   | assign(Number, Person)
   | accept(Number, Person)
   | decline(Number, Person)
   | offer_again(Number)
   | disqualify(Number)
   | wait(minutes: Number)
-  | deal
+  | set_clock_back(minutes: Number)
+  | deal(extra_minutes: Number)
   | restart
 
-const window = 6m
+const shortest_window = 4m
 
 type Entry {
   id: Text,
@@ -34,14 +37,15 @@ type Entry {
   offer: (Person, Moment)? = none,
   is_closed: Bool = false,
   is_stalled: Bool = false,
-  passed: List<Person> = [],
-  // This is empty unless the lead counts as someone's turn.
+  passed: Map<Person, Pass> = Map(),
+  // These two are empty unless the lead counts as someone's turn.
   shares: List<(Person, Int)> = [],
+  explanation: Text? = none,
 }
 
 fn Entry.offered_to(self) -> Person? { @offer.map(offer => offer.0) }
 
-fn Entry.end_offer(edit self) { (@offer, @shares) = (none, []) }
+fn Entry.end_offer(edit self) { (@offer, @shares, @explanation) = (none, [], none) }
 
 type Model {
   weights: Map<(Area, Person), Int> = Map(),
@@ -52,9 +56,11 @@ type Model {
 
 fn Model.weight(self, area: Area, person: Person) -> Int { @weights.get((area, person)) else 0 }
 
+fn Model.is_away(self, person: Person) -> Bool { @away.get(person) == true }
+
 fn Model.eligible(self, entry: Entry) -> List<Person> {
   Person.all.filter(person => {
-    @weight(entry.area, person) > 0 and @away.get(person) != true and not entry.passed.has(person)
+    @weight(entry.area, person) > 0 and not @is_away(person) and not entry.passed.has(person)
   })
 }
 
@@ -74,58 +80,101 @@ fn Model.totals(self, area: Area, person: Person) -> (Int, Int, Int) {
   (due, by_turn * 1_000_000, by_account * 1_000_000)
 }
 
-// Each of these returns what people should be told, in the form that `brief` writes.
-fn Model.deal(edit self) -> List<Text> {
-  var told = List<Text>()
+// Each of these returns what people should be told.
+fn Model.deal(edit self, until: Moment) -> List<Notice> {
+  var told = List<Notice>()
   for edit entry in @entries {
     (person, deadline) = entry.offer else continue
     if @now < deadline { continue }
     entry.end_offer()
-    entry.passed.push(person)
-    told.push("expired {entry.id} {person.name}")
+    entry.passed[person] = :missed_deadline
+    told.push(:expired(lead: entry.id, person: person.name))
   }
 
-  for at in 0..@entries.size { told += @deal_entry(at) }
+  for at in 0..@entries.size { told += @deal_entry(at, until) }
 
   told
 }
 
-fn Model.deal_entry(edit self, at: Int) -> List<Text> {
+fn Model.deal_entry(edit self, at: Int, until: Moment) -> List<Notice> {
   entry = copy @entries[at]
   if entry.is_closed or entry.owner is not none or entry.offer is not none { return [] }
   people = @eligible(entry)
   @entries[at].is_stalled = people.is_empty()
   if people.is_empty() {
-    return if entry.is_stalled { [] } else { ["stalled {entry.id}"] }
+    return if entry.is_stalled { [] } else { [:stalled(lead: entry.id)] }
   }
 
-  var best = people[0]
-  for person in people {
-    if @priority(entry.area, person) > @priority(entry.area, best) { best = person }
-  }
+  line = people.sorted_by(person => {
+    (-@behind(entry.area, person), -@weight(entry.area, person), person.name)
+  })
 
+  best = line[0]
+  explanation = @explain(entry, line)
   whole = entry.value * 1_000_000
   weights = people.sum(person => @weight(entry.area, person))
   shares = people.map(person => (person, whole * @weight(entry.area, person) / weights))
   @entries[at].shares = shares + [(best, whole - shares.sum(share => share.1))]
-  @entries[at].offer = (best, @now + window)
-  ["offered {entry.id} {best.name} {@now + window}"]
+  @entries[at].offer = (best, until)
+  @entries[at].explanation = explanation
+  [:offered(lead: entry.id, person: best.name, deadline: until, explanation)]
 }
 
-fn Model.priority(self, area: Area, person: Person) -> (Int, Int) {
+fn Model.behind(self, area: Area, person: Person) -> Int {
   (due, credit, _) = @totals(area, person)
-  (due - credit, @weight(area, person))
+  due - credit
 }
 
-fn Model.follow_roster(edit self) -> List<Text> {
-  var told = List<Text>()
+// This is called just before the offer is made, so its figures are the ones that decided it.
+fn Model.explain(self, entry: Entry, line: [Person]) -> Text {
+  area = entry.area
+  tied = line.filter(person => @behind(area, person) == @behind(area, line[0]))
+  reason = if line.size == 1 {
+    "as the only eligible person"
+  } else if tied.size == 1 {
+    "as the eligible person furthest behind"
+  } else if tied.count(person => @weight(area, person) == @weight(area, line[0])) == 1 {
+    "in a tie that went to the larger weight"
+  } else {
+    "in a tie that went by name"
+  }
+
+  var text = "{line[0].name} was offered this lead, worth {entry.value}, {reason}."
+  for person in line {
+    place = in_words(@behind(area, person))
+    text += "\n- {person.name} (weight {@weight(area, person)}) was {place}"
+  }
+
+  for person in Person.all {
+    if @weight(area, person) == 0 or line.has(person) { continue }
+    text += "\n- {person.name} " + match entry.passed.get(person) {
+      _ if @is_away(person) => "was away"
+      some(:declined) => "had declined it"
+      some(:missed_deadline) => "had missed its deadline"
+      none => panic("they'd be in line")
+    }
+  }
+
+  text
+}
+
+fn in_words(behind: Int) -> Text {
+  if behind == 0 { return "level" }
+  side = if behind > 0 { "behind" } else { "ahead" }
+  cents = (behind.abs() + 5_000) / 10_000
+  if cents == 0 { return "less than 0.01 {side}" }
+  "{cents / 100}.{(cents % 100).zero_pad(2)} {side}"
+}
+
+fn Model.follow_roster(edit self) -> List<Notice> {
+  var told = List<Notice>()
   for at in 0..@entries.size {
     people = @eligible(@entries[at])
     edit entry = @entries[at]
     if not people.is_empty() { entry.is_stalled = false }
     if entry.offered_to() is some(person) and not people.has(person) {
       entry.end_offer()
-      told.push("withdrawn {entry.id} {person.name}")
+      told.push(:withdrawn(lead: entry.id, person: person.name))
     }
   }
 
@@ -134,12 +183,24 @@ fn Model.follow_roster(edit self) -> List<Text> {
 
 fn Model.id(self, back: Number) -> Text { "{@entries.size - 1 - back}" }
 
-fn Model.live(self, back: Number) -> edit Entry? {
-  @entries.first_where(entry => entry.id == @id(back) and not entry.is_closed)
+// Returns a lead's position, unless it's unknown or disqualified.
+fn Model.live(self, back: Number) -> Int fails Refusal {
+  at = @entries.find_where(entry => entry.id == @id(back)) else fail :unknown_lead
+  if @entries[at].is_closed { fail :already_disqualified }
+  at
 }
 
-// Returns none if the step should be refused.
-fn Model.step(edit self, step: Step) -> List<Text>? {
+fn Model.unowned(self, back: Number) -> Int fails Refusal {
+  at = @live(back)
+  if @entries[at].owner is some(owner) { fail :already_owned(owner: owner.name) }
+  at
+}
+
+fn Model.assigned(self, back: Number, owner: Person) -> Notice {
+  :assigned(lead: @id(back), owner: owner.name, is_away: @is_away(owner))
+}
+
+fn Model.step(edit self, step: Step) -> List<Notice> fails Refusal {
   now = @now
   match step {
     :weigh(area, person, weight) => {
@@ -153,61 +214,52 @@ fn Model.step(edit self, step: Step) -> List<Text>? {
     :add(area, value) => @entries.push(Entry { id: "{@entries.size}", area, value })
     :add_owned(area, value, owner) => {
       @entries.push(Entry { id: "{@entries.size}", area, value, owner })
-      return ["assigned {@id(0)} {owner.name}"]
+      return [@assigned(0, owner)]
     }
+    :add_again(back) => if back < @entries.size { fail :duplicate_lead }
     :assign(back, owner) => {
-      edit entry = @live(back) else return none
-      if entry.owner is not none { return none }
-      var told = List<Text>()
+      edit entry = @entries[@unowned(back)]
+      var told = List<Notice>()
       if entry.offered_to() is some(person) and person != owner {
         entry.end_offer()
-        told.push("withdrawn {entry.id} {person.name}")
+        told.push(:withdrawn(lead: entry.id, person: person.name))
       }
 
       (entry.owner, entry.offer, entry.is_stalled) = (owner, none, false)
-      return told + ["assigned {entry.id} {owner.name}"]
+      return told + [@assigned(back, owner)]
     }
     :accept(back, person) => {
-      edit entry = @live(back) else return none
-      (holder, deadline) = try entry.offer
-      if holder != person or now >= deadline { return none }
+      edit entry = @entries[@unowned(back)]
+      (holder, deadline) = entry.offer else fail :no_open_offer
+      if holder != person { fail :no_open_offer }
+      if now >= deadline { fail :too_late(deadline) }
       (entry.owner, entry.offer) = (person, none)
     }
     :decline(back, person) => {
-      edit entry = @live(back) else return none
-      if entry.offered_to() != person { return none }
+      edit entry = @entries[@unowned(back)]
+      if entry.offered_to() != person { fail :no_open_offer }
       entry.end_offer()
-      entry.passed.push(person)
+      entry.passed[person] = :declined
     }
     :offer_again(back) => {
-      edit entry = @live(back) else return none
-      if not entry.is_stalled { return none }
-      (entry.is_stalled, entry.passed) = (false, [])
+      edit entry = @entries[@live(back)]
+      if not entry.is_stalled { fail :not_stalled }
+      (entry.is_stalled, entry.passed) = (false, Map())
     }
     :disqualify(back) => {
-      edit entry = @live(back) else return none
+      edit entry = @entries[@live(back)]
       holder = entry.owner else entry.offered_to()
       entry.end_offer()
-      (entry.owner, entry.is_closed) = (none, true)
-      if holder is some(person) { return ["disqualified {entry.id} {person.name}"] }
+      (entry.owner, entry.is_closed, entry.is_stalled) = (none, true, false)
+      if holder is some(person) { return [:disqualified(lead: entry.id, person: person.name)] }
     }
     :wait(minutes) => @now += 1m * minutes
-    :deal => return @deal()
+    :set_clock_back(minutes) => @now -= 1m * minutes
+    :deal(extra_minutes) => return @deal(now + shortest_window + 1m * extra_minutes)
     :restart => {}
   }
 
   []
-}
-
-fn brief(notice: Notice) -> Text {
-  match notice {
-    :offered(lead, person, deadline, _) => "offered {lead} {person} {deadline}"
-    :assigned(lead, owner, _) => "assigned {lead} {owner}"
-    :stalled(lead) => "stalled {lead}"
-    :expired(lead, person) => "expired {lead} {person}"
-    :withdrawn(lead, person) => "withdrawn {lead} {person}"
-    :disqualified(lead, person) => "disqualified {lead} {person}"
-  }
 }
 
 // The model only supplies the time and the ids.
@@ -222,36 +274,59 @@ fn perform(edit dealer: Dealer, model: Model, step: Step) -> List<Notice> {
     :add_owned(area, value, owner) => {
       return dealer.add_lead(NewLead { id, territory: area.name, value, account_owner: owner.name })
     }
+    :add_again(back) => if back < model.entries.size {
+      again = NewLead { id: model.id(back), territory: "west", value: 7, account_owner: "ann" }
+      return dealer.add_lead(again)
+    }
     :assign(back, owner) => return dealer.assign(model.id(back), owner.name)
     :accept(back, person) => dealer.accept(model.id(back), person.name, model.now)
     :decline(back, person) => dealer.decline(model.id(back), person.name)
     :offer_again(back) => dealer.offer_again(model.id(back))
     :disqualify(back) => return dealer.disqualify(model.id(back))
-    :wait(_) => {}
-    :deal => return dealer.deal(model.now, window)
+    :wait(_) | :set_clock_back(_) => {}
+    :deal(extra_minutes) => return dealer.deal(model.now, shortest_window + 1m * extra_minutes)
     :restart => dealer = Dealer.restore(dealer.save()) catch e { panic("can't restore: {e}") }
   }
 
   []
 }
 
-fn compare(steps: [Step]) {
-  var dealer = Dealer.new(), model = Model {}
+type Outcome = told(List<Notice>) | refused(Refusal)
+
+// Returns all that the dealer said, in words.
+fn compare(steps: [Step]) -> Text {
+  var dealer = Dealer.new(), model = Model {}, said = ""
   for step in steps {
     before = dealer.save()
-    told: List<Text>? = perform(edit dealer, model, step).map(brief) catch _ { none }
-    expect told == model.step(step)
-    if told is none { expect dealer.save() == before }
-
-    expect dealer.next_deadline() == model.entries.filter_map(entry => entry.offer?.1).min()
-    for entry in model.entries {
-      lead = dealer.lead(entry.id) else panic("no lead is lost")
-      expect lead.owner() == entry.owner?.name
-      expect lead.open_offer()?.person == entry.offered_to()?.name
+    outcome = Outcome.told(perform(edit dealer, model, step)) catch e { :refused(e) }
+    expected = Outcome.told(model.step(step)) catch e { :refused(e) }
+    expect outcome == expected
+    match outcome {
+      :told(notices) => for notice in notices {
+        said += if notice is :offered(_, _, _, explanation) { explanation } else { "{notice}" }
+      }
+      :refused(refusal) => {
+        expect dealer.save() == before
+        said += "{refusal}"
+      }
     }
 
+    expect dealer.next_deadline() == model.entries.filter_map(entry => entry.offer?.1).min()
+    for entry in model.entries { compare_lead(dealer, entry) }
     for area in Area.all { compare_standings(dealer, model, area) }
   }
+
+  said
+}
+
+fn compare_lead(dealer: Dealer, entry: Entry) {
+  lead = dealer.lead(entry.id) else panic("no lead is lost")
+  expect lead.owner() == entry.owner?.name
+  expect lead.open_offer()?.person == entry.offered_to()?.name
+  expect (lead.status is :stalled) == entry.is_stalled
+  expect lead.passes.size == entry.passed.size
+  for person, pass in entry.passed { expect lead.passes.get(person.name) == pass }
+  expect dealer.explanation(entry.id) == entry.explanation
 }
 
 fn compare_standings(dealer: Dealer, model: Model, area: Area) {
@@ -266,15 +341,50 @@ fn compare_standings(dealer: Dealer, model: Model, area: Area) {
   for at, row in rows {
     expect (Int(row.totals.fair_share), Int(row.totals.credit), Int(row.totals.account_credit))
       == model.totals(area, people[at])
+    expect Int(row.behind) == model.behind(area, people[at])
+    expect Int(row.weight) == model.weight(area, people[at])
+    expect row.is_away == model.is_away(people[at])
   }
 }
 
-test "the dealer agrees with the model" (steps: List<Step>) { compare(steps) }
+test "the dealer agrees with the model" (steps: List<Step>) { _ = compare(steps) }
 
 // Generated lists are short, and seldom answer an offer. These runs are long, and mostly do.
-test "the dealer agrees with the model over a busy month" {
-  var rng = random.new(each(0..20))
-  compare(List.filled_by(300, _ => busy_step(edit rng)))
+test "the dealer agrees with the model over a busy month" { _ = compare(busy_month(each(0..20))) }
+
+// Agreeing with the model says nothing about a case that never came up.
+test "the busy months have every kind of reason, notice and refusal" {
+  said = [0, 1, 2, 3, 4].map(seed => compare(busy_month(seed))).join("")
+  for phrase in [
+    "only eligible person",
+    "furthest behind",
+    "the larger weight",
+    "went by name",
+    "was level",
+    " behind\n",
+    " ahead\n",
+    "was away",
+    "had declined it",
+    "had missed its deadline",
+    "but is away",
+    "nobody is eligible",
+    "who missed the deadline",
+    "credit is reversed",
+    "no such lead",
+    "already been reported",
+    "isn't on offer",
+    "offer ended at",
+    "already belongs to",
+    "has been disqualified",
+    "isn't stalled",
+  ] {
+    expect (phrase, said.contains(phrase)) == (phrase, true)
+  }
+}
+
+fn busy_month(seed: Int) -> List<Step> {
+  var rng = random.new(seed)
+  List.filled_by(300, _ => busy_step(edit rng))
 }
 
 fn busy_step(edit rng: random.Rng) -> Step {
@@ -282,7 +392,7 @@ fn busy_step(edit rng: random.Rng) -> Step {
   person = Person.all[rng.below(3)]
   back = rng.below(4)
   value = u16([0, 1, 100, 100, 7000][rng.below(5)])
-  match rng.below(30) {
+  match rng.below(31) {
     0..=2 => :weigh(area, person, rng.below(4))
     3..=4 => :set_available(person, rng.below(3) > 0)
     5..=7 => :add(area, value)
@@ -293,6 +403,7 @@ fn busy_step(edit rng: random.Rng) -> Step {
     20 => :disqualify(back)
     21..=22 => :wait(minutes: rng.below(6))
     23 => :restart
-    else => :deal
+    24 => if rng.below(2) == 0 { :add_again(back) } else { :set_clock_back(minutes: back) }
+    else => :deal(extra_minutes: rng.below(5))
   }
 }
