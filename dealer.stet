@@ -158,7 +158,7 @@ export fn Dealer.deal(edit self, now: Moment, time_to_answer: Duration) -> List<
         rules.is_dealt(@roster, was, lead, now + time_to_answer)
       } else if rules.is_overdue(was, now) {
         queued = Lead { ..lead, status: :queued }
-        rules.is_passed_on(was, queued)
+        rules.is_passed_on(was, queued, :missed_deadline)
           and rules.is_dealt(@roster, queued, lead, now + time_to_answer)
       } else {
         identical(lead, was)
@@ -195,7 +195,7 @@ export fn Dealer.decline(edit self, lead: Str, person: Str) fails Refusal {
   claim succeeds == (was is some(found) and rules.is_on_offer_to(found, person))
   claim if fails { identical(self, old self) }
   claim if succeeds and was is some(found) {
-    rules.is_passed_on(found, @book.leads[lead])
+    rules.is_passed_on(found, @book.leads[lead], :declined)
       and @book.is_after_put(old @book, @book.leads[lead])
   }
 

@@ -88,7 +88,10 @@ pub fn Book.set_status(edit self, id: Str, take status: Status) {
 // Queues a lead again, for anyone but the person who has let it go.
 pub fn Book.pass_on(edit self, id: Str, person: Str, pass: Pass) {
   claim (old @leads).get(id) is some(lead)
-    and @leads[id].passes.has(person)
+    and @leads[id].passes.get(person) == pass
+    and every other: Text {
+      other == person or @leads[id].passes.get(other) == lead.passes.get(other)
+    }
     and @is_after_put(old self, Lead { ..lead, status: :queued, passes: @leads[id].passes })
 
   var lead = Lead { ..@lead(id), status: :queued }

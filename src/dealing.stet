@@ -133,7 +133,7 @@ fn exclusion(roster: Roster, lead: Lead, person: Str) -> Exclusion? {
 pub fn expire_overdue(edit book: Book, now: Moment) -> List<Notice> {
   claim every id: Text {
     if (old book).leads.get(id) is some(was) and is_overdue(was, now) {
-      book.leads.get(id) is some(lead) and is_passed_on(was, lead)
+      book.leads.get(id) is some(lead) and is_passed_on(was, lead, :missed_deadline)
     } else {
       identical(book.leads.get(id), (old book).leads.get(id))
     }
@@ -147,7 +147,8 @@ pub fn expire_overdue(edit book: Book, now: Moment) -> List<Notice> {
     invariant adds_no_share(old book, book)
     invariant every other: Text {
       if ids[..at].has(other) {
-        book.leads.get(other) is some(lead) and is_passed_on((old book).leads[other], lead)
+        book.leads.get(other) is some(lead)
+          and is_passed_on((old book).leads[other], lead, :missed_deadline)
       } else {
         identical(book.leads.get(other), (old book).leads.get(other))
       }

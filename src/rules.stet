@@ -2,7 +2,7 @@
 // code that it judges, so that one slip can't change both.
 
 import ./book { Book }
-import ./lead { Lead, Offer }
+import ./lead { Lead, Offer, Pass }
 import ./ledger { Ledger }
 import ./roster { Roster }
 
@@ -70,11 +70,18 @@ pub spec fn is_on_offer_to(lead: Lead, person: Str) -> Bool {
   lead.status is :offered(offer) and offer.person == person
 }
 
-// An offer has ended in a pass: the lead is queued, and its holder can't be offered it again.
-pub spec fn is_passed_on(before: Lead, after: Lead) -> Bool {
+// An offer has ended in a pass: the lead is queued, and its holder has joined those who let it go.
+// No earlier pass is forgotten, and nobody else is barred.
+pub spec fn is_passed_on(before: Lead, after: Lead, pass: Pass) -> Bool {
   before.status is :offered(offer)
-    and after.passes.has(offer.person)
     and identical(after, Lead { ..before, status: :queued, passes: after.passes })
+    and every person: Text {
+      if person == offer.person {
+        after.passes.get(person) == pass
+      } else {
+        after.passes.get(person) == before.passes.get(person)
+      }
+    }
 }
 
 // The lead is back in the queue if it should be, and otherwise untouched.
