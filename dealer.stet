@@ -26,6 +26,8 @@ pub type Dealer { roster: Roster, book: Book }
         and (lead.territory, lead.value) == (was.territory, was.value)
     }
   }
+  // Only a report on staff changes the roster.
+  claim every pub method except [set_weight, set_available] { identical(@roster, old @roster) }
   // Only a deal makes an offer.
   claim every pub method except [deal] {
     every id, lead in @book.leads {
@@ -48,6 +50,9 @@ pub type Dealer { roster: Roster, book: Book }
 
 export fn Dealer.new() -> Dealer {
   claim result.book.leads.is_empty()
+  claim every territory: Text, person: Text {
+    result.roster.weight(territory, person) == 0 and not result.roster.is_away(person)
+  }
 
   Dealer { roster: Roster.new(), book: Book.new() }
 }
@@ -70,7 +75,14 @@ export fn Dealer.set_weight(
   person: Str,
   weight: Weight,
 ) -> List<Notice> {
-  claim @roster.weight(territory, person) == weight
+  claim every place: Text, other: Text {
+    is_changed = place == territory and other == person
+    @roster.weight(place, other)
+      == if is_changed { weight } else { (old @roster).weight(place, other) }
+  }
+
+  claim every other: Text { @roster.is_away(other) == (old @roster).is_away(other) }
+  claim rules.follows_roster(@roster, old @book, @book, person)
 
   @roster.set_weight(territory, person, weight)
   dealing.wake_stalled(@roster, edit @book, person)
@@ -80,7 +92,16 @@ export fn Dealer.set_weight(
 // Reports that a person is away, which withdraws their open offers, or that they're back. People
 // are available until they're reported away.
 export fn Dealer.set_available(edit self, person: Str, is_available: Bool) -> List<Notice> {
-  claim @roster.is_away(person) == not is_available
+  claim every other: Text {
+    @roster.is_away(other)
+      == if other == person { not is_available } else { (old @roster).is_away(other) }
+  }
+
+  claim every place: Text, other: Text {
+    @roster.weight(place, other) == (old @roster).weight(place, other)
+  }
+
+  claim rules.follows_roster(@roster, old @book, @book, person)
 
   @roster.set_available(person, is_available)
   dealing.wake_stalled(@roster, edit @book, person)
@@ -205,11 +226,12 @@ export fn Dealer.decline(edit self, lead: Str, person: Str) fails Refusal {
 
 // Gives a stalled lead another round, by forgetting who has let it go.
 export fn Dealer.offer_again(edit self, lead: Str) fails Refusal {
-  claim succeeds == (old @book).stalled.has(lead)
-  claim if fails {
-    identical(self, old self)
-  } else {
-    @book.queued.has(lead) and @book.leads[lead].passes.is_empty()
+  spec was = (old @book).leads.get(lead)
+  claim succeeds == (was is some(found) and found.status is :stalled)
+  claim if fails { identical(self, old self) }
+  claim if succeeds and was is some(found) {
+    passes = @book.leads[lead].passes
+    passes.is_empty() and @book.is_after_put(old @book, Lead { ..found, status: :queued, passes })
   }
 
   found = @live_lead(lead)

@@ -93,6 +93,22 @@ pub spec fn is_requeued(before: Lead?, after: Lead?, should_be: Bool) -> Bool {
   }
 }
 
+// After a change to one person, the offers that they can no longer take are back in the queue, and
+// so are the stalled leads that they now can. No other lead is touched.
+pub spec fn follows_roster(roster: Roster, before: Book, after: Book, person: Str) -> Bool {
+  every id: Text {
+    was = before.leads.get(id)
+    is_overtaken = was is some(lead)
+      and if may_take(roster, lead, person) {
+        lead.status is :stalled
+      } else {
+        is_on_offer_to(lead, person)
+      }
+
+    is_requeued(was, after.leads.get(id), is_overtaken)
+  }
+}
+
 pub spec fn adds_no_share(before: Book, after: Book) -> Bool {
   every territory: Text, person: Text {
     after.ledger.totals_of(territory, person).fair_share
