@@ -26,6 +26,8 @@ pub type Dealer { roster: Roster, book: Book }
         and (lead.territory, lead.value) == (was.territory, was.value)
     }
   }
+  // Leads keep the order that they arrived in, and only a report adds one.
+  claim every pub method except [add_lead] { @book.leads.keys() == (old @book).leads.keys() }
   // Only a report on staff changes the roster.
   claim every pub method except [set_weight, set_available] { identical(@roster, old @roster) }
   // Only a deal makes an offer.

@@ -38,6 +38,8 @@ pub fn Book.new() -> Book { Book {} }
 pub spec fn Book.is_after_put(self, was: Book, lead: Lead) -> Bool {
   replaced = was.leads.get(lead.id) else Lead { ..lead, status: :queued }
   identical(@leads.get(lead.id), lead)
+    and @leads.keys()
+      == if was.leads.has(lead.id) { was.leads.keys() } else { was.leads.keys() + [lead.id] }
     and every other: Text {
       other == lead.id or identical(@leads.get(other), was.leads.get(other))
     }
@@ -128,7 +130,33 @@ pub fn Book.on_offer_to(self, person: Str) -> List<Text> {
 pub fn Book.oldest_first(self, take ids: List<Text>) -> List<Text> {
   claim every id: Text { result.has(id) == (old ids).has(id) }
   claim result.all_distinct(id => id) == (old ids).all_distinct(id => id)
+  claim if (old ids).all_distinct(id => id) and every id in old ids { @leads.has(id) } {
+    result == @leads.keys().filter(id => (old ids).has(id))
+  }
 
   ids.sort_by(id => @leads.position(id) else panic("an index only has the ids of leads"))
+  prove if (old ids).all_distinct(id => id) and every id in old ids { @leads.has(id) } {
+    ids == @leads.keys().filter(id => (old ids).has(id))
+  } by {
+    sorted_by_position(@leads, old ids, ids)
+  }
+
   ids
+}
+
+spec fn is_older(leads: Map<Text, Lead>, a: Str, b: Str) -> Bool {
+  (leads.position(a) else -1) < (leads.position(b) else -1)
+}
+
+proof fn sorted_by_position(leads: Map<Text, Lead>, given: [Text], sorted: [Text]) {
+  require every id: Text { sorted.has(id) == given.has(id) }
+  require every id in given { leads.has(id) }
+  require sorted.strictly_sorted((a, b) => is_older(leads, a, b))
+  claim sorted == leads.keys().filter(id => given.has(id))
+
+  prove leads.keys().strictly_sorted((a, b) => is_older(leads, a, b))
+
+  kept = leads.keys().filter(id => given.has(id))
+  prove kept.strictly_sorted((a, b) => is_older(leads, a, b))
+  same_members_sorted(sorted, kept, (a, b) => is_older(leads, a, b))
 }

@@ -23,11 +23,13 @@ pub fn deal_queued(roster: Roster, edit book: Book, deadline: Moment) -> List<No
     }
   }
 
+  claim book.leads.keys() == (old book).leads.keys()
   claim leaves_absent_alone(roster, old book.ledger, book.ledger)
 
   var notices = List<Notice>()
   ids = book.oldest_first(book.queued.keys())
   for at, id in ids {
+    invariant book.leads.keys() == (old book).leads.keys()
     invariant leaves_absent_alone(roster, old book.ledger, book.ledger)
     invariant every other: Text {
       if ids[..at].has(other) {
@@ -139,11 +141,13 @@ pub fn expire_overdue(edit book: Book, now: Moment) -> List<Notice> {
     }
   }
 
+  claim book.leads.keys() == (old book).leads.keys()
   claim adds_no_share(old book, book)
 
   var notices = List<Notice>()
   ids = book.oldest_first(book.overdue(now))
   for at, id in ids {
+    invariant book.leads.keys() == (old book).leads.keys()
     invariant adds_no_share(old book, book)
     invariant every other: Text {
       if ids[..at].has(other) {
@@ -172,10 +176,12 @@ pub fn wake_stalled(roster: Roster, edit book: Book, person: Str) {
     is_requeued(was, book.leads.get(id), wakes)
   }
 
+  claim book.leads.keys() == (old book).leads.keys()
   claim adds_no_share(old book, book)
 
   ids = book.stalled.keys()
   for at, id in ids {
+    invariant book.leads.keys() == (old book).leads.keys()
     invariant adds_no_share(old book, book)
     invariant every other: Text {
       was = (old book).leads.get(other)
@@ -195,11 +201,13 @@ pub fn withdraw_offers(roster: Roster, edit book: Book, person: Str) -> List<Not
     is_requeued(was, book.leads.get(id), ends)
   }
 
+  claim book.leads.keys() == (old book).leads.keys()
   claim adds_no_share(old book, book)
 
   var notices = List<Notice>()
   ids = book.oldest_first(book.on_offer_to(person))
   for at, id in ids {
+    invariant book.leads.keys() == (old book).leads.keys()
     invariant adds_no_share(old book, book)
     invariant every other: Text {
       was = (old book).leads.get(other)
@@ -208,6 +216,8 @@ pub fn withdraw_offers(roster: Roster, edit book: Book, person: Str) -> List<Not
     }
 
     if exclusion(roster, book.lead(id), person) is none { continue }
+    spec ended = book.leads[id]
+    prove every territory: Text, other: Text { ended.share_for(territory, other) >= 0 }
     book.set_status(id, :queued)
     notices.push(:withdrawn(lead: id, person))
   }
