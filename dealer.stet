@@ -188,7 +188,11 @@ export fn Dealer.deal(edit self, now: Moment, time_to_answer: Duration) -> List<
       }
   }
 
+  // They're dealt oldest first, each to the eligible person who is then furthest behind.
+  claim rules.is_dealt_in_turn(@roster, @book, rules.up_for_deal(old @book, now))
+
   expired = dealing.expire_overdue(edit @book, now)
+  prove @book.leads.keys().filter(id => @book.queued.has(id)) == rules.up_for_deal(old @book, now)
   expired + dealing.deal_queued(@roster, edit @book, now + time_to_answer)
 }
 

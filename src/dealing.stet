@@ -1,5 +1,7 @@
 // Makes offers, and ends the ones that time or the roster has overtaken.
 
+part dealing_lemmas
+
 import ./book { Book }
 import ./explanation { explain }
 import ./lead { Exclusion, Lead, Offer, share_in }
@@ -7,8 +9,9 @@ import ./ledger { Ledger }
 import ./notice { Notice }
 import ./roster { Roster }
 import ./rules {
-  adds_no_share, is_on_offer_to, is_overdue, is_passed_on, is_requeued, behind, is_among_eligible,
-  is_dealt, is_furthest_behind, leaves_absent_alone, may_take, nobody_may_take,
+  has_true_figures, is_dealt_in_turn, had_its_turn, behind_without, effect_on, adds_no_share,
+  is_on_offer_to, is_overdue, is_passed_on, is_requeued, behind, is_among_eligible, is_dealt,
+  is_furthest_behind, leaves_absent_alone, may_take, nobody_may_take,
 }
 import ./turn { Candidate, adds_up, is_shared_by_weight, line_up }
 
@@ -23,13 +26,25 @@ pub fn deal_queued(roster: Roster, edit book: Book, deadline: Moment) -> List<No
     }
   }
 
+  claim is_dealt_in_turn(
+    roster,
+    book,
+    (old book).leads.keys().filter(id => (old book).queued.has(id)),
+  )
   claim book.leads.keys() == (old book).leads.keys()
   claim leaves_absent_alone(roster, old book.ledger, book.ledger)
 
   var notices = List<Notice>()
   ids = book.oldest_first(book.queued.keys())
+  prove ids == book.leads.keys().filter(id => book.queued.has(id)) by {
+    prove every id in book.queued.keys() { book.leads.has(id) }
+    prove book.queued.keys().all_distinct(id => id)
+    filter_same(book.leads.keys(), id => book.queued.keys().has(id), id => book.queued.has(id))
+  }
+
   for at, id in ids {
     invariant book.leads.keys() == (old book).leads.keys()
+    invariant is_dealt_in_turn(roster, book, ids[..at])
     invariant leaves_absent_alone(roster, old book.ledger, book.ledger)
     invariant every other: Text {
       if ids[..at].has(other) {
@@ -40,7 +55,9 @@ pub fn deal_queued(roster: Roster, edit book: Book, deadline: Moment) -> List<No
       }
     }
 
+    spec before = book
     notices.push(deal_lead(roster, edit book, id, deadline))
+    proof one_more_turn(roster, before, book, ids[..at], id)
   }
 
   notices
@@ -53,7 +70,7 @@ fn deal_lead(roster: Roster, edit book: Book, id: Str, deadline: Moment) -> Noti
   claim book.is_after_put(old book, book.leads[id])
   claim if book.leads[id].status is :offered(offer) {
     is_furthest_behind(roster, old book.ledger, queued, offer.person)
-      and is_shared_by_weight(offer.line, queued.value)
+      and has_true_figures(old book.ledger, queued.territory, offer)
       and result is :offered(lead, person, until, _)
       and (lead, person, until) == (id, offer.person, deadline)
   }
@@ -81,6 +98,7 @@ fn offer_for(roster: Roster, ledger: Ledger, lead: Lead, deadline: Moment) -> Of
   claim if result is some(offer) {
     offer.deadline == deadline
       and is_furthest_behind(roster, ledger, lead, offer.person)
+      and has_true_figures(ledger, lead.territory, offer)
       and is_among_eligible(roster, lead, offer)
       and is_shared_by_weight(offer.line, lead.value)
       and adds_up(offer.line, lead.value)

@@ -5,6 +5,7 @@ import ./book { Book }
 import ./lead { Lead, Offer, Pass }
 import ./ledger { Ledger }
 import ./roster { Roster }
+import ./turn { is_shared_by_weight }
 
 pub spec fn may_take(roster: Roster, lead: Lead, person: Str) -> Bool {
   roster.weight(lead.territory, person) > 0
@@ -48,9 +49,59 @@ pub spec fn is_among_eligible(roster: Roster, lead: Lead, offer: Offer) -> Bool 
 // A queued lead has been offered to someone eligible, or has stalled because nobody is.
 pub spec fn is_dealt(roster: Roster, queued: Lead, dealt: Lead, deadline: Moment) -> Bool {
   identical(dealt, Lead { ..queued, status: dealt.status }) and match dealt.status {
-    :offered(offer) => is_among_eligible(roster, queued, offer) and offer.deadline == deadline
+    :offered(offer) => {
+      is_among_eligible(roster, queued, offer)
+        and is_shared_by_weight(offer.line, queued.value)
+        and offer.deadline == deadline
+    }
     :stalled => nobody_may_take(roster, queued)
     else => false
+  }
+}
+
+// The ids of the leads that a deal has to offer, oldest first.
+pub spec fn up_for_deal(book: Book, now: Moment) -> [Text] {
+  book.leads.keys().filter(id => {
+    book.leads.get(id) is some(lead) and (lead.status is :queued or is_overdue(lead, now))
+  })
+}
+
+// How much further behind a lead has put someone.
+pub spec fn effect_on(book: Book, id: Str, territory: Str, person: Str) -> Int {
+  lead = book.leads.get(id) else return 0
+  lead.share_for(territory, person) - lead.credit_for(territory, person)
+}
+
+// How far behind someone would be if these leads hadn't been offered.
+pub spec fn behind_without(book: Book, ids: [Text], territory: Str, person: Str) -> Int {
+  behind(book.ledger, territory, person) - ids.sum(id => effect_on(book, id, territory, person))
+}
+
+// These leads were dealt in this order, and each went to the eligible person who was then furthest
+// behind. How things stood at a lead's turn is found by taking back that lead and the later ones.
+pub spec fn is_dealt_in_turn(roster: Roster, book: Book, ids: [Text]) -> Bool {
+  every at, id in ids {
+    if book.leads.get(id) is some(lead) { had_its_turn(roster, book, lead, ids[at..]) }
+  }
+}
+
+pub spec fn had_its_turn(roster: Roster, book: Book, lead: Lead, since: [Text]) -> Bool {
+  :offered(offer) = lead.status else return true
+  winner = behind_without(book, since, lead.territory, offer.person)
+  every other: Text {
+    if may_take(roster, lead, other) {
+      behind_without(book, since, lead.territory, other) <= winner
+    }
+  }
+    and every candidate in offer.line {
+      candidate.behind == behind_without(book, since, lead.territory, candidate.person)
+    }
+}
+
+// The figures that an offer records are the ledger's.
+pub spec fn has_true_figures(ledger: Ledger, territory: Str, offer: Offer) -> Bool {
+  every candidate in offer.line {
+    candidate.behind == behind(ledger, territory, candidate.person)
   }
 }
 
