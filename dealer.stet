@@ -2,6 +2,7 @@
 //
 // Report what has happened, and then call `deal`, which is the only call that makes offers.
 
+import ./src/absence
 import ./src/book { Book }
 import ./src/dealing
 import ./src/explanation { explain }
@@ -36,12 +37,14 @@ pub type Dealer { roster: Roster, book: Book }
       if lead.status is :offered(_) { identical((old @book).leads.get(id), lead) }
     }
   }
-  // Time away builds up no claim.
+  // Time away builds up no claim, and costs none either. All that reaches someone who is away, or
+  // is going or coming back, is the reversal of an earlier offer.
   claim every pub method {
     every territory: Text, person: Text {
-      if @roster.is_away(person) {
-        @book.ledger.totals_of(territory, person).fair_share
-          <= (old @book.ledger).totals_of(territory, person).fair_share
+      if @roster.is_away(person) or (old @roster).is_away(person) {
+        absence.only_has_reversals(old @book, @book, territory, person)
+          and @book.ledger.totals_of(territory, person).fair_share
+            <= (old @book.ledger).totals_of(territory, person).fair_share
       }
     }
   }
@@ -193,7 +196,9 @@ export fn Dealer.deal(edit self, now: Moment, time_to_answer: Duration) -> List<
 
   expired = dealing.expire_overdue(edit @book, now)
   prove @book.leads.keys().filter(id => @book.queued.has(id)) == rules.up_for_deal(old @book, now)
-  expired + dealing.deal_queued(@roster, edit @book, now + time_to_answer)
+  dealt = dealing.deal_queued(@roster, edit @book, now + time_to_answer)
+  proof absence.new_offers_skip_absent(@roster, old @book, @book)
+  expired + dealt
 }
 
 // Returns when `deal` next has an offer to end, or none if no offer is open.

@@ -4,14 +4,14 @@ part dealing_lemmas
 
 import ./book { Book }
 import ./explanation { explain }
-import ./lead { Exclusion, Lead, Offer, share_in }
+import ./lead { Exclusion, Lead, Offer }
 import ./ledger { Ledger }
 import ./notice { Notice }
 import ./roster { Roster }
 import ./rules {
-  has_true_figures, is_dealt_in_turn, had_its_turn, behind_without, effect_on, adds_no_share,
-  is_on_offer_to, is_overdue, is_passed_on, is_requeued, behind, is_among_eligible, is_dealt,
-  is_furthest_behind, leaves_absent_alone, may_take, nobody_may_take,
+  has_true_figures, is_dealt_in_turn, had_its_turn, behind_without, effect_on, is_on_offer_to,
+  is_overdue, is_passed_on, is_requeued, behind, is_among_eligible, is_dealt, is_furthest_behind,
+  may_take, nobody_may_take,
 }
 import ./turn { Candidate, adds_up, is_shared_by_weight, line_up }
 
@@ -32,7 +32,6 @@ pub fn deal_queued(roster: Roster, edit book: Book, deadline: Moment) -> List<No
     (old book).leads.keys().filter(id => (old book).queued.has(id)),
   )
   claim book.leads.keys() == (old book).leads.keys()
-  claim leaves_absent_alone(roster, old book.ledger, book.ledger)
 
   var notices = List<Notice>()
   ids = book.oldest_first(book.queued.keys())
@@ -45,7 +44,6 @@ pub fn deal_queued(roster: Roster, edit book: Book, deadline: Moment) -> List<No
   for at, id in ids {
     invariant book.leads.keys() == (old book).leads.keys()
     invariant is_dealt_in_turn(roster, book, ids[..at])
-    invariant leaves_absent_alone(roster, old book.ledger, book.ledger)
     invariant every other: Text {
       if ids[..at].has(other) {
         book.leads.get(other) is some(dealt)
@@ -75,8 +73,6 @@ fn deal_lead(roster: Roster, edit book: Book, id: Str, deadline: Moment) -> Noti
       and (lead, person, until) == (id, offer.person, deadline)
   }
 
-  claim leaves_absent_alone(roster, old book.ledger, book.ledger)
-
   offer = offer_for(roster, book.ledger, book.lead(id), deadline) else {
     book.set_status(id, :stalled)
     return :stalled(lead: id)
@@ -84,10 +80,6 @@ fn deal_lead(roster: Roster, edit book: Book, id: Str, deadline: Moment) -> Noti
 
   explanation = explain(book.lead(id), offer)
   notice = Notice.offered(lead: id, person: offer.person, deadline, explanation)
-  prove every person: Text {
-    if roster.is_away(person) { share_in(offer.line, person) == 0 }
-  }
-
   book.set_status(id, :offered(offer))
   notice
 }
@@ -160,13 +152,11 @@ pub fn expire_overdue(edit book: Book, now: Moment) -> List<Notice> {
   }
 
   claim book.leads.keys() == (old book).leads.keys()
-  claim adds_no_share(old book, book)
 
   var notices = List<Notice>()
   ids = book.oldest_first(book.overdue(now))
   for at, id in ids {
     invariant book.leads.keys() == (old book).leads.keys()
-    invariant adds_no_share(old book, book)
     invariant every other: Text {
       if ids[..at].has(other) {
         book.leads.get(other) is some(lead)
@@ -177,8 +167,6 @@ pub fn expire_overdue(edit book: Book, now: Moment) -> List<Notice> {
     }
 
     person: Text = book.lead(id).open_offer()?.person else panic("only an offer has a deadline")
-    spec ended = book.leads[id]
-    prove every territory: Text, other: Text { ended.share_for(territory, other) >= 0 }
     book.pass_on(id, person, :missed_deadline)
     notices.push(:expired(lead: id, person))
   }
@@ -195,12 +183,10 @@ pub fn wake_stalled(roster: Roster, edit book: Book, person: Str) {
   }
 
   claim book.leads.keys() == (old book).leads.keys()
-  claim adds_no_share(old book, book)
 
   ids = book.stalled.keys()
   for at, id in ids {
     invariant book.leads.keys() == (old book).leads.keys()
-    invariant adds_no_share(old book, book)
     invariant every other: Text {
       was = (old book).leads.get(other)
       wakes = ids[..at].has(other) and was is some(lead) and may_take(roster, lead, person)
@@ -220,13 +206,11 @@ pub fn withdraw_offers(roster: Roster, edit book: Book, person: Str) -> List<Not
   }
 
   claim book.leads.keys() == (old book).leads.keys()
-  claim adds_no_share(old book, book)
 
   var notices = List<Notice>()
   ids = book.oldest_first(book.on_offer_to(person))
   for at, id in ids {
     invariant book.leads.keys() == (old book).leads.keys()
-    invariant adds_no_share(old book, book)
     invariant every other: Text {
       was = (old book).leads.get(other)
       ends = ids[..at].has(other) and was is some(lead) and not may_take(roster, lead, person)
@@ -234,8 +218,6 @@ pub fn withdraw_offers(roster: Roster, edit book: Book, person: Str) -> List<Not
     }
 
     if exclusion(roster, book.lead(id), person) is none { continue }
-    spec ended = book.leads[id]
-    prove every territory: Text, other: Text { ended.share_for(territory, other) >= 0 }
     book.set_status(id, :queued)
     notices.push(:withdrawn(lead: id, person))
   }

@@ -105,14 +105,6 @@ pub spec fn has_true_figures(ledger: Ledger, territory: Str, offer: Offer) -> Bo
   }
 }
 
-pub spec fn leaves_absent_alone(roster: Roster, before: Ledger, after: Ledger) -> Bool {
-  every territory: Text, person: Text {
-    if roster.is_away(person) {
-      after.totals_of(territory, person) == before.totals_of(territory, person)
-    }
-  }
-}
-
 pub spec fn is_overdue(lead: Lead, now: Moment) -> Bool {
   lead.status is :offered(offer) and offer.deadline <= now
 }
@@ -157,13 +149,6 @@ pub spec fn follows_roster(roster: Roster, before: Book, after: Book, person: St
       }
 
     is_requeued(was, after.leads.get(id), is_overtaken)
-  }
-}
-
-pub spec fn adds_no_share(before: Book, after: Book) -> Bool {
-  every territory: Text, person: Text {
-    after.ledger.totals_of(territory, person).fair_share
-      <= before.ledger.totals_of(territory, person).fair_share
   }
 }
 
