@@ -9,11 +9,11 @@ import ./ledger { Ledger }
 import ./notice { Notice }
 import ./roster { Roster }
 import ./rules {
-  has_true_figures, is_dealt_in_turn, had_its_turn, behind_without, effect_on, is_on_offer_to,
-  is_overdue, is_passed_on, is_requeued, behind, is_among_eligible, is_dealt, is_furthest_behind,
-  may_take, nobody_may_take,
+  has_true_exclusions, is_true_of, has_true_figures, is_dealt_in_turn, had_its_turn, behind_without,
+  effect_on, is_on_offer_to, is_overdue, is_passed_on, is_requeued, behind, is_among_eligible,
+  is_dealt, is_furthest_behind, may_take, nobody_may_take,
 }
-import ./turn { Candidate, adds_up, is_shared_by_weight, line_up }
+import ./turn { Candidate, adds_up, is_in_turn_order, is_shared_by_weight, line_up }
 
 must only panic explicitly
 
@@ -92,6 +92,8 @@ fn offer_for(roster: Roster, ledger: Ledger, lead: Lead, deadline: Moment) -> Of
       and is_furthest_behind(roster, ledger, lead, offer.person)
       and has_true_figures(ledger, lead.territory, offer)
       and is_among_eligible(roster, lead, offer)
+      and is_in_turn_order(offer.line)
+      and has_true_exclusions(roster, lead, offer.excluded)
       and is_shared_by_weight(offer.line, lead.value)
       and adds_up(offer.line, lead.value)
   }
@@ -113,6 +115,12 @@ fn offer_for(roster: Roster, ledger: Ledger, lead: Lead, deadline: Moment) -> Of
       }
     }
 
+    invariant every other: Text {
+      excluded.has(other) == (members[..at].has(other) and not may_take(roster, lead, other))
+    }
+
+    invariant every other, reason in excluded { is_true_of(roster, lead, other, reason) }
+
     if exclusion(roster, lead, person) is some(reason) {
       excluded[person] = reason
       continue
@@ -133,6 +141,7 @@ fn offer_for(roster: Roster, ledger: Ledger, lead: Lead, deadline: Moment) -> Of
 // Returns none if the person is eligible.
 fn exclusion(roster: Roster, lead: Lead, person: Str) -> Exclusion? {
   claim (result is none) == may_take(roster, lead, person)
+  claim if result is some(reason) { is_true_of(roster, lead, person, reason) }
 
   if roster.weight(lead.territory, person) == 0 { return :not_in_territory }
   if roster.is_away(person) { return :away }

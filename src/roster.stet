@@ -8,10 +8,14 @@ must only panic explicitly
 pub type Weight = u32
 
 pub type Roster {
-  // By territory, and then by person. A weight of 0 isn't stored.
+  // By territory, and then by person.
   weights: Map<Text, Map<Text, Weight>> = Map(),
   away: Set<Text> = Set(),
 }
+  // A weight of 0 isn't stored.
+  claim every _, team in @weights {
+    every _, weight in team { weight > 0 }
+  }
 
 pub Roster is Bytes
 
@@ -26,9 +30,7 @@ pub fn Roster.is_away(self, person: Str) -> Bool { @away.has(person) }
 
 // Returns the people who have a weight in a territory, by name, even if they're away.
 pub fn Roster.members(self, territory: Str) -> List<Text> {
-  claim every person: Text {
-    if @weight(territory, person) > 0 { result.has(person) }
-  }
+  claim every person: Text { result.has(person) == (@weight(territory, person) > 0) }
 
   claim result.all_distinct(person => person)
 

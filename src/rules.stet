@@ -2,10 +2,10 @@
 // code that it judges, so that one slip can't change both.
 
 import ./book { Book }
-import ./lead { Lead, Offer, Pass }
+import ./lead { Exclusion, Lead, Offer, Pass }
 import ./ledger { Ledger }
 import ./roster { Roster }
-import ./turn { is_shared_by_weight }
+import ./turn { is_in_turn_order, is_shared_by_weight }
 
 pub spec fn may_take(roster: Roster, lead: Lead, person: Str) -> Bool {
   roster.weight(lead.territory, person) > 0
@@ -46,11 +46,35 @@ pub spec fn is_among_eligible(roster: Roster, lead: Lead, offer: Offer) -> Bool 
     }
 }
 
+// These are just the territory's people who aren't eligible, each with a reason that's true of
+// them.
+pub spec fn has_true_exclusions(
+  roster: Roster,
+  lead: Lead,
+  excluded: Map<Text, Exclusion>,
+) -> Bool {
+  every person: Text {
+    excluded.has(person)
+      == (roster.weight(lead.territory, person) > 0 and not may_take(roster, lead, person))
+  } and every person, reason in excluded { is_true_of(roster, lead, person, reason) }
+}
+
+pub spec fn is_true_of(roster: Roster, lead: Lead, person: Str, reason: Exclusion) -> Bool {
+  match reason {
+    :not_in_territory => roster.weight(lead.territory, person) == 0
+    :away => roster.is_away(person)
+    :declined => lead.passes.get(person) is some(:declined)
+    :missed_deadline => lead.passes.get(person) is some(:missed_deadline)
+  }
+}
+
 // A queued lead has been offered to someone eligible, or has stalled because nobody is.
 pub spec fn is_dealt(roster: Roster, queued: Lead, dealt: Lead, deadline: Moment) -> Bool {
   identical(dealt, Lead { ..queued, status: dealt.status }) and match dealt.status {
     :offered(offer) => {
       is_among_eligible(roster, queued, offer)
+        and is_in_turn_order(offer.line)
+        and has_true_exclusions(roster, queued, offer.excluded)
         and is_shared_by_weight(offer.line, queued.value)
         and offer.deadline == deadline
     }

@@ -45,6 +45,7 @@ pub fn line_up(take candidates: List<Candidate>, value: Value) -> List<Candidate
   }
 
   claim every placed in result { placed.behind <= result[0].behind }
+  claim is_in_turn_order(result)
 
   claim is_shared_by_weight(result, value) and adds_up(result, value)
 
@@ -55,6 +56,18 @@ pub fn line_up(take candidates: List<Candidate>, value: Value) -> List<Candidate
 
 pub spec fn is_same(a: Candidate, b: Candidate) -> Bool {
   a.person == b.person and a.weight == b.weight and a.behind == b.behind
+}
+
+// Whoever is further behind goes first. A tie goes to the larger weight, and then by name.
+pub spec fn is_in_turn_order(line: [Candidate]) -> Bool {
+  every at in 1..line.size {
+    (earlier, later) = (line[at - 1], line[at])
+    earlier.behind > later.behind
+      or earlier.behind == later.behind and earlier.weight > later.weight
+      or earlier.behind == later.behind
+        and earlier.weight == later.weight
+        and not later.person < earlier.person
+  }
 }
 
 // The first in line is left out, since `adds_up` settles their share.
