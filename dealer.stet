@@ -18,6 +18,8 @@ must only panic explicitly
 
 // A sales team's roster, its leads and its fairness record.
 pub type Dealer { roster: Roster, book: Book }
+  // No lead is left with someone who can't take it, or stalled while someone can.
+  claim every _, lead in @book.leads { rules.is_current(@roster, lead) }
   // An owned lead never changes hands, and a disqualified one never comes back.
   claim every pub method except [disqualify] { rules.keeps_settled_leads(old @book, @book) }
   // No lead is dropped, moved or given another value.
@@ -47,10 +49,6 @@ pub type Dealer { roster: Roster, book: Book }
             <= (old @book.ledger).totals_of(territory, person).fair_share
       }
     }
-  }
-  // No lead is left with someone who can't take it, or stalled while someone can.
-  claim every pub method {
-    if rules.is_current(old @roster, old @book) { rules.is_current(@roster, @book) }
   }
 
 export fn Dealer.new() -> Dealer {

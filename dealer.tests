@@ -355,3 +355,53 @@ test "a restored dealer carries on where the saved one was" {
   expect restored.disqualify("lead 0") == dealer.disqualify("lead 0")
   expect restored.standings("north") == dealer.standings("north")
 }
+
+test "a snapshot is refused if an offer's holder has been renamed anywhere in it" {
+  var dealer = pair()
+  expect dealer.offer("a", 100) == "ann"
+  saved = dealer.save()
+  var refusals = List<BadSnapshot>()
+  for at in 0..saved.size {
+    if not saved[at..].starts_with("ann") { continue }
+    var altered = copy saved
+    altered[at + 2] = 'm'
+    _ = Dealer.restore(altered) catch e {
+      refusals.push(e)
+      continue
+    }
+
+    panic("the change at byte {at} wasn't noticed")
+  }
+
+  // The name is in the roster, in the offer's line and on the offer itself.
+  expect refusals.size == 3 and refusals.has(:at_odds_with_roster("a"))
+  expect refusals.count(refusal => refusal == :impossible_offer("a")) == 2
+}
+
+// A snapshot has no checksum, so some damage goes unnoticed. It mustn't break the dealer's rules.
+test "a snapshot with any one bit changed is refused, or makes a dealer that works" {
+  var dealer = team([("ann", 2), ("bob", 1), ("cy", 1)])
+  _ = dealer.sell([1000])
+  _ = dealer.set_available("cy", false)
+  _ = dealer.offer("declined", 300)
+  dealer.decline("declined", "bob")
+  _ = dealer.add_lead(new_lead("owned", 50, owner: "cy"))
+  dealer.report("stalled", 10, "west")
+  _ = dealer.deal(start, window)
+  dealer.report("queued", 10)
+
+  saved = dealer.save()
+  for bit in 0..saved.size * 8 {
+    var altered = copy saved
+    altered[bit / 8] ^= u8(1) << (bit % 8)
+    var restored = Dealer.restore(altered) catch _ { continue }
+    _ = restored.deal(start + window, window)
+    for id, lead in restored.book.leads {
+      rows = restored.standings(lead.territory)
+      expect rows.sum(row => row.behind) == 0
+      holder = restored.holder(id) else continue
+      expect rows.any(row => row.person == holder and row.weight > 0 and not row.is_away)
+      expect restored.explanation(id) is some(text) and text.contains("- {holder} (weight")
+    }
+  }
+}

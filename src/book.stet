@@ -23,7 +23,7 @@ pub type Book {
       and totals.account_credit
         == @leads.values().sum(lead => lead.account_credit_for(territory, person))
   }
-  claim every id, lead in @leads { lead.id == id and lead.is_balanced() }
+  claim every id, lead in @leads { lead.id == id and lead.is_sound() }
   // The indexes are exact.
   claim every id: Text { @queued.has(id) == (@leads.get(id)?.status is some(:queued)) }
   claim every id: Text {
@@ -57,7 +57,7 @@ pub spec fn Book.is_after_put(self, was: Book, lead: Lead) -> Bool {
 
 // Adds a lead, or replaces the one that has its id.
 pub fn Book.put(edit self, take lead: Lead) {
-  proved require lead.is_balanced()
+  proved require lead.is_sound()
   claim @is_after_put(old self, old lead)
 
   if @leads.get(lead.id) is some(before) { @ledger.post(before, -1) }
@@ -81,7 +81,7 @@ pub fn Book.lead(self, id: Str) -> read Lead {
 }
 
 pub fn Book.set_status(edit self, id: Str, take status: Status) {
-  proved require @leads.get(id) is some(lead) and Lead { ..lead, status }.is_balanced()
+  proved require @leads.get(id) is some(lead) and Lead { ..lead, status }.is_sound()
   claim (old @leads).get(id) is some(lead) and @is_after_put(old self, Lead { ..lead, status })
 
   @put(Lead { ..@lead(id), status })

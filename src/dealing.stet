@@ -9,9 +9,9 @@ import ./ledger { Ledger }
 import ./notice { Notice }
 import ./roster { Roster }
 import ./rules {
-  has_true_exclusions, is_true_of, has_true_figures, is_dealt_in_turn, had_its_turn, behind_without,
-  effect_on, is_on_offer_to, is_overdue, is_passed_on, is_requeued, behind, is_among_eligible,
-  is_dealt, is_furthest_behind, may_take, nobody_may_take,
+  is_current, has_true_exclusions, is_true_of, has_true_figures, is_dealt_in_turn, had_its_turn,
+  behind_without, effect_on, is_on_offer_to, is_overdue, is_passed_on, is_requeued, behind,
+  is_among_eligible, is_dealt, is_furthest_behind, may_take, nobody_may_take,
 }
 import ./turn { Candidate, adds_up, is_in_turn_order, is_shared_by_weight, line_up }
 
@@ -148,6 +148,18 @@ fn exclusion(roster: Roster, lead: Lead, person: Str) -> Exclusion? {
   match try lead.passes.get(person) {
     :declined => :declined
     :missed_deadline => :missed_deadline
+  }
+}
+
+// Tests a lead that was read from outside against the roster that came with it.
+pub fn agrees_with_roster(roster: Roster, lead: Lead) -> Bool {
+  claim result == is_current(roster, lead)
+
+  match lead.status {
+    :offered(offer) => exclusion(roster, lead, offer.person) is none
+    :stalled =>
+      roster.members(lead.territory).all(person => exclusion(roster, lead, person) is not none)
+    :queued | :accepted(_) | :assigned(_) | :disqualified => true
   }
 }
 

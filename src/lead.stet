@@ -1,6 +1,6 @@
 // A lead, and where it stands.
 
-import ./turn { Candidate, Value, adds_up, amount_of }
+import ./turn { Candidate, Value, adds_up, amount_of, is_lined_up, is_valid_line }
 
 must only panic explicitly
 
@@ -87,6 +87,34 @@ pub spec fn Lead.is_balanced(self) -> Bool {
     else => true
   }
 }
+
+// Tests a lead that was read from outside.
+pub fn Lead.has_valid_offer(self) -> Bool {
+  claim result == @has_possible_offer()
+
+  offer = @credited_offer() else return true
+  offer.line.first()?.person == offer.person
+    and is_valid_line(offer.line, @value)
+    and not offer.line.any(each => @passes.has(each.person) or offer.excluded.has(each.person))
+}
+
+// A deal could have made this lead's offer, if it has one: it's to the first in a proper line, and
+// nobody in that line had let the lead go or is listed as left out.
+pub spec fn Lead.has_possible_offer(self) -> Bool {
+  match @status {
+    :offered(offer) | :accepted(offer) => {
+      offer.line.first()?.person == offer.person
+        and is_lined_up(offer.line, @value)
+        and every candidate in offer.line {
+          not @passes.has(candidate.person) and not offer.excluded.has(candidate.person)
+        }
+    }
+    else => true
+  }
+}
+
+// Every lead in a book is sound.
+pub spec fn Lead.is_sound(self) -> Bool { @is_balanced() and @has_possible_offer() }
 
 // These three say what a lead adds to a person's totals in a territory.
 pub spec fn Lead.share_for(self, territory: Str, person: Str) -> Int {

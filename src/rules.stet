@@ -176,14 +176,12 @@ pub spec fn follows_roster(roster: Roster, before: Book, after: Book, person: St
   }
 }
 
-// Every open offer is held by someone eligible, and no lead is stalled that someone could take.
-pub spec fn is_current(roster: Roster, book: Book) -> Bool {
-  every _, lead in book.leads {
-    match lead.status {
-      :offered(offer) => may_take(roster, lead, offer.person)
-      :stalled => nobody_may_take(roster, lead)
-      else => true
-    }
+// An open offer is held by someone eligible, and a lead isn't stalled if someone could take it.
+pub spec fn is_current(roster: Roster, lead: Lead) -> Bool {
+  match lead.status {
+    :offered(offer) => may_take(roster, lead, offer.person)
+    :stalled => nobody_may_take(roster, lead)
+    else => true
   }
 }
 

@@ -83,6 +83,46 @@ pub spec fn adds_up(line: [Candidate], value: Value) -> Bool {
     and every candidate in line { candidate.share >= 0 }
 }
 
+// A line that `line_up` could have made of distinct people, if its shares also add up.
+pub spec fn is_lined_up(line: [Candidate], value: Value) -> Bool {
+  every candidate in line { candidate.weight > 0 }
+    and line.all_distinct(candidate => candidate.person)
+    and is_in_turn_order(line)
+    and is_shared_by_weight(line, value)
+}
+
+// Tests a line that was read from outside.
+pub fn is_valid_line(line: [Candidate], value: Value) -> Bool {
+  claim result == is_lined_up(line, value)
+
+  if line.is_empty() or line.any(candidate => candidate.weight == 0) { return false }
+  if has_repeat(line) { return false }
+  total_weight = line.sum(candidate => i128(candidate.weight))
+  for at in 1..line.size {
+    if goes_before(line[at], line[at - 1]) { return false }
+    if line[at].share != amount_of(value) * line[at].weight / total_weight { return false }
+  }
+
+  true
+}
+
+fn has_repeat(line: [Candidate]) -> Bool {
+  claim result == not line.all_distinct(candidate => candidate.person)
+
+  var seen = Set<Str>()
+  for at, candidate in line {
+    invariant every person: Str {
+      seen.has(person) == line[..at].any(each => each.person == person)
+    }
+
+    invariant line[..at].all_distinct(each => each.person)
+
+    if not seen.add(candidate.person) { return true }
+  }
+
+  false
+}
+
 fn goes_before(a: Candidate, b: Candidate) -> Bool {
   if a.behind != b.behind { return a.behind > b.behind }
   if a.weight != b.weight { return a.weight > b.weight }

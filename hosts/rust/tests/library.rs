@@ -63,3 +63,16 @@ fn an_offer_can_be_accepted_after_a_restart() {
     let cut_short = Dealer::restore(&saved[..saved.len() - 1]);
     assert!(matches!(cut_short, Err(stet::Error::Failed(BadSnapshot::Unreadable))));
 }
+
+#[test]
+fn an_altered_snapshot_cant_hand_an_offer_to_a_stranger() {
+    let mut dealer = pair();
+    dealer.add_lead(&lead("a", 100)).unwrap();
+    dealer.deal(start(), WINDOW.into()).unwrap();
+    let mut saved = dealer.save().unwrap();
+    let last = saved.windows(3).rposition(|name| name == b"ann").unwrap();
+    saved[last + 2] = b'm';
+
+    let altered = Dealer::restore(&saved);
+    assert!(matches!(altered, Err(stet::Error::Failed(BadSnapshot::ImpossibleOffer { .. }))));
+}
