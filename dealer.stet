@@ -61,10 +61,23 @@ export fn Dealer.new() -> Dealer {
 }
 
 // Returns all that the dealer knows, for the service to store.
-export fn Dealer.save(self) -> List<u8> { snapshot.write(@roster, @book) }
+export fn Dealer.save(self) -> List<u8> {
+  claim snapshot.is_of(result, @roster, @book)
+
+  snapshot.write(@roster, @book)
+}
 
 // Makes a dealer that carries on from where a saved one was.
 export fn Dealer.restore(saved: [u8]) -> Dealer fails BadSnapshot {
+  // Whatever a dealer saved is accepted, and nothing in it is lost.
+  claim every original: Dealer {
+    if snapshot.is_of(saved, original.roster, original.book) {
+      succeeds
+        and rules.is_same_roster(result.roster, original.roster)
+        and rules.is_same_book(result.book, original.book)
+    }
+  }
+
   (roster, book) = snapshot.parse(saved)
   Dealer { roster, book }
 }

@@ -194,3 +194,11 @@ pub spec fn keeps_settled_leads(before: Book, after: Book) -> Bool {
     if is_settled(lead) { identical(after.leads.get(id), lead) }
   }
 }
+
+pub spec fn is_same_roster(a: Roster, b: Roster) -> Bool {
+  every territory: Text, person: Text { a.weight(territory, person) == b.weight(territory, person) }
+    and every person: Text { a.is_away(person) == b.is_away(person) }
+}
+
+// The same leads, in the same order. A book's totals and indexes follow from those.
+pub spec fn is_same_book(a: Book, b: Book) -> Bool { a.leads.values() == b.leads.values() }

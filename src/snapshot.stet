@@ -5,7 +5,7 @@ import ./book { Book }
 import ./dealing { agrees_with_roster }
 import ./lead { Lead }
 import ./roster { Roster }
-import ./rules { is_current }
+import ./rules { is_current, is_same_book, is_same_roster }
 
 must only panic explicitly
 
@@ -35,24 +35,74 @@ BadSnapshot is Shown {
   }
 }
 
+// These bytes are the saved form of this roster and this book.
+pub spec fn is_of(saved: [u8], roster: Roster, book: Book) -> Bool {
+  bytes.spells(saved, Snapshot { roster, leads: book.leads.values() })
+}
+
 pub fn write(roster: Roster, book: Book) -> List<u8> {
+  claim is_of(result, roster, book)
+
   bytes.encode(Snapshot { roster, leads: book.leads.values() })
 }
 
 pub fn parse(saved: [u8]) -> (Roster, Book) fails BadSnapshot {
+  claim every staff: Roster, original: Book {
+    if is_of(saved, staff, original)
+        and every _, lead in original.leads { is_current(staff, lead) } {
+      succeeds and is_same_roster(result.0, staff) and is_same_book(result.1, original)
+    }
+  }
+
   claim if succeeds {
     every _, lead in result.1.leads { is_current(result.0, lead) }
   }
 
-  snapshot = bytes.try_decode<Snapshot>(saved) else fail :unreadable
+  Snapshot { roster, leads } = bytes.try_decode<Snapshot>(saved) else fail :unreadable
   var book = Book.new()
-  for lead in take snapshot.leads {
+  spec given = leads
+  prove every staff: Roster, original: Book {
+    if is_of(saved, staff, original)
+        and every _, lead in original.leads { is_current(staff, lead) } {
+      is_same_roster(roster, staff)
+        and given == original.leads.values()
+        and is_acceptable(roster, given)
+    }
+  } by {
+    copy_is_acceptable(Snapshot { roster, leads: given }, staff, original)
+  }
+
+  for at, lead in take leads {
+    invariant identical(book.leads.values(), given[..at])
+    invariant book.leads.keys() == given[..at].map(each => each.id)
+    invariant every each in given[..at] { is_current(roster, each) }
+
     if book.leads.has(lead.id) { fail :repeated_lead(lead.id) }
     if not lead.has_valid_shares() { fail :unbalanced_lead(lead.id) }
     if not lead.has_valid_offer() { fail :impossible_offer(lead.id) }
-    if not agrees_with_roster(snapshot.roster, lead) { fail :at_odds_with_roster(lead.id) }
+    if not agrees_with_roster(roster, lead) { fail :at_odds_with_roster(lead.id) }
     book.put(lead)
   }
 
-  (snapshot.roster, book)
+  (roster, book)
+}
+
+spec fn is_acceptable(roster: Roster, leads: [Lead]) -> Bool {
+  leads.all_distinct(lead => lead.id)
+    and every lead in leads { lead.is_sound() and is_current(roster, lead) }
+}
+
+// What's read back passes the tests that the original would have, though its Maps are built anew.
+proof fn copy_is_acceptable(found: Snapshot, roster: Roster, book: Book) {
+  require bytes.is_copy<Snapshot>(found, Snapshot { roster, leads: book.leads.values() })
+  require every _, lead in book.leads { is_current(roster, lead) }
+  claim is_same_roster(found.roster, roster) and found.leads == book.leads.values()
+  claim is_acceptable(found.roster, found.leads)
+
+  leads = book.leads.values()
+  prove is_acceptable(roster, leads)
+  prove is_same_roster(found.roster, roster)
+  prove every at, lead in leads { found.leads[at] == lead }
+  prove every at in 0..leads.size { found.leads[at].is_sound() }
+  prove every at in 0..leads.size { is_current(found.roster, found.leads[at]) }
 }
