@@ -213,7 +213,18 @@ export fn Dealer.deal(edit self, now: Moment, time_to_answer: Duration) -> List<
 }
 
 // Returns when `deal` next has an offer to end, or none if no offer is open.
-export fn Dealer.next_deadline(self) -> Moment? { @book.deadlines.values().min() }
+export fn Dealer.next_deadline(self) -> Moment? {
+  // No offer is overdue before then, and one is due just then.
+  claim every _, lead in @book.leads {
+    if lead.status is :offered(offer) { result is some(next) and next <= offer.deadline }
+  }
+
+  claim if result is some(next) {
+    any _, lead in @book.leads { lead.status is :offered(offer) and offer.deadline == next }
+  }
+
+  @book.deadlines.values().min()
+}
 
 // Makes a person the owner of a lead that's on offer to them.
 export fn Dealer.accept(edit self, lead: Str, person: Str, now: Moment) fails Refusal {
@@ -295,7 +306,11 @@ fn Dealer.live_lead(self, id: Str) -> read Lead fails Refusal {
 }
 
 // Returns a lead and its status, or none if it was never reported.
-export fn Dealer.lead(self, id: Str) -> Lead? { @book.leads.get(id) }
+export fn Dealer.lead(self, id: Str) -> Lead? {
+  claim identical(result, @book.leads.get(id))
+
+  @book.leads.get(id)
+}
 
 // Returns the explanation that came with a lead's open or accepted offer, or none if it has
 // neither.
@@ -320,7 +335,18 @@ export fn Dealer.standings(self, territory: Str) -> List<Standing> {
   claim every row in result {
     row.totals == @book.ledger.totals_of(territory, row.person)
       and row.behind == rules.behind(@book.ledger, territory, row.person)
+      and row.weight == @roster.weight(territory, row.person)
+      and row.is_away == @roster.is_away(row.person)
   }
+
+  // Nobody is left out of the record, or counted twice.
+  claim every person: Text {
+    result.any(row => row.person == person)
+      == (@roster.weight(territory, person) > 0
+        or @book.ledger.totals_of(territory, person) != Totals {})
+  }
+
+  claim result.all_distinct(row => row.person)
 
   people = Set.of(@roster.members(territory) + @book.ledger.people(territory))
   people.keys().sorted().map(person => {

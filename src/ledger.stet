@@ -28,6 +28,10 @@ pub fn Ledger.totals_of(self, territory: Str, person: Str) -> Totals {
 
 // Returns the people who have anything to their name in a territory.
 pub fn Ledger.people(self, territory: Str) -> List<Text> {
+  claim every person: Text {
+    result.has(person) == (@totals_of(territory, person) != Totals {})
+  }
+
   team = @totals.get(territory) else return []
   team.filter((_, totals) => totals != Totals {}).keys()
 }
