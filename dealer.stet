@@ -3,6 +3,7 @@
 // Report what has happened, and then call `deal`, which is the only call that makes offers.
 
 import ./src/absence
+import ./src/balance
 import ./src/book { Book }
 import ./src/dealing
 import ./src/explanation { explain }
@@ -348,8 +349,12 @@ export fn Dealer.standings(self, territory: Str) -> List<Standing> {
 
   claim result.all_distinct(row => row.person)
 
-  people = Set.of(@roster.members(territory) + @book.ledger.people(territory))
-  people.keys().sorted().map(person => {
+  // The books balance: what people were credited with is what people were due.
+  claim result.sum(row => row.behind) == 0
+
+  people = Set.of(@roster.members(territory) + @book.ledger.people(territory)).keys().sorted()
+  proof balance.books_balance(@book, territory, people)
+  rows = people.map(person => {
     totals = @book.ledger.totals_of(territory, person)
     Standing {
       person,
@@ -359,4 +364,10 @@ export fn Dealer.standings(self, territory: Str) -> List<Standing> {
       behind: totals.behind(),
     }
   })
+
+  prove rows.map(row => row.person) == people
+  prove every person: Text { rows.any(row => row.person == person) == people.has(person) }
+  prove rows.map(row => row.behind + 0)
+    == people.map(person => rules.behind(@book.ledger, territory, person))
+  rows
 }

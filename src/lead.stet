@@ -140,6 +140,11 @@ pub spec fn Lead.account_credit_for(self, territory: Str, person: Str) -> Int {
   }
 }
 
+// How much further behind a lead puts someone.
+pub spec fn Lead.effect_on(self, territory: Str, person: Str) -> Int {
+  @share_for(territory, person) - @credit_for(territory, person)
+}
+
 pub spec fn share_in(line: [Candidate], person: Str) -> Int {
   line.sum(candidate => if candidate.person == person { candidate.share } else { 0 })
 }

@@ -90,10 +90,9 @@ pub spec fn up_for_deal(book: Book, now: Moment) -> [Text] {
   })
 }
 
-// How much further behind a lead has put someone.
 pub spec fn effect_on(book: Book, id: Str, territory: Str, person: Str) -> Int {
   lead = book.leads.get(id) else return 0
-  lead.share_for(territory, person) - lead.credit_for(territory, person)
+  lead.effect_on(territory, person)
 }
 
 // How far behind someone would be if these leads hadn't been offered.
