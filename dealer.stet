@@ -204,7 +204,14 @@ export fn Dealer.deal(edit self, now: Moment, time_to_answer: Duration) -> List<
   }
 
   // They're dealt oldest first, each to the eligible person who is then furthest behind.
-  claim rules.is_dealt_in_turn(@roster, @book, rules.up_for_deal(old @book, now))
+  spec ids = rules.up_for_deal(old @book, now)
+  claim rules.is_dealt_in_turn(@roster, @book, ids)
+
+  // After the notices of expiry, the service is told of just the offers and stalls that happened.
+  spec first = result.size - ids.size
+  claim first >= 0
+    and rules.announces_all(result[first..], @book, ids)
+    and every notice in result[..first] { notice is :expired(..) }
 
   expired = dealing.expire_overdue(edit @book, now)
   prove @book.leads.keys().filter(id => @book.queued.has(id)) == rules.up_for_deal(old @book, now)

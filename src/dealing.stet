@@ -9,9 +9,10 @@ import ./ledger { Ledger }
 import ./notice { Notice }
 import ./roster { Roster }
 import ./rules {
-  is_current, has_true_exclusions, is_true_of, has_true_figures, is_dealt_in_turn, had_its_turn,
-  behind_without, effect_on, is_on_offer_to, is_overdue, is_passed_on, is_requeued, behind,
-  is_among_eligible, is_dealt, is_furthest_behind, may_take, nobody_may_take,
+  announces, announces_all, is_current, has_true_exclusions, is_true_of, has_true_figures,
+  is_dealt_in_turn, had_its_turn, behind_without, effect_on, is_on_offer_to, is_overdue,
+  is_passed_on, is_requeued, behind, is_among_eligible, is_dealt, is_furthest_behind, may_take,
+  nobody_may_take,
 }
 import ./turn { Candidate, adds_up, is_in_turn_order, is_shared_by_weight, line_up }
 
@@ -26,11 +27,9 @@ pub fn deal_queued(roster: Roster, edit book: Book, deadline: Moment) -> List<No
     }
   }
 
-  claim is_dealt_in_turn(
-    roster,
-    book,
-    (old book).leads.keys().filter(id => (old book).queued.has(id)),
-  )
+  spec in_order = (old book).leads.keys().filter(id => (old book).queued.has(id))
+  claim is_dealt_in_turn(roster, book, in_order)
+  claim announces_all(result, book, in_order)
   claim book.leads.keys() == (old book).leads.keys()
 
   var notices = List<Notice>()
@@ -44,6 +43,7 @@ pub fn deal_queued(roster: Roster, edit book: Book, deadline: Moment) -> List<No
   for at, id in ids {
     invariant book.leads.keys() == (old book).leads.keys()
     invariant is_dealt_in_turn(roster, book, ids[..at])
+    invariant announces_all(notices, book, ids[..at])
     invariant every other: Text {
       if ids[..at].has(other) {
         book.leads.get(other) is some(dealt)
@@ -66,11 +66,10 @@ fn deal_lead(roster: Roster, edit book: Book, id: Str, deadline: Moment) -> Noti
   proved require book.queued.has(id)
   claim book.leads.get(id) is some(dealt) and is_dealt(roster, queued, dealt, deadline)
   claim book.is_after_put(old book, book.leads[id])
+  claim announces(result, book.leads[id])
   claim if book.leads[id].status is :offered(offer) {
     is_furthest_behind(roster, old book.ledger, queued, offer.person)
       and has_true_figures(old book.ledger, queued.territory, offer)
-      and result is :offered(lead, person, until, _)
-      and (lead, person, until) == (id, offer.person, deadline)
   }
 
   offer = offer_for(roster, book.ledger, book.lead(id), deadline) else {
@@ -173,6 +172,7 @@ pub fn expire_overdue(edit book: Book, now: Moment) -> List<Notice> {
   }
 
   claim book.leads.keys() == (old book).leads.keys()
+  claim every notice in result { notice is :expired(..) }
 
   var notices = List<Notice>()
   ids = book.oldest_first(book.overdue(now))

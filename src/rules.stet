@@ -4,6 +4,7 @@
 import ./book { Book }
 import ./lead { Exclusion, Lead, Offer, Pass }
 import ./ledger { Ledger }
+import ./notice { Notice }
 import ./roster { Roster }
 import ./turn { is_in_turn_order, is_shared_by_weight }
 
@@ -119,6 +120,25 @@ pub spec fn had_its_turn(roster: Roster, book: Book, lead: Lead, since: [Text]) 
     and every candidate in offer.line {
       candidate.behind == behind_without(book, since, lead.territory, candidate.person)
     }
+}
+
+// There's a notice for each of these leads, in order, which says how it was dealt.
+pub spec fn announces_all(notices: [Notice], book: Book, ids: [Text]) -> Bool {
+  notices.size == ids.size and every at, id in ids {
+    book.leads.get(id) is some(lead) and announces(notices[at], lead)
+  }
+}
+
+pub spec fn announces(notice: Notice, lead: Lead) -> Bool {
+  match notice {
+    :offered(id, person, deadline, _) => {
+      id == lead.id
+        and lead.status is :offered(offer)
+        and (offer.person, offer.deadline) == (person, deadline)
+    }
+    :stalled(id) => id == lead.id and lead.status is :stalled
+    else => false
+  }
 }
 
 // The figures that an offer records are the ledger's.
