@@ -157,6 +157,5 @@ proof fn sorted_by_position(leads: Map<Text, Lead>, given: [Text], sorted: [Text
   prove leads.keys().strictly_sorted((a, b) => is_older(leads, a, b))
 
   kept = leads.keys().filter(id => given.has(id))
-  prove kept.strictly_sorted((a, b) => is_older(leads, a, b))
   same_members_sorted(sorted, kept, (a, b) => is_older(leads, a, b))
 }

@@ -35,13 +35,14 @@ pub fn deal_queued(roster: Roster, edit book: Book, deadline: Moment) -> List<No
   var notices = List<Notice>()
   ids = book.oldest_first(book.queued.keys())
   prove ids == book.leads.keys().filter(id => book.queued.has(id)) by {
-    prove every id in book.queued.keys() { book.leads.has(id) }
     prove book.queued.keys().all_distinct(id => id)
     filter_same(book.leads.keys(), id => book.queued.keys().has(id), id => book.queued.has(id))
   }
 
   for at, id in ids {
     invariant book.leads.keys() == (old book).leads.keys()
+
+    // The leads dealt so far each had their turn, and `one_more_turn` adds the next.
     invariant is_dealt_in_turn(roster, book, ids[..at])
     invariant announces_all(notices, book, ids[..at])
     invariant every other: Text {

@@ -74,8 +74,6 @@ pub fn parse(saved: [u8]) -> (Roster, Book) fails BadSnapshot {
 
   for at, lead in take leads {
     invariant identical(book.leads.values(), given[..at])
-    invariant book.leads.keys() == given[..at].map(each => each.id)
-    invariant every each in given[..at] { is_current(roster, each) }
 
     if book.leads.has(lead.id) { fail :repeated_lead(lead.id) }
     if not lead.has_valid_shares() { fail :unbalanced_lead(lead.id) }

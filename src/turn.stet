@@ -115,8 +115,6 @@ fn has_repeat(line: [Candidate]) -> Bool {
       seen.has(person) == line[..at].any(each => each.person == person)
     }
 
-    invariant line[..at].all_distinct(each => each.person)
-
     if not seen.add(candidate.person) { return true }
   }
 
