@@ -76,3 +76,20 @@ fn an_altered_snapshot_cant_hand_an_offer_to_a_stranger() {
     let altered = Dealer::restore(&saved);
     assert!(matches!(altered, Err(stet::Error::Failed(BadSnapshot::ImpossibleOffer { .. }))));
 }
+
+#[test]
+fn an_offer_that_lasts_past_the_last_date_stays_open_and_can_be_saved() {
+    let mut dealer = pair();
+    dealer.add_lead(&lead("a", 100)).unwrap();
+    assert!(dealer.deal(start(), Duration::MAX.into()).is_err());
+
+    // The library's dates end 18,267 years after 1970.
+    let year = Duration::from_secs(31_556_952);
+    dealer.deal(start(), (year * 18_250).into()).unwrap();
+    let much_later = start() + year * 1000;
+
+    let mut dealer = Dealer::restore(&dealer.save().unwrap()).unwrap();
+    assert!(dealer.next_deadline().unwrap() > Some(much_later));
+    assert!(dealer.deal(much_later, WINDOW.into()).unwrap().is_empty());
+    dealer.accept("a", "ann", much_later).unwrap();
+}
