@@ -374,7 +374,7 @@ export fn Dealer.standings(self, territory: Str) -> List<Standing> {
 
   prove rows.map(row => row.person) == people
   prove every person: Text { rows.any(row => row.person == person) == people.has(person) }
-  prove rows.map(row => row.behind + 0)
+  prove rows.map(row => row.behind)
     == people.map(person => rules.behind(@book.ledger, territory, person))
   rows
 }

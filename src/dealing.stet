@@ -9,10 +9,9 @@ import ./ledger { Ledger }
 import ./notice { Notice }
 import ./roster { Roster }
 import ./rules {
-  announces, announces_all, is_current, has_true_exclusions, is_true_of, has_true_figures,
-  is_dealt_in_turn, had_its_turn, behind_without, effect_on, is_on_offer_to, is_overdue,
-  is_passed_on, is_requeued, behind, is_among_eligible, is_dealt, is_furthest_behind, may_take,
-  nobody_may_take,
+  announces, announces_all, behind, behind_without, effect_on, had_its_turn, has_true_exclusions,
+  has_true_figures, is_among_eligible, is_current, is_dealt, is_dealt_in_turn, is_furthest_behind,
+  is_on_offer_to, is_overdue, is_passed_on, is_requeued, is_true_of, may_take, nobody_may_take,
 }
 import ./turn { Candidate, adds_up, is_in_turn_order, is_shared_by_weight, line_up }
 
