@@ -26,6 +26,9 @@ SPEC.md is silent on these. Each has the answer that the library gives today.
    ends without being accepted.
 6. The books balance: what people were credited with is what people were due.
 7. No lead is forgotten: if someone could take it, the next deal offers it.
+8. An explanation gives the figures and the reasons that really decided the offer.
+9. A restart loses nothing, and a damaged snapshot can't put an offer with someone who isn't
+   eligible.
 
 ## Other rules
 - Who is furthest behind is measured before the lead is shared, so its value can't steer it. A tie
@@ -43,4 +46,5 @@ SPEC.md is silent on these. Each has the answer that the library gives today.
 - Assigning a lead to the person who has its offer counts as accepting, even past the deadline, so
   it stays on their turn.
 - A repeated report of a lead, an acceptance or a disqualification is refused.
+- One bad lead makes `restore` refuse the whole snapshot. It repairs nothing.
 - Names are compared exactly, and needn't be registered. An account's owner needn't have a weight.

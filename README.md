@@ -77,31 +77,62 @@ in a territory of 20 people, a lead takes about 12 µs to report, deal and accep
 39 MB and takes half a second, and saving and restoring it peaks at 500 MB of memory.
 
 ## What's proved
-These hold for every call that returns.
+These are claimed of the calls that the service makes, in dealer.stet, and hold for every call that
+returns. They hold of any dealer that `restore` returns, too.
 
+**Ownership**
 - A lead has at most one owner or open offer. An offer can be accepted just by its holder, before
   its deadline. An owned lead never changes hands, and a disqualified one never comes back.
 - A lead that's reported with an account owner goes to that person, and moves nobody's turn.
+
+**Dealing**
 - A deal ends every overdue offer, and offers every queued lead unless nobody is eligible. No call
   drops a lead, leaves one stalled that someone could take, or leaves an offer with someone who is
-  no longer eligible. (After a restore, those last two rely on the snapshot being unaltered.)
-- Each offer goes to an eligible person, and nobody eligible was further behind just before it.
+  no longer eligible. `next_deadline` is the earliest deadline of an open offer.
+- Leads are dealt oldest first. Each goes to the eligible person who is then furthest behind,
+  counting the offers made earlier in the same deal. A tie goes by weight, and then by name.
 - The people who share in an offer are exactly those who are eligible. Their shares follow their
   weights, and add up to the lead's value.
-- While someone is away their fair share never grows, and new offers don't change their totals.
+- An offer records each eligible person's weight and how far behind they were, and a true reason for
+  each other person in the territory. Putting that into words is only tested.
+- A deal returns one notice for each lead that it offers or stalls, with the right person and
+  deadline.
+- A decline or a missed deadline bars its holder from that lead and nobody else, and forgets no
+  earlier pass. `offer_again` clears the passes of one stalled lead, and touches no other.
+
+**The fairness record**
+- While someone is away, and as they go or come back, their fair share and their credit change only
+  when an earlier offer is taken back, and by just what it had added.
 - The totals in the standings are the sums of what each lead adds as it now stands. A decline or a
   disqualification takes back exactly what that lead had added, and can't do so twice.
+- The standings list everyone with a weight or a total in the territory, once each. They balance:
+  the fair shares add up to the same as the credits.
+
+**Everything else stays as it was**
+- Only `set_weight` and `set_available` change the roster, each just for its one person. They queue
+  the offers that this person can no longer take and the stalled leads that they now can, and touch
+  no other lead.
 - A refused call changes nothing.
+- `restore` accepts whatever `save` returned, with the same roster and the same leads in the same
+  order. That rests on the standard library's claim that its byte format reads back what it wrote.
+
+The proofs stop at the edge of the library. They take the service's word for the time, for who is
+away and for who owns an account, and they don't cover the generated Rust crate.
 
 ## What's only tested
-- How ties are broken, that older leads are dealt first, which people the standings list,
-  `next_deadline`, the notices, and that a restored dealer carries on the same. These are compared
-  with a slow model, in tests/model.tests.
-- The wording of explanations, that turns follow the weights over a long run, and the Rust caller.
+- The text of each explanation, the kind of each refusal, the notices other than a deal's offers and
+  stalls, the order of the standings, and that a restored dealer goes on to give the same answers.
+  These are compared in full with a slow model, in tests/model.tests, among three people in two
+  territories.
+- How notices and refusals read, that turns follow the weights over a long run, and the Rust caller.
 
 ## What's checked at run time
-- A negative value, or a time to answer that isn't positive, is rejected.
-- `restore` refuses a snapshot that's cut short, repeats a lead or has shares that don't add up. A
-  snapshot has no checksum, so other damage is for the service's storage to catch.
+- A negative value is rejected. So is a time to answer that isn't positive, or is too long to hold,
+  such as `Duration::MAX`.
+- `restore` refuses a snapshot that's cut short or repeats a lead. It refuses an offer that isn't to
+  the first in its line, or whose line is out of order, repeats someone, has someone who was left
+  out or has the wrong shares. It also refuses an open offer to someone who isn't eligible, and a
+  stalled lead that someone could take. A snapshot has no checksum, so damage that leaves it
+  consistent, such as a changed deadline or account owner, is for the service's storage to catch.
 - The library panics if a total outgrows 128 bits, which would take ten trillion leads of the
   largest value, or if an id in one of its own indexes isn't what it expects.
