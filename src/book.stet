@@ -149,7 +149,7 @@ spec fn is_older(leads: Map<Text, Lead>, a: Str, b: Str) -> Bool {
 }
 
 proof fn sorted_by_position(leads: Map<Text, Lead>, given: [Text], sorted: [Text]) {
-  require every id: Text { sorted.has(id) == given.has(id) }
+  require every id in sorted { given.has(id) }, every id in given { sorted.has(id) }
   require every id in given { leads.has(id) }
   require sorted.strictly_sorted((a, b) => is_older(leads, a, b))
   claim sorted == leads.keys().filter(id => given.has(id))
@@ -157,5 +157,9 @@ proof fn sorted_by_position(leads: Map<Text, Lead>, given: [Text], sorted: [Text
   prove leads.keys().strictly_sorted((a, b) => is_older(leads, a, b))
 
   kept = leads.keys().filter(id => given.has(id))
+
+  // The filter keeps that order.
+  prove kept.strictly_sorted((a, b) => is_older(leads, a, b))
+
   same_members_sorted(sorted, kept, (a, b) => is_older(leads, a, b))
 }
