@@ -356,6 +356,29 @@ test "a restored dealer carries on where the saved one was" {
   expect restored.standings("north") == dealer.standings("north")
 }
 
+// Bob has declined lead a and Cy is away, so only Ann is eligible for it.
+fn with_one_eligible() -> Dealer {
+  var dealer = team([("ann", 1), ("bob", 1), ("cy", 1)])
+  expect dealer.sell([900]) == ["ann"]
+  _ = dealer.set_available("cy", false)
+  expect dealer.offer("a", 300) == "bob"
+  dealer.decline("a", "bob")
+  dealer
+}
+
+test "a damaged name in a snapshot can't send a lead to someone who isn't eligible" {
+  saved = with_one_eligible().save()
+  name = each("ann", "bob", "cy")
+  for at in 0..saved.size {
+    if not saved[at..].starts_with(name) { continue }
+    var altered = copy saved
+    altered[at + 1] ^= 1
+    var restored = Dealer.restore(altered) catch _ { continue }
+    _ = restored.deal(start, window)
+    expect restored.holder("a") == "ann"
+  }
+}
+
 test "a snapshot is refused if an offer's holder has been renamed anywhere in it" {
   var dealer = pair()
   expect dealer.offer("a", 100) == "ann"
