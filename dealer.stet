@@ -79,6 +79,14 @@ export fn Dealer.restore(saved: [u8]) -> Dealer fails BadSnapshot {
     }
   }
 
+  // A change to any one byte of what a dealer saved is noticed.
+  claim every original: Dealer, intact: List<u8>, at: Int, byte: u8 {
+    if snapshot.is_of(intact, original.roster, original.book)
+        and snapshot.is_altered(saved, intact, at, byte) {
+      fails
+    }
+  }
+
   (roster, book) = snapshot.parse(saved)
   Dealer { roster, book }
 }

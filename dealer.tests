@@ -379,6 +379,13 @@ test "a damaged name in a snapshot can't send a lead to someone who isn't eligib
   }
 }
 
+test "a snapshot is refused if any of it is overwritten" (changes: List<(u16, u8)>) {
+  saved = with_one_eligible().save()
+  var altered = copy saved
+  for (at, byte) in changes { altered[at % saved.size] = byte }
+  if altered != saved { expect Dealer.restore(altered) fails }
+}
+
 test "a snapshot is refused if an offer's holder has been renamed anywhere in it" {
   var dealer = pair()
   expect dealer.offer("a", 100) == "ann"

@@ -40,6 +40,11 @@ pub spec fn is_of(saved: [u8], roster: Roster, book: Book) -> Bool {
   bytes.spells(saved, Snapshot { roster, leads: book.leads.values() })
 }
 
+// These bytes are the intact ones, but for another byte at one place.
+pub spec fn is_altered(saved: [u8], intact: [u8], at: Int, byte: u8) -> Bool {
+  0 <= at < intact.size and byte != intact[at] and saved == intact.with_item_at(at, byte)
+}
+
 pub fn write(roster: Roster, book: Book) -> List<u8> {
   claim is_of(result, roster, book)
 
