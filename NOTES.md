@@ -47,4 +47,5 @@ SPEC.md is silent on these. Each has the answer that the library gives today.
   it stays on their turn.
 - A repeated report of a lead, an acceptance or a disqualification is refused.
 - One bad lead makes `restore` refuse the whole snapshot. It repairs nothing.
+- A snapshot with a checksum can't be restored by a version from before there were checksums.
 - Names are compared exactly, and needn't be registered. An account's owner needn't have a weight.

@@ -114,7 +114,8 @@ returns. They hold of any dealer that `restore` returns, too.
   no other lead.
 - A refused call changes nothing.
 - `restore` accepts whatever `save` returned, with the same roster and the same leads in the same
-  order. That rests on the standard library's claim that its byte format reads back what it wrote.
+  order, and refuses it if any one byte has changed. That rests on the standard library's claims
+  about its byte format and its CRC-32.
 
 The proofs stop at the edge of the library. They take the service's word for the time, for who is
 away and for who owns an account, and they don't cover the generated Rust crate.
@@ -124,15 +125,17 @@ away and for who owns an account, and they don't cover the generated Rust crate.
   stalls, the order of the standings, and that a restored dealer goes on to give the same answers.
   These are compared in full with a slow model, in tests/model.tests, among three people in two
   territories.
-- How notices and refusals read, that turns follow the weights over a long run, and the Rust caller.
+- How notices and refusals read, that turns follow the weights over a long run, that a snapshot from
+  an earlier version is restored, and the Rust caller.
 
 ## What's checked at run time
 - A negative value is rejected. So is a time to answer that isn't positive, or is too long to hold,
   such as `Duration::MAX`.
-- `restore` refuses a snapshot that's cut short or repeats a lead. It refuses an offer that isn't to
-  the first in its line, or whose line is out of order, repeats someone, has someone who was left
-  out or has the wrong shares. It also refuses an open offer to someone who isn't eligible, and a
-  stalled lead that someone could take. A snapshot has no checksum, so damage that leaves it
-  consistent, such as a changed deadline or account owner, is for the service's storage to catch.
+- `restore` refuses a snapshot that's cut short, fails its checksum or repeats a lead. It refuses an
+  offer that isn't to the first in its line, or whose line is out of order, repeats someone, has
+  someone who was left out or has the wrong shares. It also refuses an open offer to someone who
+  isn't eligible, and a stalled lead that someone could take.
+- The checksum catches accidents, and not forgery. A snapshot from an earlier version has none, so
+  damage to one can go unnoticed. It's still restored, and the next `save` adds a checksum.
 - The library panics if a total outgrows 128 bits, which would take ten trillion leads of the
   largest value, or if an id in one of its own indexes isn't what it expects.

@@ -5,6 +5,7 @@
 import ./src/absence
 import ./src/balance
 import ./src/book { Book }
+import ./src/checksum
 import ./src/dealing
 import ./src/explanation { explain }
 import ./src/lead { Lead, Offer, Status }
@@ -82,7 +83,7 @@ export fn Dealer.restore(saved: [u8]) -> Dealer fails BadSnapshot {
   // A change to any one byte of what a dealer saved is noticed.
   claim every original: Dealer, intact: List<u8>, at: Int, byte: u8 {
     if snapshot.is_of(intact, original.roster, original.book)
-        and snapshot.is_altered(saved, intact, at, byte) {
+        and checksum.is_altered(saved, intact, at, byte) {
       fails
     }
   }

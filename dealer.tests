@@ -1,3 +1,5 @@
+import codec
+
 const start = Moment.from_seconds(1_800_000_000)
 const window = 30m
 
@@ -373,9 +375,7 @@ test "a damaged name in a snapshot can't send a lead to someone who isn't eligib
     if not saved[at..].starts_with(name) { continue }
     var altered = copy saved
     altered[at + 1] ^= 1
-    var restored = Dealer.restore(altered) catch _ { continue }
-    _ = restored.deal(start, window)
-    expect restored.holder("a") == "ann"
+    expect Dealer.restore(altered) fails :unreadable
   }
 }
 
@@ -386,10 +386,27 @@ test "a snapshot is refused if any of it is overwritten" (changes: List<(u16, u8
   if altered != saved { expect Dealer.restore(altered) fails }
 }
 
+test "a snapshot from before there were checksums is restored, and then saved with one" {
+  // That version wrote this after Ann had accepted L1, Cy had gone away and Bob had declined L2.
+  hex = "8226a542f4822741b1d362416e6643616e6e0143626f62014263790161426379a2051915d85d9491"
+    + "60b0a4cd416e424c3119840360c1802a84fc01894b42561761a304f155e456176119ce1b00a3e111"
+    + "0043616e6e011b00a3e1110043626f62011b00a3e11100426379011e0052e2931765066043616e6e"
+    + "416e424c32192c016243626f62c0ef7bc0645a"
+  bare = codec.from_hex(hex) else panic("it's hex")
+
+  var dealer = Dealer.restore(bare)
+  expect dealer.save() == checksum.wrap(bare)
+  expect dealer.standings("n").map(row => row.behind / 1_000_000) == [-600, 300, 300]
+  expect dealer.deal(start, window) is [:offered(lead: "L2", person: "ann", ..)]
+}
+
+// Returns a snapshot as earlier versions wrote it, so that damage reaches the checks on its leads.
+fn Dealer.save_without_checksum(self) -> List<u8> { copy @save()[checksum.header_size..] }
+
 test "a snapshot is refused if an offer's holder has been renamed anywhere in it" {
   var dealer = pair()
   expect dealer.offer("a", 100) == "ann"
-  saved = dealer.save()
+  saved = dealer.save_without_checksum()
   var refusals = List<BadSnapshot>()
   for at in 0..saved.size {
     if not saved[at..].starts_with("ann") { continue }
@@ -408,8 +425,8 @@ test "a snapshot is refused if an offer's holder has been renamed anywhere in it
   expect refusals.count(refusal => refusal == :impossible_offer("a")) == 2
 }
 
-// A snapshot has no checksum, so some damage goes unnoticed. It mustn't break the dealer's rules.
-test "a snapshot with any one bit changed is refused, or makes a dealer that works" {
+// Without a checksum, some damage goes unnoticed. It mustn't break the dealer's rules.
+test "an old snapshot with any one bit changed is refused, or makes a dealer that works" {
   var dealer = team([("ann", 2), ("bob", 1), ("cy", 1)])
   _ = dealer.sell([1000])
   _ = dealer.set_available("cy", false)
@@ -420,7 +437,7 @@ test "a snapshot with any one bit changed is refused, or makes a dealer that wor
   _ = dealer.deal(start, window)
   dealer.report("queued", 10)
 
-  saved = dealer.save()
+  saved = dealer.save_without_checksum()
   for bit in 0..saved.size * 8 {
     var altered = copy saved
     altered[bit / 8] ^= u8(1) << (bit % 8)

@@ -2,6 +2,7 @@
 
 import bytes { Bytes }
 import ./book { Book }
+import ./checksum
 import ./dealing { agrees_with_roster }
 import ./lead { Lead }
 import ./roster { Roster }
@@ -26,7 +27,7 @@ pub type BadSnapshot =
 BadSnapshot is Shown {
   fn text(self) -> Text {
     match self {
-      :unreadable => "the bytes aren't a whole snapshot"
+      :unreadable => "the bytes are damaged, or aren't a whole snapshot"
       :repeated_lead(id) => "the snapshot has lead {id} twice"
       :unbalanced_lead(id) => "the shares of lead {id} don't add up to its value"
       :impossible_offer(id) => "lead {id} has an offer that no deal could have made"
@@ -37,18 +38,14 @@ BadSnapshot is Shown {
 
 // These bytes are the saved form of this roster and this book.
 pub spec fn is_of(saved: [u8], roster: Roster, book: Book) -> Bool {
-  bytes.spells(saved, Snapshot { roster, leads: book.leads.values() })
-}
-
-// These bytes are the intact ones, but for another byte at one place.
-pub spec fn is_altered(saved: [u8], intact: [u8], at: Int, byte: u8) -> Bool {
-  0 <= at < intact.size and byte != intact[at] and saved == intact.with_item_at(at, byte)
+  checksum.is_intact(saved)
+    and bytes.spells(saved[checksum.header_size..], Snapshot { roster, leads: book.leads.values() })
 }
 
 pub fn write(roster: Roster, book: Book) -> List<u8> {
   claim is_of(result, roster, book)
 
-  bytes.encode(Snapshot { roster, leads: book.leads.values() })
+  checksum.wrap(bytes.encode(Snapshot { roster, leads: book.leads.values() }))
 }
 
 pub fn parse(saved: [u8]) -> (Roster, Book) fails BadSnapshot {
@@ -63,7 +60,12 @@ pub fn parse(saved: [u8]) -> (Roster, Book) fails BadSnapshot {
     every _, lead in result.1.leads { is_current(result.0, lead) }
   }
 
-  Snapshot { roster, leads } = bytes.try_decode<Snapshot>(saved) else fail :unreadable
+  claim every intact: List<u8>, at: Int, byte: u8 {
+    if checksum.is_intact(intact) and checksum.is_altered(saved, intact, at, byte) { fails }
+  }
+
+  body = checksum.unwrap(saved) else fail :unreadable
+  Snapshot { roster, leads } = bytes.try_decode<Snapshot>(body) else fail :unreadable
   var book = Book.new()
   spec given = leads
   prove every staff: Roster, original: Book {

@@ -22,8 +22,10 @@ fn pair() -> Roster {
   roster
 }
 
+// Each snapshot is tried with a checksum, and as earlier versions wrote it.
 fn saved(take leads: List<Lead>, take roster: Roster = Roster.new()) -> List<u8> {
-  bytes.encode(Snapshot { roster, leads })
+  body = bytes.encode(Snapshot { roster, leads })
+  if each(true, false) { checksum.wrap(body) } else { body }
 }
 
 test "a snapshot that's cut short anywhere is refused" {

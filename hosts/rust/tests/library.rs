@@ -74,7 +74,11 @@ fn an_altered_snapshot_cant_hand_an_offer_to_a_stranger() {
     saved[last + 2] = b'm';
 
     let altered = Dealer::restore(&saved);
-    assert!(matches!(altered, Err(stet::Error::Failed(BadSnapshot::ImpossibleOffer { .. }))));
+    assert!(matches!(altered, Err(stet::Error::Failed(BadSnapshot::Unreadable))));
+
+    // Earlier versions didn't write the first 8 bytes, which hold the checksum.
+    let unchecked = Dealer::restore(&saved[8..]);
+    assert!(matches!(unchecked, Err(stet::Error::Failed(BadSnapshot::ImpossibleOffer { .. }))));
 }
 
 #[test]
