@@ -342,6 +342,19 @@ test "an offer explains itself, and the explanation outlasts later changes" {
   expect dealer.explanation(each("lead 0", "never reported")) is none
 }
 
+test "an explanation shows a difference that decided the offer, however small" {
+  // Rounded shares leave Cy two millionths further behind than Ann, who would win a tie.
+  var dealer = team([("ann", 5), ("bob", 2), ("cy", 2)])
+  _ = dealer.sell(List.filled(6, 5000))
+  expect dealer.offer("a", 5000) == "cy"
+  expect dealer.explanation("a") == """
+    cy was offered this lead, worth 5000, as the eligible person furthest behind.
+    - cy (weight 2) was 1666.666667 behind
+    - ann (weight 5) was 1666.666665 behind
+    - bob (weight 2) was 3333.333332 ahead
+    """
+}
+
 test "a restored dealer carries on where the saved one was" {
   var dealer = team([("ann", 2), ("bob", 1), ("cy", 1)])
   _ = dealer.sell([1000, 70])
