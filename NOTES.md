@@ -34,6 +34,8 @@ SPEC.md is silent on these. Each has the answer that the library gives today.
 - Who is furthest behind is measured before the lead is shared, so its value can't steer it. A tie
   goes to the larger weight, and then to the name that sorts first.
 - Shares are rounded down to a millionth, and what's left goes to the person with the offer.
+- An explanation's figures have two places, or all six if two would make a close call look like a
+  tie.
 - A lead worth 0 is dealt like any other, and moves nobody's turn.
 - A newcomer starts level. Someone who leaves a territory keeps their record, in case they return.
 - A new weight only applies to later offers.

@@ -8,8 +8,10 @@ must only panic explicitly
 // Returns a sentence that gives the reason, and then a line for each person in the territory.
 pub fn explain(lead: Lead, offer: Offer) -> Text {
   var text = "{offer.person} was offered this lead, worth {lead.value}, {reason(offer.line)}."
+  is_exact = would_look_tied(offer.line)
   for candidate in offer.line {
-    text.add("\n- {candidate.person} (weight {candidate.weight}) was {position(candidate.behind)}")
+    place = position(candidate.behind, is_exact)
+    text.add("\n- {candidate.person} (weight {candidate.weight}) was {place}")
   }
 
   for person, exclusion in offer.excluded { text.add("\n- {person} {describe(exclusion)}") }
@@ -24,13 +26,26 @@ fn reason(line: [Candidate]) -> Str {
   "in a tie that went by name"
 }
 
-fn position(behind: Amount) -> Text {
+// Rounding would give the first in line the same figure as someone who was less far behind.
+fn would_look_tied(line: [Candidate]) -> Bool {
+  first = line.first() else return false
+  rival = line.first_where(candidate => candidate.behind != first.behind) else return false
+  position(rival.behind) == position(first.behind)
+}
+
+fn position(behind: Amount, is_exact: Bool = false) -> Text {
   if behind == 0 { return "level" }
-  "{magnitude_text(behind)} {if behind > 0 { "behind" } else { "ahead" }}"
+  magnitude = if is_exact { exact_text(behind) } else { rounded_text(behind) }
+  "{magnitude} {if behind > 0 { "behind" } else { "ahead" }}"
+}
+
+// Gives all six places, and leaves out the sign.
+fn exact_text(amount: Amount) -> Text {
+  "{(amount / amount_per_unit).abs()}.{Int((amount % amount_per_unit).abs()).zero_pad(6)}"
 }
 
 // Rounds to two places, and leaves out the sign.
-fn magnitude_text(amount: Amount) -> Text {
+fn rounded_text(amount: Amount) -> Text {
   hundredths = ((amount / (amount_per_unit / 200)).abs() + 1) / 2
   if hundredths == 0 { return "less than 0.01" }
   "{hundredths / 100}.{Int(hundredths % 100).zero_pad(2)}"

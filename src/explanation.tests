@@ -5,6 +5,10 @@ expect position(4_999) == "less than 0.01 behind"
 expect position(5_000) == "0.01 behind"
 expect position(-666_666) == "0.67 ahead"
 expect position(1_999_995_000) == "2000.00 behind"
+expect position(-1, is_exact: true) == "0.000001 ahead"
+
+expect position(i128.min_value(), is_exact: true)
+  == "170141183460469231731687303715884.105728 ahead"
 
 fn candidate(person: Str, weight: u32, behind: Amount) -> Candidate {
   Candidate { person, weight, behind }

@@ -139,9 +139,14 @@ fn Model.explain(self, entry: Entry, line: [Person]) -> Text {
     "in a tie that went by name"
   }
 
+  look_alike = line.count(person => {
+    in_words(@behind(area, person), places: 2) == in_words(@behind(area, line[0]), places: 2)
+  })
+
+  places = if look_alike > tied.size { 6 } else { 2 }
   var text = "{line[0].name} was offered this lead, worth {entry.value}, {reason}."
   for person in line {
-    place = in_words(@behind(area, person))
+    place = in_words(@behind(area, person), places)
     text += "\n- {person.name} (weight {@weight(area, person)}) was {place}"
   }
 
@@ -158,9 +163,13 @@ fn Model.explain(self, entry: Entry, line: [Person]) -> Text {
   text
 }
 
-fn in_words(behind: Int) -> Text {
+fn in_words(behind: Int, places: Int) -> Text {
   if behind == 0 { return "level" }
   side = if behind > 0 { "behind" } else { "ahead" }
+  if places == 6 {
+    return "{behind.abs() / 1_000_000}.{(behind.abs() % 1_000_000).zero_pad(6)} {side}"
+  }
+
   cents = (behind.abs() + 5_000) / 10_000
   if cents == 0 { return "less than 0.01 {side}" }
   "{cents / 100}.{(cents % 100).zero_pad(2)} {side}"
