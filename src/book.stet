@@ -154,6 +154,7 @@ proof fn sorted_by_position(leads: Map<Text, Lead>, given: [Text], sorted: [Text
   require sorted.strictly_sorted((a, b) => is_older(leads, a, b))
   claim sorted == leads.keys().filter(id => given.has(id))
 
+  // A Map's keys are in order of age.
   prove leads.keys().strictly_sorted((a, b) => is_older(leads, a, b))
 
   kept = leads.keys().filter(id => given.has(id))
