@@ -11,11 +11,25 @@ SPEC.md is silent on these. Each has the answer that the library gives today.
    though they gain no claim while they wait.
 3. **Who knows an account's owner?** The service, which keeps the customer records, and names the
    owner with each lead. Accepting a lead doesn't make anyone an account's owner, so two leads from
-   a new account can be offered to two people unless the service assigns the second.
+   a new account can be offered to two people unless the service assigns the second. If it only
+   learns of the owner after someone else has accepted, the lead can't be moved.
 4. **What if an account's owner is away?** The lead is still theirs. Its notice says that they're
    away, so that the service can arrange cover.
 5. **Is fairness by value or by count, and across what?** By estimated value, in each territory
-   separately, with no reset. To deal by count, give every lead the value 1.
+   separately, with no reset. To deal by count, give every lead the value 1. A lead worth 0 moves
+   nobody's turn, so a run of them all goes to one person.
+6. **Should a leaver's balance be written off?** No, so the people who stay needn't be level with
+   a newcomer, or with someone back from time away. If Ann takes a lead worth 1,000,000 and leaves,
+   Bob stays 500,000 behind, and a newcomer waits while Bob gets 501 leads worth 1,000. If Bob
+   leaves instead, someone who was away for the large lead gets 500 in a row. The alternative is to
+   share a leaver's balance among those who stay.
+7. **Should the first person back get everything that piled up?** Yes, if the service deals before
+   the others are back, as the sample caller does. It costs them no turn, since nobody else had a
+   share. The alternative is a limit on each person's open offers.
+8. **Should rounding be able to break a tie?** Yes. With weights of 5, 2 and 2 and leads worth
+   5,000, exact shares would tie at the seventh lead, and the larger weight would win. Rounding
+   leaves another person two millionths further behind, and they get it. The alternative is to count
+   a difference that small as a tie.
 
 ## Rules that must always hold
 1. A lead has at most one owner or open offer, and an owned lead never changes hands.
@@ -36,7 +50,6 @@ SPEC.md is silent on these. Each has the answer that the library gives today.
 - Shares are rounded down to a millionth, and what's left goes to the person with the offer.
 - An explanation's figures have two places, or all six if two would make a close call look like a
   tie.
-- A lead worth 0 is dealt like any other, and moves nobody's turn.
 - A newcomer starts level. Someone who leaves a territory keeps their record, in case they return.
 - A new weight only applies to later offers.
 - Going away or leaving the territory withdraws a person's open offers. That isn't a pass, so they

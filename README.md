@@ -72,9 +72,13 @@ fn main() -> Result<(), Box<dyn std::error::Error>> {
 - **A value** is a whole number, in any one unit. Shares and totals are in millionths of that unit.
 - **Threads** can share a dealer in a `Mutex`.
 
-The dealer keeps every lead in memory, so that any can be explained or reversed. With 100,000 leads
-in a territory of 20 people, a lead takes about 12 µs to report, deal and accept. A snapshot is then
-39 MB and takes half a second, and saving and restoring it peaks at 500 MB of memory.
+The dealer keeps every lead in memory, so that any can be reversed. It keeps the explanation of an
+open or accepted offer only, so store the notices if you need those of offers that have ended.
+
+With 100,000 leads in a territory of 20 people, a lead takes about 12 µs to report, deal and accept.
+A snapshot is then 39 MB and takes half a second, and saving and restoring it peaks at 500 MB of
+memory. That grows with both the leads and the people, to 5 GB at a million leads. A report on staff
+visits every open or stalled lead, which takes about 10 ms if there are 100,000.
 
 ## What's proved
 These are claimed of the calls that the service makes, in dealer.stet, and hold for every call that
@@ -82,7 +86,8 @@ returns. They hold of any dealer that `restore` returns, too.
 
 **Ownership**
 - A lead has at most one owner or open offer. An offer can be accepted just by its holder, before
-  its deadline. An owned lead never changes hands, and a disqualified one never comes back.
+  its deadline, though `assign` can still give them the lead after it. An owned lead never changes
+  hands, and a disqualified one never comes back.
 - A lead that's reported with an account owner goes to that person, and moves nobody's turn.
 
 **Dealing**
@@ -125,6 +130,7 @@ away and for who owns an account, and they don't cover the generated Rust crate.
   stalls, the order of the standings, and that a restored dealer goes on to give the same answers.
   These are compared in full with a slow model, in tests/model.tests, among three people in two
   territories.
+- That an explanation's figures, as they read, lead to the same person for the same reason.
 - How notices and refusals read, that turns follow the weights over a long run, that a snapshot from
   an earlier version is restored, and the Rust caller.
 
