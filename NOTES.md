@@ -1,35 +1,7 @@
 # Notes
 
 ## Open questions
-SPEC.md is silent on these. Each has the answer that the library gives today.
-
-1. **Do the leads of an owned account use up the owner's turn?** No. Nobody else could have had
-   them, so they're totaled in a column of their own. If they counted, one large account would push
-   everyone else's claim up without limit, and a newcomer would get nothing for months.
-2. **Does declining cost a turn?** No, but it forfeits the person's share of that lead, and so does
-   missing the deadline. Someone at the front of the line can therefore wait there for a large lead,
-   though they gain no claim while they wait.
-3. **Who knows an account's owner?** The service, which keeps the customer records, and names the
-   owner with each lead. Accepting a lead doesn't make anyone an account's owner, so two leads from
-   a new account can be offered to two people unless the service assigns the second. If it only
-   learns of the owner after someone else has accepted, the lead can't be moved.
-4. **What if an account's owner is away?** The lead is still theirs. Its notice says that they're
-   away, so that the service can arrange cover.
-5. **Is fairness by value or by count, and across what?** By estimated value, in each territory
-   separately, with no reset. To deal by count, give every lead the value 1. A lead worth 0 moves
-   nobody's turn, so a run of them all goes to one person.
-6. **Should a leaver's balance be written off?** No, so the people who stay needn't be level with
-   a newcomer, or with someone back from time away. If Ann takes a lead worth 1,000,000 and leaves,
-   Bob stays 500,000 behind, and a newcomer waits while Bob gets 501 leads worth 1,000. If Bob
-   leaves instead, someone who was away for the large lead gets 500 in a row. The alternative is to
-   share a leaver's balance among those who stay.
-7. **Should the first person back get everything that piled up?** Yes, if the service deals before
-   the others are back, as the sample caller does. It costs them no turn, since nobody else had a
-   share. The alternative is a limit on each person's open offers.
-8. **Should rounding be able to break a tie?** Yes. With weights of 5, 2 and 2 and leads worth
-   5,000, exact shares would tie at the seventh lead, and the larger weight would win. Rounding
-   leaves another person two millionths further behind, and they get it. The alternative is to count
-   a difference that small as a tie.
+None. The owner has settled the eight that were here, and they're under "Settled by the owner".
 
 ## Rules that must always hold
 1. A lead has at most one owner or open offer, and an owned lead never changes hands.
@@ -43,8 +15,29 @@ SPEC.md is silent on these. Each has the answer that the library gives today.
 8. An explanation gives the figures and the reasons that really decided the offer.
 9. A restart loses nothing, and a damaged snapshot can't put an offer with someone who isn't
    eligible.
+10. A closed period's statement and entries never change, whatever happens later.
+11. Every statement reconciles. A row's start, plus its net fair share, less its net credit, is its
+    end. That's the next period's start, or today's standing for the open period. A person's entries
+    add up to their row.
+12. A history only grows, and says what really happened, with each explanation as it was given.
 
 ## Other rules
+### Settled by the owner
+- The leads of an owned account don't use up the owner's turn. They're totaled in their own column.
+- Declining costs no turn, and nor does missing a deadline. Each forfeits the person's share of that
+  lead. So someone at the front of the line can wait there for a large lead.
+- The service knows who owns an account, and names them with each lead. Accepting a lead doesn't
+  make anyone an account's owner, and a lead that someone else has accepted can't be moved.
+- An account's owner gets its lead even while they're away, and the notice says that they are.
+- Fairness is by estimated value, in each territory separately, with no reset. A lead worth 0 moves
+  nobody's turn, so a run of them all goes to one person.
+- A leaver's balance stays on their own row, and is never written off or shared out. So the people
+  who stay needn't be level with a newcomer, or with someone back from time away.
+- The first person back gets everything that piled up, at no cost in turns, if the service deals
+  before the others are back.
+- Rounding can break what would have been an exact tie.
+
+### Dealing
 - Who is furthest behind is measured before the lead is shared, so its value can't steer it. A tie
   goes to the larger weight, and then to the name that sorts first.
 - Shares are rounded down to a millionth, and what's left goes to the person with the offer.
@@ -61,6 +54,28 @@ SPEC.md is silent on these. Each has the answer that the library gives today.
 - Assigning a lead to the person who has its offer counts as accepting, even past the deadline, so
   it stays on their turn.
 - A repeated report of a lead, an acceptance or a disqualification is refused.
-- One bad lead makes `restore` refuse the whole snapshot. It repairs nothing.
-- A snapshot with a checksum can't be restored by a version from before there were checksums.
 - Names are compared exactly, and needn't be registered. An account's owner needn't have a weight.
+
+### Periods, histories and statements
+- One period is always open, for all territories. It gets its name when it's closed, and the next
+  opens. An empty or used name is refused. Closing ends no offer and moves nobody's turn.
+- An event, and all that it adds or takes back, belongs to the period that's open during the call
+  that causes it. That goes for everyone who had a share, even if they're away or have left.
+- Assigning a lead to the holder of its offer is recorded as accepted. Assigning it to anyone else
+  is recorded as withdrawn and then assigned. A lead that's reported with an owner is assigned.
+- An offer is only missed if a deal ends it. An overdue one that's declined, withdrawn, assigned or
+  disqualified first is recorded as that.
+- Disqualifying a lead is one event, which names whoever owned it or had it on offer, if anyone.
+- Reporting a lead, its stalling and starting again on it aren't events, and erase none. A refused
+  call records nothing.
+- A statement has a row for a person just when some figure or count in it isn't zero. So someone who
+  isn't level has a row in a period when nothing happened.
+- A person's entries are the events that were theirs or that changed their totals. A share of 0 in
+  someone else's lead changes nothing, so it has no entry.
+- An unknown period is refused. An unknown territory or person just has no rows or entries.
+
+### Snapshots
+- One bad lead makes `restore` refuse the whole snapshot. It repairs nothing.
+- A snapshot from before there were periods is restored with no closed period and empty histories.
+  Its totals are the open period's starting figures, and later events are recorded as usual.
+- An earlier version can't restore a snapshot that this one saves.
