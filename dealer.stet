@@ -8,6 +8,7 @@ import ./src/book { Book }
 import ./src/checksum
 import ./src/dealing
 import ./src/explanation { explain }
+import ./src/journal { Journal }
 import ./src/lead { Lead, Offer, Status }
 import ./src/ledger { Totals }
 import ./src/notice { Notice, Refusal }
@@ -18,8 +19,8 @@ import ./src/turn { Amount, Value }
 
 must only panic explicitly
 
-// A sales team's roster, its leads and its fairness record.
-pub type Dealer { roster: Roster, book: Book }
+// A sales team's roster, its leads, its fairness record and its history.
+pub type Dealer { roster: Roster, book: Book, journal: Journal }
   // No lead is left with someone who can't take it, or stalled while someone can.
   claim every _, lead in @book.leads { rules.is_current(@roster, lead) }
   // An owned lead never changes hands, and a disqualified one never comes back.
@@ -59,21 +60,21 @@ export fn Dealer.new() -> Dealer {
     result.roster.weight(territory, person) == 0 and not result.roster.is_away(person)
   }
 
-  Dealer { roster: Roster.new(), book: Book.new() }
+  Dealer { roster: Roster.new(), book: Book.new(), journal: Journal.new() }
 }
 
 // Returns all that the dealer knows, for the service to store.
 export fn Dealer.save(self) -> List<u8> {
-  claim snapshot.is_of(result, @roster, @book)
+  claim snapshot.is_of(result, @roster, @book, @journal)
 
-  snapshot.write(@roster, @book)
+  snapshot.write(@roster, @book, @journal)
 }
 
 // Makes a dealer that carries on from where a saved one was.
 export fn Dealer.restore(saved: [u8]) -> Dealer fails BadSnapshot {
   // Whatever a dealer saved is accepted, and nothing in it is lost.
   claim every original: Dealer {
-    if snapshot.is_of(saved, original.roster, original.book) {
+    if snapshot.is_of(saved, original.roster, original.book, original.journal) {
       succeeds
         and rules.is_same_roster(result.roster, original.roster)
         and rules.is_same_book(result.book, original.book)
@@ -82,14 +83,14 @@ export fn Dealer.restore(saved: [u8]) -> Dealer fails BadSnapshot {
 
   // A change to any one byte of what a dealer saved is noticed.
   claim every original: Dealer, intact: List<u8>, at: Int, byte: u8 {
-    if snapshot.is_of(intact, original.roster, original.book)
+    if snapshot.is_of(intact, original.roster, original.book, original.journal)
         and checksum.is_altered(saved, intact, at, byte) {
       fails
     }
   }
 
-  (roster, book) = snapshot.parse(saved)
-  Dealer { roster, book }
+  (roster, book, journal) = snapshot.parse(saved)
+  Dealer { roster, book, journal }
 }
 
 // Sets a person's weight in a territory, for the leads that are offered from now on. A weight of 0
@@ -387,3 +388,10 @@ export fn Dealer.standings(self, territory: Str) -> List<Standing> {
     == people.map(person => rules.behind(@book.ledger, territory, person))
   rows
 }
+
+// Closes the open period by naming it, and opens the next. It ends no offer and moves nobody's
+// turn.
+export fn Dealer.close_period(edit self, name: Str) fails Refusal { @journal.close(name) }
+
+// Returns the names of the closed periods, oldest first.
+export fn Dealer.closed_periods(self) -> List<Text> { @journal.closed.keys() }

@@ -1,4 +1,5 @@
 import codec
+import ./tests/old_snapshot
 
 const start = Moment.from_seconds(1_800_000_000)
 const window = 30m
@@ -408,13 +409,17 @@ test "a snapshot from before there were checksums is restored, and then saved wi
   bare = codec.from_hex(hex) else panic("it's hex")
 
   var dealer = Dealer.restore(bare)
-  expect dealer.save() == checksum.wrap(bare)
+  saved = dealer.save()
+  expect saved == checksum.wrap(saved[checksum.header_size..])
+  expect Dealer.restore(saved).save_without_checksum() == bare
   expect dealer.standings("n").map(row => row.behind / 1_000_000) == [-600, 300, 300]
   expect dealer.deal(start, window) is [:offered(lead: "L2", person: "ann", ..)]
 }
 
 // Returns a snapshot as earlier versions wrote it, so that damage reaches the checks on its leads.
-fn Dealer.save_without_checksum(self) -> List<u8> { copy @save()[checksum.header_size..] }
+fn Dealer.save_without_checksum(self) -> List<u8> {
+  old_snapshot.body(@roster, @book.leads.values())
+}
 
 test "a snapshot is refused if an offer's holder has been renamed anywhere in it" {
   var dealer = pair()

@@ -40,6 +40,9 @@ pub type Refusal =
   | already_owned(owner: Text)
   | already_disqualified
   | not_stalled
+  | empty_period_name
+  // A period with this name has been closed before.
+  | duplicate_period
 
 Refusal is Shown {
   fn text(self) -> Text {
@@ -51,6 +54,8 @@ Refusal is Shown {
       :already_owned(owner) => "the lead already belongs to {owner}"
       :already_disqualified => "the lead has been disqualified"
       :not_stalled => "the lead isn't stalled"
+      :empty_period_name => "a period needs a name"
+      :duplicate_period => "a period with that name has already been closed"
     }
   }
 }

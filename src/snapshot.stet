@@ -4,14 +4,27 @@ import bytes { Bytes }
 import ./book { Book }
 import ./checksum
 import ./dealing { agrees_with_roster }
+import ./journal { Journal }
 import ./lead { Lead }
 import ./roster { Roster }
 import ./rules { is_current, is_same_book, is_same_roster }
 
 must only panic explicitly
 
-// The leads are in the order that they arrived.
-data Snapshot is Bytes { roster: Roster, leads: List<Lead> }
+data Snapshot is Bytes {
+  roster: Roster,
+  // In the order that they arrived.
+  leads: List<Lead>,
+  // Oldest first. Earlier versions had no periods.
+  closed: List<ClosedPeriod> = [],
+}
+
+data ClosedPeriod { name: Text }
+
+fn snapshot_of(roster: Roster, book: Book, journal: Journal) -> Snapshot {
+  closed = journal.closed.map(name => ClosedPeriod { name })
+  Snapshot { roster, leads: book.leads.values(), closed }
+}
 
 pub type BadSnapshot =
   // It's cut short or damaged, or isn't a snapshot.
@@ -36,21 +49,21 @@ BadSnapshot is Shown {
   }
 }
 
-// These bytes are the saved form of this roster and this book.
-pub spec fn is_of(saved: [u8], roster: Roster, book: Book) -> Bool {
+// These bytes are the saved form of this roster, this book and this journal.
+pub spec fn is_of(saved: [u8], roster: Roster, book: Book, journal: Journal) -> Bool {
   checksum.is_intact(saved)
-    and bytes.spells(saved[checksum.header_size..], Snapshot { roster, leads: book.leads.values() })
+    and bytes.spells(saved[checksum.header_size..], snapshot_of(roster, book, journal))
 }
 
-pub fn write(roster: Roster, book: Book) -> List<u8> {
-  claim is_of(result, roster, book)
+pub fn write(roster: Roster, book: Book, journal: Journal) -> List<u8> {
+  claim is_of(result, roster, book, journal)
 
-  checksum.wrap(bytes.encode(Snapshot { roster, leads: book.leads.values() }))
+  checksum.wrap(bytes.encode(snapshot_of(roster, book, journal)))
 }
 
-pub fn parse(saved: [u8]) -> (Roster, Book) fails BadSnapshot {
-  claim every staff: Roster, original: Book {
-    if is_of(saved, staff, original)
+pub fn parse(saved: [u8]) -> (Roster, Book, Journal) fails BadSnapshot {
+  claim every staff: Roster, original: Book, past: Journal {
+    if is_of(saved, staff, original, past)
         and every _, lead in original.leads { is_current(staff, lead) } {
       succeeds and is_same_roster(result.0, staff) and is_same_book(result.1, original)
     }
@@ -65,11 +78,11 @@ pub fn parse(saved: [u8]) -> (Roster, Book) fails BadSnapshot {
   }
 
   body = checksum.unwrap(saved) else fail :unreadable
-  Snapshot { roster, leads } = bytes.try_decode<Snapshot>(body) else fail :unreadable
+  Snapshot { roster, leads, closed } = bytes.try_decode<Snapshot>(body) else fail :unreadable
   var book = Book.new()
   spec given = leads
-  prove every staff: Roster, original: Book {
-    if is_of(saved, staff, original)
+  prove every staff: Roster, original: Book, past: Journal {
+    if is_of(saved, staff, original, past)
         and every _, lead in original.leads { is_current(staff, lead) } {
       is_same_roster(roster, staff)
         and given == original.leads.values()
@@ -89,7 +102,12 @@ pub fn parse(saved: [u8]) -> (Roster, Book) fails BadSnapshot {
     book.put(lead)
   }
 
-  (roster, book)
+  var journal = Journal.new()
+  for period in closed {
+    journal.close(period.name) catch _ { fail :unreadable }
+  }
+
+  (roster, book, journal)
 }
 
 spec fn is_acceptable(roster: Roster, leads: [Lead]) -> Bool {

@@ -1,3 +1,4 @@
+import /tests/old_snapshot
 import ./lead { Offer, Pass, Status }
 import ./turn { Amount, Candidate }
 
@@ -22,10 +23,13 @@ fn pair() -> Roster {
   roster
 }
 
-// Each snapshot is tried with a checksum, and as earlier versions wrote it.
+// Each snapshot is tried as it's written now, and in both of the earlier forms.
 fn saved(take leads: List<Lead>, take roster: Roster = Roster.new()) -> List<u8> {
-  body = bytes.encode(Snapshot { roster, leads })
-  if each(true, false) { checksum.wrap(body) } else { body }
+  match each(0..3) {
+    0 => checksum.wrap(bytes.encode(Snapshot { roster, leads }))
+    1 => checksum.wrap(old_snapshot.body(roster, leads))
+    else => old_snapshot.body(roster, leads)
+  }
 }
 
 test "a snapshot that's cut short anywhere is refused" {
@@ -83,4 +87,10 @@ test "a snapshot is refused if a lead is stalled that someone could take" {
   expect parse(saved([lead], roster)) fails :at_odds_with_roster("a")
   roster.set_available("bob", false)
   expect parse(saved([lead], roster)) succeeds
+}
+
+test "a snapshot is refused if a period's name is empty or used" {
+  closed = ["Jan", each("Jan", "")].map(name => ClosedPeriod { name })
+  body = bytes.encode(Snapshot { roster: pair(), leads: [], closed })
+  expect parse(checksum.wrap(body)) fails :unreadable
 }

@@ -25,9 +25,14 @@ type Step =
   | wait(minutes: Number)
   | set_clock_back(minutes: Number)
   | deal(extra_minutes: Number)
+  | close_period(Number)
   | restart
 
 const shortest_window = 4m
+
+fn period_name(number: Number) -> Text {
+  if number == 0 { "" } else { "month {number}" }
+}
 
 type Entry {
   id: Text,
@@ -52,6 +57,7 @@ type Model {
   away: Map<Person, Bool> = Map(),
   entries: List<Entry> = [],
   now: Moment = Moment.epoch(),
+  closed: List<Text> = [],
 }
 
 fn Model.weight(self, area: Area, person: Person) -> Int { @weights.get((area, person)) else 0 }
@@ -265,6 +271,11 @@ fn Model.step(edit self, step: Step) -> List<Notice> fails Refusal {
     :wait(minutes) => @now += 1m * minutes
     :set_clock_back(minutes) => @now -= 1m * minutes
     :deal(extra_minutes) => return @deal(now + shortest_window + 1m * extra_minutes)
+    :close_period(number) => {
+      if number == 0 { fail :empty_period_name }
+      if @closed.has(period_name(number)) { fail :duplicate_period }
+      @closed.push(period_name(number))
+    }
     :restart => {}
   }
 
@@ -294,6 +305,7 @@ fn perform(edit dealer: Dealer, model: Model, step: Step) -> List<Notice> {
     :disqualify(back) => return dealer.disqualify(model.id(back))
     :wait(_) | :set_clock_back(_) => {}
     :deal(extra_minutes) => return dealer.deal(model.now, shortest_window + 1m * extra_minutes)
+    :close_period(number) => dealer.close_period(period_name(number))
     :restart => dealer = Dealer.restore(dealer.save()) catch e { panic("can't restore: {e}") }
   }
 
@@ -321,6 +333,7 @@ fn compare(steps: [Step]) -> Text {
     }
 
     expect dealer.next_deadline() == model.entries.filter_map(entry => entry.offer?.1).min()
+    expect dealer.closed_periods() == model.closed
     for entry in model.entries { compare_lead(dealer, entry) }
     for area in Area.all { compare_standings(dealer, model, area) }
   }
@@ -386,6 +399,8 @@ test "the busy months have every kind of reason, notice and refusal" {
     "already belongs to",
     "has been disqualified",
     "isn't stalled",
+    "needs a name",
+    "already been closed",
   ] {
     expect (phrase, said.contains(phrase)) == (phrase, true)
   }
@@ -393,7 +408,12 @@ test "the busy months have every kind of reason, notice and refusal" {
 
 fn busy_month(seed: Int) -> List<Step> {
   var rng = random.new(seed)
-  List.filled_by(300, _ => busy_step(edit rng))
+  var steps = List.filled_by(300, _ => busy_step(edit rng))
+  for _ in 0..8 {
+    steps.insert(rng.below(steps.size), :close_period(rng.below(6)))
+  }
+
+  steps
 }
 
 fn busy_step(edit rng: random.Rng) -> Step {

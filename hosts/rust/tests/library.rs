@@ -21,6 +21,10 @@ fn lead(id: &str, value: i64) -> NewLead {
     NewLead { id: id.into(), territory: "north".into(), value, account_owner: None }
 }
 
+fn from_hex(hex: &str) -> Vec<u8> {
+    (0..hex.len()).step_by(2).map(|at| u8::from_str_radix(&hex[at..at + 2], 16).unwrap()).collect()
+}
+
 #[test]
 fn an_offer_names_a_person_a_deadline_and_a_reason() {
     let mut dealer = pair();
@@ -76,8 +80,16 @@ fn an_altered_snapshot_cant_hand_an_offer_to_a_stranger() {
     let altered = Dealer::restore(&saved);
     assert!(matches!(altered, Err(stet::Error::Failed(BadSnapshot::Unreadable))));
 
-    // Earlier versions didn't write the first 8 bytes, which hold the checksum.
-    let unchecked = Dealer::restore(&saved[8..]);
+    // This is the same dealer, as it was saved before there were checksums.
+    let mut bare = from_hex(concat!(
+        "8226a542f4822741b1d362456e6f7274686443616e6e0143626f620160a1051915d85d949160b0a4cd456e6f",
+        "7274684161186460c1c1f684fc01894b42561761a204f155e456176119ce1b80f0fa020043616e6e011b80f0",
+        "fa020043626f62011e0052e2931765066043616e6e",
+    ));
+    assert!(Dealer::restore(&bare).is_ok());
+    let last = bare.windows(3).rposition(|name| name == b"ann").unwrap();
+    bare[last + 2] = b'm';
+    let unchecked = Dealer::restore(&bare);
     assert!(matches!(unchecked, Err(stet::Error::Failed(BadSnapshot::ImpossibleOffer { .. }))));
 }
 
