@@ -7,6 +7,7 @@ import ./src/balance
 import ./src/book { Book }
 import ./src/checksum
 import ./src/dealing
+import ./src/event { Event, EventKind }
 import ./src/explanation { explain }
 import ./src/journal { Journal }
 import ./src/lead { Lead, Offer, Status }
@@ -113,7 +114,7 @@ export fn Dealer.set_weight(
 
   @roster.set_weight(territory, person, weight)
   dealing.wake_stalled(@roster, edit @book, person)
-  dealing.withdraw_offers(@roster, edit @book, person)
+  dealing.withdraw_offers(@roster, edit @book, edit @journal, person)
 }
 
 // Reports that a person is away, which withdraws their open offers, or that they're back. People
@@ -132,7 +133,7 @@ export fn Dealer.set_available(edit self, person: Str, is_available: Bool) -> Li
 
   @roster.set_available(person, is_available)
   dealing.wake_stalled(@roster, edit @book, person)
-  dealing.withdraw_offers(@roster, edit @book, person)
+  dealing.withdraw_offers(@roster, edit @book, edit @journal, person)
 }
 
 pub data NewLead {
@@ -187,10 +188,13 @@ export fn Dealer.assign(edit self, lead: Str, owner: Str) -> List<Notice> fails 
       status = :accepted(offer)
     } else {
       notices.push(:withdrawn(lead, person: offer.person))
+      @journal.record(:withdrawn, @book.lead(lead))
     }
   }
 
+  kind: EventKind = if status is :accepted(_) { :accepted } else { :assigned }
   @book.set_status(lead, status)
+  @journal.record(kind, @book.lead(lead))
   notices + [:assigned(lead, owner, is_away: @roster.is_away(owner))]
 }
 
@@ -223,9 +227,9 @@ export fn Dealer.deal(edit self, now: Moment, time_to_answer: Duration) -> List<
     and rules.announces_all(result[first..], @book, ids)
     and every notice in result[..first] { notice is :expired(..) }
 
-  expired = dealing.expire_overdue(edit @book, now)
+  expired = dealing.expire_overdue(edit @book, edit @journal, now)
   prove @book.leads.keys().filter(id => @book.queued.has(id)) == rules.up_for_deal(old @book, now)
-  dealt = dealing.deal_queued(@roster, edit @book, now + time_to_answer)
+  dealt = dealing.deal_queued(@roster, edit @book, edit @journal, now + time_to_answer)
   proof absence.new_offers_skip_absent(@roster, old @book, @book)
   expired + dealt
 }
@@ -259,6 +263,7 @@ export fn Dealer.accept(edit self, lead: Str, person: Str, now: Moment) fails Re
   offer = @offer_to(lead, person)
   if now >= offer.deadline { fail :too_late(offer.deadline) }
   @book.set_status(lead, :accepted(offer))
+  @journal.record(:accepted, @book.lead(lead))
 }
 
 // Ends a person's offer and reverses its credit. The next deal offers the lead to someone else.
@@ -272,6 +277,7 @@ export fn Dealer.decline(edit self, lead: Str, person: Str) fails Refusal {
   }
 
   _ = @offer_to(lead, person)
+  @journal.record(:declined, @book.lead(lead))
   @book.pass_on(lead, person, :declined)
 }
 
@@ -301,6 +307,7 @@ export fn Dealer.disqualify(edit self, lead: Str) -> List<Notice> fails Refusal 
   }
 
   holder: Text? = @live_lead(lead).holder()
+  @journal.record(:disqualified, @book.lead(lead))
   @book.set_status(lead, :disqualified)
   if holder is some(person) { [:disqualified(lead, person)] } else { [] }
 }
@@ -395,3 +402,8 @@ export fn Dealer.close_period(edit self, name: Str) fails Refusal { @journal.clo
 
 // Returns the names of the closed periods, oldest first.
 export fn Dealer.closed_periods(self) -> List<Text> { @journal.closed.keys() }
+
+// Returns a lead's events in order, or none if it was never reported.
+export fn Dealer.history(self, lead: Str) -> List<Event>? {
+  if @book.leads.has(lead) { @journal.history(lead) } else { none }
+}

@@ -3,7 +3,9 @@
 part dealing_lemmas
 
 import ./book { Book }
+import ./event { Terms }
 import ./explanation { explain }
+import ./journal { Journal }
 import ./lead { Exclusion, Lead, Offer }
 import ./ledger { Ledger }
 import ./notice { Notice }
@@ -17,7 +19,12 @@ import ./turn { Candidate, adds_up, is_in_turn_order, is_shared_by_weight, line_
 
 must only panic explicitly
 
-pub fn deal_queued(roster: Roster, edit book: Book, deadline: Moment) -> List<Notice> {
+pub fn deal_queued(
+  roster: Roster,
+  edit book: Book,
+  edit journal: Journal,
+  deadline: Moment,
+) -> List<Notice> {
   claim every id: Text {
     if (old book).queued.has(id) {
       book.leads.get(id) is some(dealt) and is_dealt(roster, (old book).leads[id], dealt, deadline)
@@ -54,14 +61,20 @@ pub fn deal_queued(roster: Roster, edit book: Book, deadline: Moment) -> List<No
     }
 
     spec before = book
-    notices.push(deal_lead(roster, edit book, id, deadline))
+    notices.push(deal_lead(roster, edit book, edit journal, id, deadline))
     proof one_more_turn(roster, before, book, ids[..at], id)
   }
 
   notices
 }
 
-fn deal_lead(roster: Roster, edit book: Book, id: Str, deadline: Moment) -> Notice {
+fn deal_lead(
+  roster: Roster,
+  edit book: Book,
+  edit journal: Journal,
+  id: Str,
+  deadline: Moment,
+) -> Notice {
   spec queued = old book.leads[id]
   proved require book.queued.has(id)
   claim book.leads.get(id) is some(dealt) and is_dealt(roster, queued, dealt, deadline)
@@ -80,6 +93,7 @@ fn deal_lead(roster: Roster, edit book: Book, id: Str, deadline: Moment) -> Noti
   explanation = explain(book.lead(id), offer)
   notice = Notice.offered(lead: id, person: offer.person, deadline, explanation)
   book.set_status(id, :offered(offer))
+  journal.record(:offered, book.lead(id), Terms { deadline, explanation })
   notice
 }
 
@@ -162,7 +176,7 @@ pub fn agrees_with_roster(roster: Roster, lead: Lead) -> Bool {
   }
 }
 
-pub fn expire_overdue(edit book: Book, now: Moment) -> List<Notice> {
+pub fn expire_overdue(edit book: Book, edit journal: Journal, now: Moment) -> List<Notice> {
   claim every id: Text {
     if (old book).leads.get(id) is some(was) and is_overdue(was, now) {
       book.leads.get(id) is some(lead) and is_passed_on(was, lead, :missed_deadline)
@@ -188,6 +202,7 @@ pub fn expire_overdue(edit book: Book, now: Moment) -> List<Notice> {
     }
 
     person: Text = book.lead(id).open_offer()?.person else panic("only an offer has a deadline")
+    journal.record(:missed, book.lead(id))
     book.pass_on(id, person, :missed_deadline)
     notices.push(:expired(lead: id, person))
   }
@@ -219,7 +234,12 @@ pub fn wake_stalled(roster: Roster, edit book: Book, person: Str) {
 }
 
 // Queues the leads on offer to a person that they can no longer take.
-pub fn withdraw_offers(roster: Roster, edit book: Book, person: Str) -> List<Notice> {
+pub fn withdraw_offers(
+  roster: Roster,
+  edit book: Book,
+  edit journal: Journal,
+  person: Str,
+) -> List<Notice> {
   claim every id: Text {
     was = (old book).leads.get(id)
     ends = was is some(lead) and is_on_offer_to(lead, person) and not may_take(roster, lead, person)
@@ -239,6 +259,7 @@ pub fn withdraw_offers(roster: Roster, edit book: Book, person: Str) -> List<Not
     }
 
     if exclusion(roster, book.lead(id), person) is none { continue }
+    journal.record(:withdrawn, book.lead(id))
     book.set_status(id, :queued)
     notices.push(:withdrawn(lead: id, person))
   }

@@ -1,19 +1,37 @@
-// What has happened, period by period.
+// What has happened, period by period. Only the open period is ever changed.
 
+import ./event { Event, EventKind, Record, Terms }
+import ./lead { Lead }
 import ./notice { Refusal }
+import ./period { Period }
 
 must only panic explicitly
 
 pub type Journal {
-  // The names of the closed periods, oldest first.
-  pub readonly closed: Set<Text> = Set(),
+  // By name, oldest first.
+  pub readonly closed: Map<Text, Period> = Map(),
+  pub readonly open: Period = Period.new(),
 }
 
 pub fn Journal.new() -> Journal { Journal {} }
+
+pub fn Journal.add(edit self, take record: Record) { @open.add(record) }
+
+// Records an event of a lead's holder. So call it just after they get the lead, or just before they
+// lose it.
+pub fn Journal.record(edit self, kind: EventKind, lead: Lead, take terms: Terms? = none) {
+  @add(Record.new(kind, lead, terms))
+}
 
 // Gives the open period its name, and opens the next.
 pub fn Journal.close(edit self, name: Str) fails Refusal {
   if name.is_empty() { fail :empty_period_name }
   if @closed.has(name) { fail :duplicate_period }
-  @closed.add(name)
+  @closed[name] = replace(edit @open, Period.new())
+}
+
+pub fn Journal.history(self, lead: Str) -> List<Event> {
+  var events = List<Event>()
+  for name, period in @closed { events += period.history(lead, name) }
+  events + @open.history(lead, none)
 }

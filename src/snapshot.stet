@@ -4,6 +4,7 @@ import bytes { Bytes }
 import ./book { Book }
 import ./checksum
 import ./dealing { agrees_with_roster }
+import ./event { Record }
 import ./journal { Journal }
 import ./lead { Lead }
 import ./roster { Roster }
@@ -17,13 +18,14 @@ data Snapshot is Bytes {
   leads: List<Lead>,
   // Oldest first. Earlier versions had no periods.
   closed: List<ClosedPeriod> = [],
+  open: List<Record> = [],
 }
 
-data ClosedPeriod { name: Text }
+data ClosedPeriod { name: Text, records: List<Record> }
 
 fn snapshot_of(roster: Roster, book: Book, journal: Journal) -> Snapshot {
-  closed = journal.closed.map(name => ClosedPeriod { name })
-  Snapshot { roster, leads: book.leads.values(), closed }
+  closed = journal.closed.map((name, period) => ClosedPeriod { name, records: period.records })
+  Snapshot { roster, leads: book.leads.values(), closed, open: journal.open.records }
 }
 
 pub type BadSnapshot =
@@ -78,7 +80,7 @@ pub fn parse(saved: [u8]) -> (Roster, Book, Journal) fails BadSnapshot {
   }
 
   body = checksum.unwrap(saved) else fail :unreadable
-  Snapshot { roster, leads, closed } = bytes.try_decode<Snapshot>(body) else fail :unreadable
+  Snapshot { roster, leads, closed, open } = bytes.try_decode<Snapshot>(body) else fail :unreadable
   var book = Book.new()
   spec given = leads
   prove every staff: Roster, original: Book, past: Journal {
@@ -102,12 +104,19 @@ pub fn parse(saved: [u8]) -> (Roster, Book, Journal) fails BadSnapshot {
     book.put(lead)
   }
 
+  (roster, book, replay(closed, open))
+}
+
+fn replay(take closed: List<ClosedPeriod>, take open: List<Record>) -> Journal fails BadSnapshot {
   var journal = Journal.new()
-  for period in closed {
-    journal.close(period.name) catch _ { fail :unreadable }
+  for period in take closed {
+    ClosedPeriod { name, records } = take period
+    for record in take records { journal.add(record) }
+    journal.close(name) catch _ { fail :unreadable }
   }
 
-  (roster, book, journal)
+  for record in take open { journal.add(record) }
+  journal
 }
 
 spec fn is_acceptable(roster: Roster, leads: [Lead]) -> Bool {

@@ -90,7 +90,7 @@ test "a snapshot is refused if a lead is stalled that someone could take" {
 }
 
 test "a snapshot is refused if a period's name is empty or used" {
-  closed = ["Jan", each("Jan", "")].map(name => ClosedPeriod { name })
+  closed = ["Jan", each("Jan", "")].map(name => ClosedPeriod { name, records: [] })
   body = bytes.encode(Snapshot { roster: pair(), leads: [], closed })
   expect parse(checksum.wrap(body)) fails :unreadable
 }

@@ -3,6 +3,7 @@
 
 import random
 import /dealer { Dealer, NewLead }
+import /src/event { Event, EventKind, Terms }
 import /src/lead { Pass }
 import /src/notice { Notice, Refusal }
 
@@ -52,12 +53,38 @@ fn Entry.offered_to(self) -> Person? { @offer.map(offer => offer.0) }
 
 fn Entry.end_offer(edit self) { (@offer, @shares, @explanation) = (none, [], none) }
 
+type Happening {
+  lead: Text,
+  kind: EventKind,
+  person: Person?,
+  // How many periods had been closed.
+  period: Int,
+  terms: Terms?,
+}
+
 type Model {
   weights: Map<(Area, Person), Int> = Map(),
   away: Map<Person, Bool> = Map(),
   entries: List<Entry> = [],
   now: Moment = Moment.epoch(),
   closed: List<Text> = [],
+  diary: List<Happening> = [],
+}
+
+// This is called after each thing that happens to a lead.
+fn Model.note(edit self, at: Int, kind: EventKind, person: Person?, take terms: Terms? = none) {
+  @diary.push(Happening { lead: @entries[at].id, kind, person, period: @closed.size, terms })
+}
+
+fn Model.history(self, id: Str) -> List<Event> {
+  @diary.filter(it => it.lead == id).map(it => {
+    Event {
+      kind: it.kind,
+      person: it.person?.name,
+      period: @closed.get(it.period),
+      terms: it.terms,
+    }
+  })
 }
 
 fn Model.weight(self, area: Area, person: Person) -> Int { @weights.get((area, person)) else 0 }
@@ -89,12 +116,14 @@ fn Model.totals(self, area: Area, person: Person) -> (Int, Int, Int) {
 // Each of these returns what people should be told.
 fn Model.deal(edit self, until: Moment) -> List<Notice> {
   var told = List<Notice>()
-  for edit entry in @entries {
+  for at in 0..@entries.size {
+    edit entry = @entries[at]
     (person, deadline) = entry.offer else continue
     if @now < deadline { continue }
     entry.end_offer()
     entry.passed[person] = :missed_deadline
     told.push(:expired(lead: entry.id, person: person.name))
+    @note(at, :missed, person)
   }
 
   for at in 0..@entries.size { told += @deal_entry(at, until) }
@@ -123,6 +152,7 @@ fn Model.deal_entry(edit self, at: Int, until: Moment) -> List<Notice> {
   @entries[at].shares = shares + [(best, whole - shares.sum(share => share.1))]
   @entries[at].offer = (best, until)
   @entries[at].explanation = explanation
+  @note(at, :offered, best, Terms { deadline: until, explanation })
   [:offered(lead: entry.id, person: best.name, deadline: until, explanation)]
 }
 
@@ -190,6 +220,7 @@ fn Model.follow_roster(edit self) -> List<Notice> {
     if entry.offered_to() is some(person) and not people.has(person) {
       entry.end_offer()
       told.push(:withdrawn(lead: entry.id, person: person.name))
+      @note(at, :withdrawn, person)
     }
   }
 
@@ -229,32 +260,41 @@ fn Model.step(edit self, step: Step) -> List<Notice> fails Refusal {
     :add(area, value) => @entries.push(Entry { id: "{@entries.size}", area, value })
     :add_owned(area, value, owner) => {
       @entries.push(Entry { id: "{@entries.size}", area, value, owner })
+      @note(@entries.size - 1, :assigned, owner)
       return [@assigned(0, owner)]
     }
     :add_again(back) => if back < @entries.size { fail :duplicate_lead }
     :assign(back, owner) => {
-      edit entry = @entries[@unowned(back)]
+      at = @unowned(back)
+      holder = @entries[at].offered_to()
       var told = List<Notice>()
-      if entry.offered_to() is some(person) and person != owner {
-        entry.end_offer()
-        told.push(:withdrawn(lead: entry.id, person: person.name))
+      if holder is some(person) and person != owner {
+        @entries[at].end_offer()
+        told.push(:withdrawn(lead: @id(back), person: person.name))
+        @note(at, :withdrawn, person)
       }
 
+      edit entry = @entries[at]
       (entry.owner, entry.offer, entry.is_stalled) = (owner, none, false)
+      @note(at, if holder == owner { :accepted } else { :assigned }, owner)
       return told + [@assigned(back, owner)]
     }
     :accept(back, person) => {
-      edit entry = @entries[@unowned(back)]
+      at = @unowned(back)
+      edit entry = @entries[at]
       (holder, deadline) = entry.offer else fail :no_open_offer
       if holder != person { fail :no_open_offer }
       if now >= deadline { fail :too_late(deadline) }
       (entry.owner, entry.offer) = (person, none)
+      @note(at, :accepted, person)
     }
     :decline(back, person) => {
-      edit entry = @entries[@unowned(back)]
+      at = @unowned(back)
+      edit entry = @entries[at]
       if entry.offered_to() != person { fail :no_open_offer }
       entry.end_offer()
       entry.passed[person] = :declined
+      @note(at, :declined, person)
     }
     :offer_again(back) => {
       edit entry = @entries[@live(back)]
@@ -262,11 +302,13 @@ fn Model.step(edit self, step: Step) -> List<Notice> fails Refusal {
       (entry.is_stalled, entry.passed) = (false, Map())
     }
     :disqualify(back) => {
-      edit entry = @entries[@live(back)]
+      at = @live(back)
+      edit entry = @entries[at]
       holder = entry.owner else entry.offered_to()
       entry.end_offer()
       (entry.owner, entry.is_closed, entry.is_stalled) = (none, true, false)
-      if holder is some(person) { return [:disqualified(lead: entry.id, person: person.name)] }
+      @note(at, :disqualified, holder)
+      if holder is some(person) { return [:disqualified(lead: @id(back), person: person.name)] }
     }
     :wait(minutes) => @now += 1m * minutes
     :set_clock_back(minutes) => @now -= 1m * minutes
@@ -334,7 +376,11 @@ fn compare(steps: [Step]) -> Text {
 
     expect dealer.next_deadline() == model.entries.filter_map(entry => entry.offer?.1).min()
     expect dealer.closed_periods() == model.closed
-    for entry in model.entries { compare_lead(dealer, entry) }
+    for entry in model.entries {
+      compare_lead(dealer, entry)
+      expect dealer.history(entry.id) == model.history(entry.id)
+    }
+
     for area in Area.all { compare_standings(dealer, model, area) }
   }
 

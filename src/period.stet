@@ -1,0 +1,28 @@
+// The events of one period.
+
+import ./event { Event, Record }
+
+must only panic explicitly
+
+pub type Period {
+  // In the order that they happened.
+  pub readonly records: List<Record> = [],
+  // Where each lead's records are, so that a history needn't visit the rest.
+  positions: Map<Text, List<Int>> = Map(),
+}
+
+pub fn Period.new() -> Period { Period {} }
+
+pub fn Period.add(edit self, take record: Record) {
+  @positions.get_or_insert(record.lead, []).push(@records.size)
+  @records.push(record)
+}
+
+// Returns a lead's events in this period, which has this name.
+pub fn Period.history(self, lead: Str, name: Str?) -> List<Event> {
+  positions = @positions.get(lead) else return []
+  positions.map(at => {
+    record = @records.get(at) else panic("the index only has the positions of records")
+    record.event(name)
+  })
+}
