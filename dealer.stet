@@ -16,6 +16,7 @@ import ./src/notice { Notice, Refusal }
 import ./src/roster { Roster, Weight }
 import ./src/rules
 import ./src/snapshot { BadSnapshot }
+import ./src/statement { Entry }
 import ./src/turn { Amount, Value }
 
 must only panic explicitly
@@ -406,4 +407,11 @@ export fn Dealer.closed_periods(self) -> List<Text> { @journal.closed.keys() }
 // Returns a lead's events in order, or none if it was never reported.
 export fn Dealer.history(self, lead: Str) -> List<Event>? {
   if @book.leads.has(lead) { @journal.history(lead) } else { none }
+}
+
+// Returns the events in a territory and a period that were a person's own or that changed their
+// totals, in order. The period is the name of a closed one, or none for the open one.
+export fn Dealer.entries(self, territory: Str, period: Str?, person: Str) -> List<Entry>
+    fails Refusal {
+  statement.entries(@journal.period(period), territory, person)
 }

@@ -1,7 +1,8 @@
 // The things that happen to a lead, and how each is kept.
 
 import ./lead { Lead }
-import ./turn { Value }
+import ./ledger { Sign, Totals }
+import ./turn { Amount, Value, amount_of }
 
 must only panic explicitly
 
@@ -33,6 +34,17 @@ pub data Event {
   terms: Terms?,
 }
 
+// No share is more than the largest lead, so a snapshot can't make a total overflow.
+pub data Share { person: Text, amount: Amount } where 0 <= amount <= amount_of(Int.max_value())
+
+// What an event adds to the totals, or takes back from them.
+pub type Stake =
+  | nothing
+  // These fair shares, and the lead's value as the credit of the event's person.
+  | turn(shares: List<Share>)
+  // The lead's value, as the account credit of the event's person.
+  | account
+
 // An event as it's kept. It never changes, so it doesn't refer to the lead as that stands now.
 pub data Record {
   lead: Text,
@@ -41,6 +53,7 @@ pub data Record {
   kind: EventKind,
   person: Text?,
   terms: Terms?,
+  stake: Stake,
 }
 
 // The lead is as it stands while the event's person holds it. That's after it's offered or
@@ -53,6 +66,35 @@ pub fn Record.new(kind: EventKind, lead: Lead, take terms: Terms?) -> Record {
     kind,
     person: lead.holder(),
     terms,
+    // An offer counts from when it's made, so accepting it moves nothing.
+    stake: if kind is :accepted { :nothing } else { stake_of(lead) },
+  }
+}
+
+fn stake_of(lead: Lead) -> Stake {
+  if lead.status is :assigned(_) { return :account }
+  offer = lead.credited_offer() else return :nothing
+  :turn(offer.line.map(candidate => Share { person: candidate.person, amount: candidate.share }))
+}
+
+// 1 if the event adds its stake, and -1 if it takes that back.
+pub fn Record.sign(self) -> Sign {
+  match @kind {
+    :offered | :accepted | :assigned => 1
+    :declined | :missed | :withdrawn | :disqualified => -1
+  }
+}
+
+// Returns the signed change to a person's totals in the lead's territory.
+pub fn Record.change_for(self, person: Str) -> Totals {
+  own = if @person == person { amount_of(@value) * @sign() } else { 0 }
+  match @stake {
+    :nothing => Totals {}
+    :turn(shares) => {
+      due = shares.sum(share => if share.person == person { share.amount } else { 0 })
+      Totals { fair_share: due * @sign(), credit: own }
+    }
+    :account => Totals { account_credit: own }
   }
 }
 

@@ -30,6 +30,12 @@ pub fn Journal.close(edit self, name: Str) fails Refusal {
   @closed[name] = replace(edit @open, Period.new())
 }
 
+// Finds a closed period by its name, or the open one by none.
+pub fn Journal.period(self, name: Str?) -> read Period fails Refusal {
+  closed_as = name else return @open
+  @closed.get(closed_as) else fail :unknown_period
+}
+
 pub fn Journal.history(self, lead: Str) -> List<Event> {
   var events = List<Event>()
   for name, period in @closed { events += period.history(lead, name) }

@@ -43,6 +43,7 @@ pub type Refusal =
   | empty_period_name
   // A period with this name has been closed before.
   | duplicate_period
+  | unknown_period
 
 Refusal is Shown {
   fn text(self) -> Text {
@@ -56,6 +57,7 @@ Refusal is Shown {
       :not_stalled => "the lead isn't stalled"
       :empty_period_name => "a period needs a name"
       :duplicate_period => "a period with that name has already been closed"
+      :unknown_period => "no period with that name has been closed"
     }
   }
 }

@@ -5,7 +5,9 @@ import random
 import /dealer { Dealer, NewLead }
 import /src/event { Event, EventKind, Terms }
 import /src/lead { Pass }
+import /src/ledger { Totals }
 import /src/notice { Notice, Refusal }
+import /src/statement
 
 type Person = ann | bob | cy
 type Area = north | south
@@ -55,11 +57,15 @@ fn Entry.end_offer(edit self) { (@offer, @shares, @explanation) = (none, [], non
 
 type Happening {
   lead: Text,
+  area: Area,
+  value: Int,
   kind: EventKind,
   person: Person?,
   // How many periods had been closed.
   period: Int,
   terms: Terms?,
+  // How each person's totals differed afterward, in the order of `Person.all`.
+  changes: List<Totals>,
 }
 
 type Model {
@@ -73,7 +79,53 @@ type Model {
 
 // This is called after each thing that happens to a lead.
 fn Model.note(edit self, at: Int, kind: EventKind, person: Person?, take terms: Terms? = none) {
-  @diary.push(Happening { lead: @entries[at].id, kind, person, period: @closed.size, terms })
+  Entry { id, area, value, .. } = copy @entries[at]
+  changes = Person.all.map(each => {
+    (due, credit, account_credit) = @totals(area, each)
+    noted = added_up(@diary.filter(it => it.area == area).map(it => it.changes[Int(each)]))
+    Totals {
+      fair_share: due - noted.fair_share,
+      credit: credit - noted.credit,
+      account_credit: account_credit - noted.account_credit,
+    }
+  })
+
+  @diary.push(Happening {
+    lead: id,
+    area,
+    value,
+    kind,
+    person,
+    period: @closed.size,
+    terms,
+    changes,
+  })
+}
+
+fn added_up(changes: [Totals]) -> Totals {
+  Totals {
+    fair_share: changes.sum(change => change.fair_share),
+    credit: changes.sum(change => change.credit),
+    account_credit: changes.sum(change => change.account_credit),
+  }
+}
+
+fn Model.entries_of(self, area: Area, period: Int, person: Person) -> List<statement.Entry> {
+  var found = List<statement.Entry>()
+  for it in @diary {
+    change = it.changes[Int(person)]
+    if it.area == area and it.period == period and (it.person == person or change != Totals {}) {
+      found.push(statement.Entry {
+        lead: it.lead,
+        value: it.value,
+        kind: it.kind,
+        person: it.person?.name,
+        change,
+      })
+    }
+  }
+
+  found
 }
 
 fn Model.history(self, id: Str) -> List<Event> {
@@ -381,7 +433,10 @@ fn compare(steps: [Step]) -> Text {
       expect dealer.history(entry.id) == model.history(entry.id)
     }
 
-    for area in Area.all { compare_standings(dealer, model, area) }
+    for area in Area.all {
+      compare_standings(dealer, model, area)
+      for period in 0..=model.closed.size { compare_period(dealer, model, area, period) }
+    }
   }
 
   said
@@ -412,6 +467,13 @@ fn compare_standings(dealer: Dealer, model: Model, area: Area) {
     expect Int(row.behind) == model.behind(area, people[at])
     expect Int(row.weight) == model.weight(area, people[at])
     expect row.is_away == model.is_away(people[at])
+  }
+}
+
+fn compare_period(dealer: Dealer, model: Model, area: Area, period: Int) {
+  name: Text? = model.closed.get(period)
+  for person in Person.all {
+    expect dealer.entries(area.name, name, person.name) == model.entries_of(area, period, person)
   }
 }
 

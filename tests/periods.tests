@@ -2,6 +2,9 @@
 
 import /dealer { Dealer, NewLead }
 import /src/event { Terms }
+import /src/ledger { Totals }
+import /src/statement { Entry }
+import /src/turn { Amount }
 
 const start = Moment.from_seconds(1_800_000_000)
 const window = 30m
@@ -19,6 +22,16 @@ fn report(edit dealer: Dealer, id: Str, value: Int) {
 fn offer(edit dealer: Dealer, id: Str, value: Int) {
   report(edit dealer, id, value)
   _ = dealer.deal(start, window)
+}
+
+fn units(whole: Int) -> Amount { i128(whole) * 1_000_000 }
+
+fn totals(fair_share: Int = 0, credit: Int = 0, account_credit: Int = 0) -> Totals {
+  Totals {
+    fair_share: units(fair_share),
+    credit: units(credit),
+    account_credit: units(account_credit),
+  }
 }
 
 fn story(dealer: Dealer, lead: Str) -> Text {
@@ -148,4 +161,43 @@ test "a lead that was never reported has no history, and a queued one's is empty
   var dealer = pair()
   report(edit dealer, "L1", 100)
   expect dealer.history("L1") is some([]) and dealer.history("L2") is none
+}
+
+test "a person's entries have their own events, and those that changed their totals" {
+  entries = passed_to_bob().entries("north", none, "bob")
+  expect entries.all(entry => entry.lead == "L1" and entry.value == 1000)
+  expect entries.map(entry => "{entry.kind.name} {entry.person else "nobody"}")
+    == ["offered ann", "declined ann", "offered bob", "accepted bob"]
+  expect entries.map(entry => entry.change)
+    == [totals(500), totals(-500), totals(1000, 1000), totals()]
+}
+
+// Ann accepts L1, and Jan is closed.
+fn sold_in_jan() -> Dealer {
+  var dealer = pair()
+  offer(edit dealer, "L1", 1000)
+  dealer.accept("L1", "ann", start)
+  dealer.close_period("Jan")
+  dealer
+}
+
+test "a reversal is entered in this period, even for someone who has left" {
+  var dealer = sold_in_jan()
+  before = dealer.entries("north", "Jan", "bob")
+  _ = dealer.set_weight("north", "bob", 0)
+  _ = dealer.disqualify("L1")
+  expect dealer.entries("north", "Jan", "bob") == before and before.size == 1
+  expect dealer.entries("north", none, "bob")
+    == [Entry { lead: "L1", value: 1000, kind: :disqualified, person: "ann", change: totals(-500) }]
+}
+
+test "a share of nothing in someone else's lead has no entry" {
+  dealer = nothing_at_stake()
+  expect dealer.entries("north", none, "bob").is_empty()
+  expect dealer.entries("north", none, "ann").map(entry => entry.kind) == [:offered, :accepted]
+}
+
+test "an unknown period is refused" {
+  dealer = sold_in_jan()
+  expect dealer.entries("north", each("Mar", ""), "ann") fails :unknown_period
 }
