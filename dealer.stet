@@ -11,12 +11,12 @@ import ./src/event { Event, EventKind }
 import ./src/explanation { explain }
 import ./src/journal { Journal }
 import ./src/lead { Lead, Offer, Status }
-import ./src/ledger { Totals }
+import ./src/ledger { Ledger, Totals }
 import ./src/notice { Notice, Refusal }
 import ./src/roster { Roster, Weight }
 import ./src/rules
 import ./src/snapshot { BadSnapshot }
-import ./src/statement { Entry }
+import ./src/statement { Entry, Row }
 import ./src/turn { Amount, Value }
 
 must only panic explicitly
@@ -62,7 +62,7 @@ export fn Dealer.new() -> Dealer {
     result.roster.weight(territory, person) == 0 and not result.roster.is_away(person)
   }
 
-  Dealer { roster: Roster.new(), book: Book.new(), journal: Journal.new() }
+  Dealer { roster: Roster.new(), book: Book.new(), journal: Journal.new(Ledger.new()) }
 }
 
 // Returns all that the dealer knows, for the service to store.
@@ -399,7 +399,9 @@ export fn Dealer.standings(self, territory: Str) -> List<Standing> {
 
 // Closes the open period by naming it, and opens the next. It ends no offer and moves nobody's
 // turn.
-export fn Dealer.close_period(edit self, name: Str) fails Refusal { @journal.close(name) }
+export fn Dealer.close_period(edit self, name: Str) fails Refusal {
+  @journal.close(name, @book.ledger)
+}
 
 // Returns the names of the closed periods, oldest first.
 export fn Dealer.closed_periods(self) -> List<Text> { @journal.closed.keys() }
@@ -407,6 +409,13 @@ export fn Dealer.closed_periods(self) -> List<Text> { @journal.closed.keys() }
 // Returns a lead's events in order, or none if it was never reported.
 export fn Dealer.history(self, lead: Str) -> List<Event>? {
   if @book.leads.has(lead) { @journal.history(lead) } else { none }
+}
+
+// Returns a territory's statement for a period, which is the name of a closed one, or none for the
+// open one. It has a row, in order of name, for each person with a figure or a count that isn't
+// zero.
+export fn Dealer.statement(self, territory: Str, period: Str?) -> List<Row> fails Refusal {
+  statement.rows(@journal.period(period), territory)
 }
 
 // Returns the events in a territory and a period that were a person's own or that changed their

@@ -1,7 +1,7 @@
 // The things that happen to a lead, and how each is kept.
 
 import ./lead { Lead }
-import ./ledger { Sign, Totals }
+import ./ledger { Ledger, Sign, Totals }
 import ./turn { Amount, Value, amount_of }
 
 must only panic explicitly
@@ -96,6 +96,28 @@ pub fn Record.change_for(self, person: Str) -> Totals {
     }
     :account => Totals { account_credit: own }
   }
+}
+
+// Adds the event's stake to a ledger, or with -1 subtracts it.
+pub fn Record.post_stake(self, edit ledger: Ledger, sign: Sign) {
+  if @person is some(person) {
+    value = amount_of(@value)
+    match @stake {
+      :nothing => {}
+      :turn(_) => ledger.change(@territory, person, Totals { credit: value }, sign)
+      :account => ledger.change(@territory, person, Totals { account_credit: value }, sign)
+    }
+  }
+
+  :turn(shares) = @stake else return
+  for share in shares {
+    ledger.change(@territory, share.person, Totals { fair_share: share.amount }, sign)
+  }
+}
+
+// Makes the changes that these events made, or with -1 undoes them.
+pub fn post_all(records: [Record], edit ledger: Ledger, sign: Sign) {
+  for record in records { record.post_stake(edit ledger, record.sign() * sign) }
 }
 
 pub fn Record.event(self, period: Str?) -> Event {

@@ -2,6 +2,7 @@
 
 import ./event { Event, EventKind, Record, Terms }
 import ./lead { Lead }
+import ./ledger { Ledger }
 import ./notice { Refusal }
 import ./period { Period }
 
@@ -10,10 +11,10 @@ must only panic explicitly
 pub type Journal {
   // By name, oldest first.
   pub readonly closed: Map<Text, Period> = Map(),
-  pub readonly open: Period = Period.new(),
+  pub readonly open: Period,
 }
 
-pub fn Journal.new() -> Journal { Journal {} }
+pub fn Journal.new(take opening: Ledger) -> Journal { Journal { open: Period.new(opening) } }
 
 pub fn Journal.add(edit self, take record: Record) { @open.add(record) }
 
@@ -23,11 +24,11 @@ pub fn Journal.record(edit self, kind: EventKind, lead: Lead, take terms: Terms?
   @add(Record.new(kind, lead, terms))
 }
 
-// Gives the open period its name, and opens the next.
-pub fn Journal.close(edit self, name: Str) fails Refusal {
+// Gives the open period its name, and opens the next with the totals as they now stand.
+pub fn Journal.close(edit self, name: Str, totals: Ledger) fails Refusal {
   if name.is_empty() { fail :empty_period_name }
   if @closed.has(name) { fail :duplicate_period }
-  @closed[name] = replace(edit @open, Period.new())
+  @closed[name] = replace(edit @open, Period.new(totals))
 }
 
 // Finds a closed period by its name, or the open one by none.

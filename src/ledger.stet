@@ -72,7 +72,7 @@ pub fn Ledger.post(edit self, lead: Lead, sign: Sign) {
   }
 }
 
-fn Ledger.change(edit self, territory: Str, person: Str, by: Totals, sign: Sign) {
+pub fn Ledger.change(edit self, territory: Str, person: Str, by: Totals, sign: Sign) {
   edit totals = @totals.get_or_insert(territory, Map()).get_or_insert(person, Totals {})
   totals.fair_share = add(totals.fair_share, by.fair_share, sign)
   totals.credit = add(totals.credit, by.credit, sign)
@@ -80,7 +80,7 @@ fn Ledger.change(edit self, territory: Str, person: Str, by: Totals, sign: Sign)
 }
 
 // An overflow would take over ten trillion leads of the largest value.
-fn add(total: Amount, amount: Amount, sign: Sign) -> Amount {
+pub fn add(total: Amount, amount: Amount, sign: Sign) -> Amount {
   sum = if sign == 1 { total.checked_add(amount) } else { total.checked_sub(amount) }
   sum else panic("the leads that fit in memory add up to less than an i128")
 }

@@ -1,17 +1,19 @@
-// The events of one period.
+// How things stood when a period opened, and what happened in it.
 
 import ./event { Event, Record }
+import ./ledger { Ledger }
 
 must only panic explicitly
 
 pub type Period {
+  pub readonly opening: Ledger,
   // In the order that they happened.
   pub readonly records: List<Record> = [],
   // Where each lead's records are, so that a history needn't visit the rest.
   positions: Map<Text, List<Int>> = Map(),
 }
 
-pub fn Period.new() -> Period { Period {} }
+pub fn Period.new(take opening: Ledger) -> Period { Period { opening } }
 
 pub fn Period.add(edit self, take record: Record) {
   @positions.get_or_insert(record.lead, []).push(@records.size)

@@ -1,12 +1,14 @@
-// The saved form of a dealer. It has no totals or indexes, which are worked out from the leads.
+// The saved form of a dealer. It has no totals or indexes, which are worked out from the leads
+// and the events.
 
 import bytes { Bytes }
 import ./book { Book }
 import ./checksum
 import ./dealing { agrees_with_roster }
-import ./event { Record }
+import ./event { Record, post_all }
 import ./journal { Journal }
 import ./lead { Lead }
+import ./ledger { Ledger }
 import ./roster { Roster }
 import ./rules { is_current, is_same_book, is_same_roster }
 
@@ -104,15 +106,24 @@ pub fn parse(saved: [u8]) -> (Roster, Book, Journal) fails BadSnapshot {
     book.put(lead)
   }
 
-  (roster, book, replay(closed, open))
+  journal = replay(closed, open, book.ledger)
+  (roster, book, journal)
 }
 
-fn replay(take closed: List<ClosedPeriod>, take open: List<Record>) -> Journal fails BadSnapshot {
-  var journal = Journal.new()
+// The first period opened with today's totals, less all that has been recorded since. For an
+// earlier version's snapshot, which has no records, that's just its totals.
+fn replay(take closed: List<ClosedPeriod>, take open: List<Record>, today: Ledger) -> Journal
+    fails BadSnapshot {
+  var totals = copy today
+  post_all(open, edit totals, -1)
+  for period in closed { post_all(period.records, edit totals, -1) }
+
+  var journal = Journal.new(totals)
   for period in take closed {
     ClosedPeriod { name, records } = take period
+    post_all(records, edit totals, 1)
     for record in take records { journal.add(record) }
-    journal.close(name) catch _ { fail :unreadable }
+    journal.close(name, totals) catch _ { fail :unreadable }
   }
 
   for record in take open { journal.add(record) }

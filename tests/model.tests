@@ -7,7 +7,7 @@ import /src/event { Event, EventKind, Terms }
 import /src/lead { Pass }
 import /src/ledger { Totals }
 import /src/notice { Notice, Refusal }
-import /src/statement
+import /src/statement { Row, Tally }
 
 type Person = ann | bob | cy
 type Area = north | south
@@ -74,6 +74,8 @@ type Model {
   entries: List<Entry> = [],
   now: Moment = Moment.epoch(),
   closed: List<Text> = [],
+  // How far behind each person was when each period was closed.
+  behind_at_close: Map<(Int, Area, Person), Int> = Map(),
   diary: List<Happening> = [],
 }
 
@@ -126,6 +128,36 @@ fn Model.entries_of(self, area: Area, period: Int, person: Person) -> List<state
   }
 
   found
+}
+
+fn Model.row(self, area: Area, period: Int, person: Person) -> Row {
+  entries = @entries_of(area, period, person)
+  changes = entries.map(entry => entry.change)
+  var row = Row {
+    person: person.name,
+    behind_at_start: @behind_at_close.get((period - 1, area, person)) else 0,
+    behind_at_end: @behind_at_close.get((period, area, person)) else @behind(area, person),
+    added: added_up(changes.map(change => part_above_zero(change, 1))),
+    taken_back: added_up(changes.map(change => part_above_zero(change, -1))),
+  }
+
+  tally = EventKind.all.map(kind => {
+    own = entries.filter(entry => entry.kind == kind and entry.person == person.name)
+    Tally { count: own.size, value: own.sum(entry => entry.value) * 1_000_000 }
+  })
+
+  edit it = row.events
+  (it.offered, it.accepted, it.declined, it.missed) = (tally[0], tally[1], tally[2], tally[3])
+  (it.withdrawn, it.assigned, it.disqualified) = (tally[4], tally[5], tally[6])
+  row
+}
+
+fn part_above_zero(change: Totals, sign: Int) -> Totals {
+  Totals {
+    fair_share: max(change.fair_share * sign, 0),
+    credit: max(change.credit * sign, 0),
+    account_credit: max(change.account_credit * sign, 0),
+  }
 }
 
 fn Model.history(self, id: Str) -> List<Event> {
@@ -368,6 +400,12 @@ fn Model.step(edit self, step: Step) -> List<Notice> fails Refusal {
     :close_period(number) => {
       if number == 0 { fail :empty_period_name }
       if @closed.has(period_name(number)) { fail :duplicate_period }
+      for area in Area.all {
+        for person in Person.all {
+          @behind_at_close[(@closed.size, area, person)] = @behind(area, person)
+        }
+      }
+
       @closed.push(period_name(number))
     }
     :restart => {}
@@ -472,6 +510,8 @@ fn compare_standings(dealer: Dealer, model: Model, area: Area) {
 
 fn compare_period(dealer: Dealer, model: Model, area: Area, period: Int) {
   name: Text? = model.closed.get(period)
+  rows = Person.all.map(person => model.row(area, period, person))
+  expect dealer.statement(area.name, name) == rows.filter(row => row != Row { person: row.person })
   for person in Person.all {
     expect dealer.entries(area.name, name, person.name) == model.entries_of(area, period, person)
   }

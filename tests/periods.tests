@@ -1,9 +1,10 @@
 // Periods, histories, statements and entries, as the service sees them.
 
+import codec
 import /dealer { Dealer, NewLead }
-import /src/event { Terms }
+import /src/event { Event, Terms }
 import /src/ledger { Totals }
-import /src/statement { Entry }
+import /src/statement { Entry, Row, Tallies, Tally }
 import /src/turn { Amount }
 
 const start = Moment.from_seconds(1_800_000_000)
@@ -33,6 +34,8 @@ fn totals(fair_share: Int = 0, credit: Int = 0, account_credit: Int = 0) -> Tota
     account_credit: units(account_credit),
   }
 }
+
+fn tally(count: Int, value: Int) -> Tally { Tally { count, value: units(value) } }
 
 fn story(dealer: Dealer, lead: Str) -> Text {
   events = dealer.history(lead) else panic("the lead was reported")
@@ -200,4 +203,150 @@ test "a share of nothing in someone else's lead has no entry" {
 test "an unknown period is refused" {
   dealer = sold_in_jan()
   expect dealer.entries("north", each("Mar", ""), "ann") fails :unknown_period
+  expect dealer.statement("north", each("Mar", "")) fails :unknown_period
+}
+
+test "a territory that nobody works in has no rows" {
+  expect sold_in_jan().statement("west", "Jan").is_empty()
+}
+
+test "a statement shows a decline, though everyone starts and ends level" {
+  expect passed_to_bob().statement("north", none) == [
+    Row {
+      person: "ann",
+      added: totals(500, 1000),
+      taken_back: totals(500, 1000),
+      events: Tallies { offered: tally(1, 1000), declined: tally(1, 1000) },
+    },
+    Row {
+      person: "bob",
+      added: totals(1500, 1000),
+      taken_back: totals(500),
+      events: Tallies { offered: tally(1, 1000), accepted: tally(1, 1000) },
+    },
+  ]
+}
+
+// The statement of a period in which Ann's earlier lead, worth 1,000, is disqualified.
+fn reversal_rows() -> List<Row> {
+  [
+    Row {
+      person: "ann",
+      behind_at_start: units(-500),
+      taken_back: totals(500, 1000),
+      events: Tallies { disqualified: tally(1, 1000) },
+    },
+    Row { person: "bob", behind_at_start: units(500), taken_back: totals(500) },
+  ]
+}
+
+test "this month's reversal of last month's lead shows in this month" {
+  var dealer = sold_in_jan()
+  at_the_close = dealer.statement("north", "Jan")
+  expect at_the_close.map(row => row.behind_at_end) == [units(-500), units(500)]
+
+  _ = dealer.set_weight("north", "bob", 0)
+  _ = dealer.disqualify("L1")
+  expect dealer.statement("north", "Jan") == at_the_close
+  expect dealer.statement("north", none) == reversal_rows()
+
+  dealer.close_period("Feb")
+  expect dealer.statement("north", "Feb") == reversal_rows()
+  expect dealer.statement("north", none).is_empty()
+}
+
+test "an offer that's overdue at the close is still credited in that period" {
+  dealer = overdue_at_the_close()
+  jan = dealer.statement("north", "Jan")
+  expect jan[0].events == Tallies { offered: tally(1, 600) } and jan[0].behind_at_end == units(-300)
+
+  open = dealer.statement("north", none)
+  expect open[0].events == Tallies { missed: tally(1, 600) }
+  expect open[1] == Row {
+    person: "bob",
+    behind_at_start: units(300),
+    added: totals(600, 600),
+    taken_back: totals(300),
+    events: Tallies { offered: tally(1, 600) },
+  }
+}
+
+test "an account's owner has a row, though they have no weight" {
+  expect assigned_and_disqualified().statement("north", none)[2] == Row {
+    person: "cy",
+    added: totals(account_credit: 900),
+    taken_back: totals(account_credit: 900),
+    events: Tallies { assigned: tally(1, 900), disqualified: tally(1, 900) },
+  }
+}
+
+test "a lead that's offered to someone twice counts twice" {
+  expect started_again().statement("north", none)[0] == Row {
+    person: "ann",
+    added: totals(200, 400),
+    taken_back: totals(200, 400),
+    events: Tallies { offered: tally(2, 400), declined: tally(1, 200), withdrawn: tally(1, 200) },
+  }
+}
+
+test "a count is enough for a row, and a weight isn't" {
+  expect nothing_at_stake().statement("north", none)
+    == [Row { person: "ann", events: Tallies { offered: tally(1, 0), accepted: tally(1, 0) } }]
+}
+
+test "leads of the largest value add up exactly, and survive a restart" {
+  var dealer = pair()
+  _ = dealer.set_available("bob", false)
+  for id in ["L1", "L2", "L3"] { offer(edit dealer, id, Int.max_value()) }
+  rows = dealer.statement("north", none)
+  expect rows[0].events.offered == Tally { count: 3, value: units(Int.max_value()) * 3 }
+  expect Dealer.restore(dealer.save()).statement("north", none) == rows
+}
+
+fn from_hex(hex: Str) -> Dealer { Dealer.restore(codec.from_hex(hex) else panic("it's hex")) }
+
+test "an earlier version's totals are the starting figures, and later events are recorded" {
+  // The version before periods wrote this after Ann had accepted L1, worth 1,000. The one before
+  // that left out the checksum.
+  body = "8226a542f4822741b1d362456e6f7274686443616e6e0143626f620160a1051915d85d949160b0a4"
+    + "cd456e6f727468424c3119e80360c1802a84fc01894b42561761a204f155e456176119ce1b0065cd"
+    + "1d0043616e6e011b0065cd1d0043626f62011e0052e2931765066043616e6e"
+  var dealer = from_hex(each("534c443130a5fccb", "") + body)
+  expect dealer.closed_periods().is_empty() and dealer.history("L1") is some([])
+  expect dealer.statement("north", none) == [
+    Row { person: "ann", behind_at_start: units(-500), behind_at_end: units(-500) },
+    Row { person: "bob", behind_at_start: units(500), behind_at_end: units(500) },
+  ]
+
+  _ = dealer.disqualify("L1")
+  expect story(dealer, "L1") == "disqualified ann"
+  expect dealer.statement("north", none) == reversal_rows()
+  entries = dealer.entries("north", none, "bob")
+
+  dealer.close_period("Jan")
+  restored = Dealer.restore(dealer.save())
+  expect restored.closed_periods() == ["Jan"]
+  expect restored.history("L1")
+    is some([Event { kind: :disqualified, person: some("ann"), period: some("Jan"), terms: none }])
+  expect restored.statement("north", "Jan") == reversal_rows()
+  expect restored.entries("north", "Jan", "bob") == entries
+}
+
+test "an offer and an account credit from an earlier version are taken back as they were given" {
+  // L1, worth 600, is on offer to Ann, and L2, worth 70, is Cy's.
+  hex = "534c44310c3a2ef38226a542f4822741b1d362456e6f7274686443616e6e0143626f620160a20519"
+    + "15d85d949160b0a4cd456e6f727468424c3119580260c1c1f684fc01894b42561761a204f155e456"
+    + "176119ce1b00a3e1110043616e6e011b00a3e1110043626f62011e0052e2931765066043616e6e45"
+    + "6e6f727468424c32184660c15d4e426379"
+  var dealer = from_hex(hex)
+
+  // Cy is level, and nothing has happened to Cy in this period.
+  expect dealer.statement("north", none).map(row => row.person) == ["ann", "bob"]
+  _ = dealer.deal(start + window, window)
+  _ = dealer.disqualify("L2")
+  expect story(dealer, "L1") == "missed ann, offered bob"
+
+  rows = dealer.statement("north", none)
+  expect rows[..2] == overdue_at_the_close().statement("north", none)
+  expect rows[2].taken_back == totals(account_credit: 70) and rows[2].added == totals()
 }
