@@ -34,6 +34,26 @@ pub data Event {
   terms: Terms?,
 }
 
+Event is Shown {
+  fn text(self) -> Text {
+    terms = @terms else return describe(@kind, @person)
+    "{describe(@kind, @person)} until {terms.deadline}"
+  }
+}
+
+pub fn describe(kind: EventKind, person: Str?) -> Text {
+  name = person else return kind.name
+  match kind {
+    :offered => "offered to {name}"
+    :accepted => "accepted by {name}"
+    :declined => "declined by {name}"
+    :missed => "missed by {name}"
+    :withdrawn => "withdrawn from {name}"
+    :assigned => "assigned to {name}"
+    :disqualified => "disqualified while with {name}"
+  }
+}
+
 // No share is more than the largest lead, so a snapshot can't make a total overflow.
 pub data Share { person: Text, amount: Amount } where 0 <= amount <= amount_of(Int.max_value())
 

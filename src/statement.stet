@@ -1,6 +1,6 @@
 // Reads a period's records as an account of one territory.
 
-import ./event { EventKind }
+import ./event { EventKind, describe }
 import ./ledger { Ledger, Totals, add }
 import ./period { Period }
 import ./turn { Amount, Value, amount_of }
@@ -91,6 +91,10 @@ pub data Entry {
   person: Text?,
   // What it added to the totals of the person who was asked about. What it took back is negative.
   change: Totals,
+}
+
+Entry is Shown {
+  fn text(self) -> Text { "{@lead}, worth {@value}, {describe(@kind, @person)}" }
 }
 
 pub fn entries(period: Period, territory: Str, person: Str) -> List<Entry> {

@@ -350,3 +350,15 @@ test "an offer and an account credit from an earlier version are taken back as t
   expect rows[..2] == overdue_at_the_close().statement("north", none)
   expect rows[2].taken_back == totals(account_credit: 70) and rows[2].added == totals()
 }
+
+test "events read as words" {
+  events = assigned_and_disqualified().history("L1") else []
+  expect events.map(event => "{event}") == [
+    "offered to ann until 2027-01-15T08:30:00.000Z",
+    "withdrawn from ann",
+    "assigned to cy",
+    "disqualified while with cy",
+  ]
+
+  expect nothing_at_stake().history("L2") is some([event]) and "{event}" == "disqualified"
+}

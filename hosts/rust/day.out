@@ -62,3 +62,81 @@ standings north
   ann          2     7000.00     3000.00     4000.00        0.00
   bob          1     2000.00     6000.00    -4000.00    20000.00
   cy           1        0.00        0.00        0.00        0.00
+
+# The month ends, and then L4 proves worthless too.
+close Jan
+disqualify L4
+  L4 is disqualified, and bob's credit is reversed
+periods
+  Jan
+
+# Cy asks where L2 went, and Bob asks what became of his share.
+history L2
+  In Jan: offered to bob until 2027-01-15T08:30:00.000Z
+    bob was offered this lead, worth 3000, in a tie that went by name.
+    - bob (weight 1) was 2000.00 behind
+    - cy (weight 1) was 2000.00 behind
+    - ann (weight 2) was 4000.00 ahead
+  In Jan: declined by bob
+  In Jan: offered to cy until 2027-01-15T08:30:00.000Z
+    cy was offered this lead, worth 3000, as the eligible person furthest behind.
+    - cy (weight 1) was 2000.00 behind
+    - ann (weight 2) was 4000.00 ahead
+    - bob had declined it
+  In Jan: missed by cy
+  In Jan: offered to ann until 2027-01-15T09:00:00.000Z
+    ann was offered this lead, worth 3000, as the only eligible person.
+    - ann (weight 2) was 4000.00 ahead
+    - bob had declined it
+    - cy had missed its deadline
+  In Jan: accepted by ann
+statement north Jan
+  Statement for north in Jan
+  ann started level and ended 4000.00 behind
+                                                  fair share      credit  account credit
+    added                                           14500.00    11000.00            0.00
+    taken back                                       7500.00     8000.00            0.00
+    2 offered, worth 11000.00
+    2 accepted, worth 11000.00
+    1 disqualified, worth 8000.00
+  bob started level and ended 4000.00 ahead
+                                                  fair share      credit  account credit
+    added                                            4750.00     9000.00        20000.00
+    taken back                                       2750.00     3000.00            0.00
+    2 offered, worth 9000.00
+    1 accepted, worth 6000.00
+    1 declined, worth 3000.00
+    1 assigned, worth 20000.00
+  cy started level and ended level
+                                                  fair share      credit  account credit
+    added                                            3750.00     3000.00            0.00
+    taken back                                       3750.00     3000.00            0.00
+    1 offered, worth 3000.00
+    1 missed, worth 3000.00
+entries north bob Jan
+  Entries for bob in north in Jan
+                                                  fair share      credit  account credit
+    L1, worth 8000, offered to ann                  +2000.00        0.00            0.00
+    L2, worth 3000, offered to bob                   +750.00    +3000.00            0.00
+    L2, worth 3000, declined by bob                  -750.00    -3000.00            0.00
+    L3, worth 20000, assigned to bob                    0.00        0.00       +20000.00
+    L4, worth 6000, offered to bob                  +2000.00    +6000.00            0.00
+    L4, worth 6000, accepted by bob                     0.00        0.00            0.00
+    L1, worth 8000, disqualified while with ann     -2000.00        0.00            0.00
+    net change                                      +2000.00    +6000.00       +20000.00
+statement north
+  Statement for north in the open period
+  ann started 4000.00 behind and is now level
+                                                  fair share      credit  account credit
+    added                                               0.00        0.00            0.00
+    taken back                                       4000.00        0.00            0.00
+  bob started 4000.00 ahead and is now level
+                                                  fair share      credit  account credit
+    added                                               0.00        0.00            0.00
+    taken back                                       2000.00     6000.00            0.00
+    1 disqualified, worth 6000.00
+entries north bob
+  Entries for bob in north in the open period
+                                                  fair share      credit  account credit
+    L4, worth 6000, disqualified while with bob     -2000.00    -6000.00            0.00
+    net change                                      -2000.00    -6000.00            0.00

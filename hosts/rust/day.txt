@@ -26,3 +26,15 @@ standings north
 # The first lead was worthless.
 disqualify L1
 standings north
+
+# The month ends, and then L4 proves worthless too.
+close Jan
+disqualify L4
+periods
+
+# Cy asks where L2 went, and Bob asks what became of his share.
+history L2
+statement north Jan
+entries north bob Jan
+statement north
+entries north bob

@@ -1,6 +1,8 @@
 //! A small sales service. It reads a day's events from standard input, and prints the messages
 //! that it would send. It keeps the customer records and the clock, and the library does the rest.
 
+mod report;
+
 use std::collections::HashMap;
 use std::error::Error;
 use std::io::stdin;
@@ -46,6 +48,21 @@ impl Desk {
             ["disqualify", lead] => send(dealer.disqualify(lead)?),
             ["wait", minutes] => self.wait(minutes.parse()?)?,
             ["standings", territory] => self.print_standings(territory)?,
+            ["close", name] => dealer.close_period(name)?,
+            ["periods"] => dealer.closed_periods()?.iter().for_each(|name| println!("  {name}")),
+            ["history", lead] => {
+                report::print_history(lead, &dealer.history(lead)?.ok_or("there's no such lead")?)
+            }
+            // These two are about the open period, unless they end with the name of a closed one.
+            ["statement", territory] | ["statement", territory, _] => {
+                let period = event.get(2).copied();
+                report::print_statement(territory, period, &dealer.statement(territory, period)?)
+            }
+            ["entries", territory, person] | ["entries", territory, person, _] => {
+                let period = event.get(3).copied();
+                let entries = dealer.entries(territory, period, person)?;
+                report::print_entries(territory, period, person, &entries)
+            }
             _ => return Err("unknown event".into()),
         }
         self.deal()
