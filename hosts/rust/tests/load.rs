@@ -1,9 +1,10 @@
 //! Checks the library with many leads, and with many threads.
 
+use std::collections::HashMap;
 use std::sync::{Barrier, Mutex};
 use std::thread;
 use std::time::{Duration, Instant, SystemTime};
-use stet_dealer::{Dealer, NewLead, Notice, Status, AMOUNT_PER_UNIT};
+use stet_dealer::{Dealer, EventKind, NewLead, Notice, Status, AMOUNT_PER_UNIT};
 
 const WINDOW: Duration = Duration::from_secs(30 * 60);
 const START: SystemTime = SystemTime::UNIX_EPOCH;
@@ -42,6 +43,25 @@ fn assert_balanced(dealer: &Dealer, total_value: i64) {
     assert_eq!(rows.iter().map(|row| row.totals.fair_share).sum::<i128>(), total);
 }
 
+/// Each period starts where the last ended, and the open one ends at today's standings.
+fn assert_reconciled(dealer: &Dealer) {
+    let closed = dealer.closed_periods().unwrap();
+    let mut behind = HashMap::new();
+    for period in closed.iter().map(|name| Some(name.as_str())).chain([None]) {
+        for row in dealer.statement("north", period).unwrap() {
+            let so_far = behind.entry(row.person.clone()).or_insert(0);
+            assert_eq!(row.behind_at_start, *so_far);
+            for entry in dealer.entries("north", period, &row.person).unwrap() {
+                *so_far += entry.change.fair_share - entry.change.credit;
+            }
+            assert_eq!(row.behind_at_end, *so_far);
+        }
+    }
+    for row in dealer.standings("north").unwrap() {
+        assert_eq!(row.behind, behind[&row.person]);
+    }
+}
+
 fn timed<T>(job: &str, run: impl FnOnce() -> T) -> T {
     let start = Instant::now();
     let result = run();
@@ -67,6 +87,11 @@ fn a_hundred_thousand_leads_stay_fair_and_survive_a_restart() {
     let rows = dealer.standings("north").unwrap();
     assert!(rows.iter().all(|row| -row.behind <= i128::from(LARGEST_VALUE * AMOUNT_PER_UNIT)));
 
+    let jan = timed("statement", || dealer.statement("north", None).unwrap());
+    timed("entries", || dealer.entries("north", None, "rep0").unwrap());
+    let history = timed("history", || dealer.history("77").unwrap().unwrap());
+    timed("close", || dealer.close_period("Jan").unwrap());
+
     let saved = timed("save", || dealer.save().unwrap());
     println!("saved: {} MB", saved.len() / 1_000_000);
     let mut dealer = timed("restore", || Dealer::restore(&saved).unwrap());
@@ -77,6 +102,10 @@ fn a_hundred_thousand_leads_stay_fair_and_survive_a_restart() {
     }
     assert!(dealer.standings("north").unwrap().iter().all(|row| row.behind == 0));
     assert_balanced(&dealer, 0);
+
+    assert_eq!(dealer.statement("north", Some("Jan")).unwrap(), jan);
+    assert_eq!(dealer.history("77").unwrap().unwrap()[0].terms, history[0].terms);
+    assert_reconciled(&dealer);
 }
 
 #[test]
@@ -104,13 +133,15 @@ fn when_everyone_grabs_at_every_lead_each_gets_one_owner() {
     let wins = Mutex::new(Vec::new());
 
     // Some threads decline, and every thread deals, so offers move while others reach for them.
+    // They also race to close each period.
     thread::scope(|scope| {
         for n in 0..PEOPLE {
             let (dealer, barrier, wins) = (&dealer, &barrier, &wins);
             scope.spawn(move || {
                 let person = format!("rep{n}");
-                for _round in 0..PEOPLE {
+                for round in 0..PEOPLE {
                     barrier.wait();
+                    let _ = dealer.lock().unwrap().close_period(&format!("round {round}"));
                     for lead in (0..200).map(|id| id.to_string()) {
                         offers(&mut dealer.lock().unwrap(), START);
                         if n % 3 == 0 {
@@ -129,6 +160,12 @@ fn when_everyone_grabs_at_every_lead_each_gets_one_owner() {
     for (lead, person) in wins {
         let status = dealer.lead(&lead).unwrap().unwrap().status;
         assert!(matches!(status, Status::Accepted(offer) if offer.person == person));
+
+        let history = dealer.history(&lead).unwrap().unwrap();
+        let accepted = history.iter().filter(|event| event.kind == EventKind::Accepted);
+        assert_eq!(accepted.map(|event| event.person.clone()).collect::<Vec<_>>(), [Some(person)]);
     }
+    assert_eq!(dealer.closed_periods().unwrap().len(), PEOPLE as usize);
+    assert_reconciled(&dealer);
     assert_balanced(&dealer, total_value);
 }
