@@ -80,6 +80,7 @@ export fn Dealer.restore(saved: [u8]) -> Dealer fails BadSnapshot {
       succeeds
         and rules.is_same_roster(result.roster, original.roster)
         and rules.is_same_book(result.book, original.book)
+        and rules.has_same_events(result.journal, original.journal)
     }
   }
 

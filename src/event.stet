@@ -1,7 +1,7 @@
 // The things that happen to a lead, and how each is kept.
 
 import ./lead { Lead }
-import ./ledger { Ledger, Sign, Totals }
+import ./ledger { Ledger, Sign, Totals, add }
 import ./turn { Amount, Value, amount_of }
 
 must only panic explicitly
@@ -79,6 +79,8 @@ pub data Record {
 // The lead is as it stands while the event's person holds it. That's after it's offered or
 // assigned to them, and before they lose it.
 pub fn Record.new(kind: EventKind, lead: Lead, take terms: Terms?) -> Record {
+  proved require lead.is_balanced()
+
   Record {
     lead: lead.id,
     territory: lead.territory,
@@ -92,8 +94,14 @@ pub fn Record.new(kind: EventKind, lead: Lead, take terms: Terms?) -> Record {
 }
 
 fn stake_of(lead: Lead) -> Stake {
+  proved require lead.is_balanced()
+
   if lead.status is :assigned(_) { return :account }
   offer = lead.credited_offer() else return :nothing
+  prove every at in 0..offer.line.size { offer.line[at].share <= lead.value * 1_000_000 } by {
+    sum_without(offer.line, at, candidate => candidate.share)
+  }
+
   :turn(offer.line.map(candidate => Share { person: candidate.person, amount: candidate.share }))
 }
 
@@ -111,8 +119,12 @@ pub fn Record.change_for(self, person: Str) -> Totals {
   match @stake {
     :nothing => Totals {}
     :turn(shares) => {
-      due = shares.sum(share => if share.person == person { share.amount } else { 0 })
-      Totals { fair_share: due * @sign(), credit: own }
+      var due: Amount = 0
+      for share in shares {
+        if share.person == person { due = add(due, share.amount, @sign()) }
+      }
+
+      Totals { fair_share: due, credit: own }
     }
     :account => Totals { account_credit: own }
   }

@@ -13,19 +13,46 @@ pub type Journal {
   pub readonly closed: Map<Text, Period> = Map(),
   pub readonly open: Period,
 }
+  claim every name, _ in @closed { not name.is_empty() }
 
 pub fn Journal.new(take opening: Ledger) -> Journal { Journal { open: Period.new(opening) } }
 
-pub fn Journal.add(edit self, take record: Record) { @open.add(record) }
+// Adds records that were saved.
+pub fn Journal.add_all(edit self, take records: List<Record>) {
+  claim @open.records == old @open.records + old records
+  claim identical(@closed, old @closed) and identical(@open.opening, old @open.opening)
+
+  for at, record in take records {
+    invariant @open.records == old @open.records + (old records)[..at]
+
+    @open.add(record)
+  }
+}
 
 // Records an event of a lead's holder. So call it just after they get the lead, or just before they
 // lose it.
 pub fn Journal.record(edit self, kind: EventKind, lead: Lead, take terms: Terms? = none) {
-  @add(Record.new(kind, lead, terms))
+  proved require lead.is_balanced()
+
+  @open.add(Record.new(kind, lead, terms))
+}
+
+// The open period of `was` has joined the closed ones under this name, and nothing has happened
+// since.
+pub spec fn Journal.is_after_close(self, was: Journal, name: Str) -> Bool {
+  @closed.keys() == was.closed.keys() + [name]
+    and identical(@closed.values(), was.closed.values() + [was.open])
+    and @open.records.is_empty()
 }
 
 // Gives the open period its name, and opens the next with the totals as they now stand.
 pub fn Journal.close(edit self, name: Str, totals: Ledger) fails Refusal {
+  claim fails == (name.is_empty() or (old @closed).has(name))
+  claim if fails { identical(self, old self) }
+  claim if succeeds {
+    @is_after_close(old self, name) and identical(@open.opening, totals)
+  }
+
   if name.is_empty() { fail :empty_period_name }
   if @closed.has(name) { fail :duplicate_period }
   @closed[name] = replace(edit @open, Period.new(totals))

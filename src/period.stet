@@ -16,6 +16,8 @@ pub type Period {
 pub fn Period.new(take opening: Ledger) -> Period { Period { opening } }
 
 pub fn Period.add(edit self, take record: Record) {
+  claim @records == old @records + [old record] and identical(@opening, old @opening)
+
   @positions.get_or_insert(record.lead, []).push(@records.size)
   @records.push(record)
 }

@@ -2,6 +2,7 @@
 // code that it judges, so that one slip can't change both.
 
 import ./book { Book }
+import ./journal { Journal }
 import ./lead { Exclusion, Lead, Offer, Pass }
 import ./ledger { Ledger }
 import ./notice { Notice }
@@ -221,3 +222,12 @@ pub spec fn is_same_roster(a: Roster, b: Roster) -> Bool {
 
 // The same leads, in the same order. A book's totals and indexes follow from those.
 pub spec fn is_same_book(a: Book, b: Book) -> Bool { a.leads.values() == b.leads.values() }
+
+// The same periods, in the same order, with the same events.
+pub spec fn has_same_events(a: Journal, b: Journal) -> Bool {
+  a.closed.keys() == b.closed.keys()
+    and every at in 0..a.closed.size {
+      a.closed.values()[at].records == b.closed.values()[at].records
+    }
+    and a.open.records == b.open.records
+}

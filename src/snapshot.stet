@@ -10,7 +10,7 @@ import ./journal { Journal }
 import ./lead { Lead }
 import ./ledger { Ledger }
 import ./roster { Roster }
-import ./rules { is_current, is_same_book, is_same_roster }
+import ./rules { has_same_events, is_current, is_same_book, is_same_roster }
 
 must only panic explicitly
 
@@ -24,11 +24,6 @@ data Snapshot is Bytes {
 }
 
 data ClosedPeriod { name: Text, records: List<Record> }
-
-fn snapshot_of(roster: Roster, book: Book, journal: Journal) -> Snapshot {
-  closed = journal.closed.map((name, period) => ClosedPeriod { name, records: period.records })
-  Snapshot { roster, leads: book.leads.values(), closed, open: journal.open.records }
-}
 
 pub type BadSnapshot =
   // It's cut short or damaged, or isn't a snapshot.
@@ -59,17 +54,36 @@ pub spec fn is_of(saved: [u8], roster: Roster, book: Book, journal: Journal) -> 
     and bytes.spells(saved[checksum.header_size..], snapshot_of(roster, book, journal))
 }
 
+spec fn snapshot_of(roster: Roster, book: Book, journal: Journal) -> Snapshot {
+  Snapshot {
+    roster,
+    leads: book.leads.values(),
+    closed: closed_of(journal),
+    open: journal.open.records,
+  }
+}
+
+spec fn closed_of(journal: Journal) -> [ClosedPeriod] {
+  journal.closed.entry_list().map(it => ClosedPeriod { name: it.key, records: it.value.records })
+}
+
 pub fn write(roster: Roster, book: Book, journal: Journal) -> List<u8> {
   claim is_of(result, roster, book, journal)
 
-  checksum.wrap(bytes.encode(snapshot_of(roster, book, journal)))
+  closed = journal.closed.map((name, period) => ClosedPeriod { name, records: period.records })
+  prove closed == closed_of(journal)
+  snapshot = Snapshot { roster, leads: book.leads.values(), closed, open: journal.open.records }
+  checksum.wrap(bytes.encode(snapshot))
 }
 
 pub fn parse(saved: [u8]) -> (Roster, Book, Journal) fails BadSnapshot {
   claim every staff: Roster, original: Book, past: Journal {
     if is_of(saved, staff, original, past)
         and every _, lead in original.leads { is_current(staff, lead) } {
-      succeeds and is_same_roster(result.0, staff) and is_same_book(result.1, original)
+      succeeds
+        and is_same_roster(result.0, staff)
+        and is_same_book(result.1, original)
+        and has_same_events(result.2, past)
     }
   }
 
@@ -91,9 +105,12 @@ pub fn parse(saved: [u8]) -> (Roster, Book, Journal) fails BadSnapshot {
       is_same_roster(roster, staff)
         and given == original.leads.values()
         and is_acceptable(roster, given)
+        and closed == closed_of(past)
+        and open == past.open.records
+        and has_good_names(closed)
     }
   } by {
-    copy_is_acceptable(Snapshot { roster, leads: given }, staff, original)
+    copy_is_acceptable(Snapshot { roster, leads: given, closed, open }, staff, original, past)
   }
 
   for at, lead in take leads {
@@ -114,20 +131,33 @@ pub fn parse(saved: [u8]) -> (Roster, Book, Journal) fails BadSnapshot {
 // earlier version's snapshot, which has no records, that's just its totals.
 fn replay(take closed: List<ClosedPeriod>, take open: List<Record>, today: Ledger) -> Journal
     fails BadSnapshot {
+  claim succeeds == has_good_names(old closed)
+  claim if succeeds {
+    closed_of(result) == old closed and result.open.records == old open
+  }
+
   var totals = copy today
   post_all(open, edit totals, -1)
   for period in closed { post_all(period.records, edit totals, -1) }
 
   var journal = Journal.new(totals)
-  for period in take closed {
+  for at, period in take closed {
+    invariant closed_of(journal) == (old closed)[..at] and journal.open.records.is_empty()
+    invariant has_good_names((old closed)[..at])
+
     ClosedPeriod { name, records } = take period
     post_all(records, edit totals, 1)
-    for record in take records { journal.add(record) }
+    journal.add_all(records)
     journal.close(name, totals) catch _ { fail :unreadable }
   }
 
-  for record in take open { journal.add(record) }
+  journal.add_all(open)
   journal
+}
+
+spec fn has_good_names(closed: [ClosedPeriod]) -> Bool {
+  closed.all_distinct(period => period.name)
+    and every period in closed { not period.name.is_empty() }
 }
 
 spec fn is_acceptable(roster: Roster, leads: [Lead]) -> Bool {
@@ -136,11 +166,13 @@ spec fn is_acceptable(roster: Roster, leads: [Lead]) -> Bool {
 }
 
 // What's read back passes the tests that the original would have, though its Maps are built anew.
-proof fn copy_is_acceptable(found: Snapshot, roster: Roster, book: Book) {
-  require bytes.is_copy<Snapshot>(found, Snapshot { roster, leads: book.leads.values() })
+proof fn copy_is_acceptable(found: Snapshot, roster: Roster, book: Book, journal: Journal) {
+  require bytes.is_copy<Snapshot>(found, snapshot_of(roster, book, journal))
   require every _, lead in book.leads { is_current(roster, lead) }
   claim is_same_roster(found.roster, roster) and found.leads == book.leads.values()
   claim is_acceptable(found.roster, found.leads)
+  claim found.closed == closed_of(journal) and found.open == journal.open.records
+  claim has_good_names(found.closed)
 
   leads = book.leads.values()
   prove is_acceptable(roster, leads)
