@@ -17,6 +17,7 @@ import ./src/roster { Roster, Weight }
 import ./src/rules
 import ./src/snapshot { BadSnapshot }
 import ./src/statement { Entry, Row }
+import ./src/truth
 import ./src/turn { Amount, Value }
 
 must only panic explicitly
@@ -55,9 +56,18 @@ pub type Dealer { roster: Roster, book: Book, journal: Journal }
       }
     }
   }
+  // A closed period never changes.
+  claim every pub method {
+    every name, period in (old @journal).closed { identical(@journal.closed.get(name), period) }
+  }
+  // A history only grows, by just what happened, and in the period that's open.
+  claim every pub method except [close_period] {
+    @journal.has_grown_from(old @journal) and truth.tells(old @journal, @journal, old @book, @book)
+  }
 
 export fn Dealer.new() -> Dealer {
   claim result.book.leads.is_empty()
+  claim result.journal.closed.is_empty() and result.journal.open.records.is_empty()
   claim every territory: Text, person: Text {
     result.roster.weight(territory, person) == 0 and not result.roster.is_away(person)
   }
@@ -228,6 +238,9 @@ export fn Dealer.deal(edit self, now: Moment, time_to_answer: Duration) -> List<
   claim first >= 0
     and rules.announces_all(result[first..], @book, ids)
     and every notice in result[..first] { notice is :expired(..) }
+
+  // Each offer is recorded with the deadline and the explanation that its notice has.
+  claim every notice in result { truth.has_terms_of(@journal, notice) }
 
   expired = dealing.expire_overdue(edit @book, edit @journal, now)
   prove @book.leads.keys().filter(id => @book.queued.has(id)) == rules.up_for_deal(old @book, now)
@@ -401,14 +414,26 @@ export fn Dealer.standings(self, territory: Str) -> List<Standing> {
 // Closes the open period by naming it, and opens the next. It ends no offer and moves nobody's
 // turn.
 export fn Dealer.close_period(edit self, name: Str) fails Refusal {
+  claim fails == (name.is_empty() or (old @journal).closed.has(name))
+  claim if fails { identical(self, old self) }
+  claim if succeeds { @journal.is_after_close(old @journal, name) }
+  claim identical(@book, old @book)
+
   @journal.close(name, @book.ledger)
 }
 
 // Returns the names of the closed periods, oldest first.
-export fn Dealer.closed_periods(self) -> List<Text> { @journal.closed.keys() }
+export fn Dealer.closed_periods(self) -> List<Text> {
+  claim result == @journal.closed.keys()
+
+  @journal.closed.keys()
+}
 
 // Returns a lead's events in order, or none if it was never reported.
 export fn Dealer.history(self, lead: Str) -> List<Event>? {
+  claim (result is not none) == @book.leads.has(lead)
+  claim if result is some(events) { events == @journal.events_of(lead) }
+
   if @book.leads.has(lead) { @journal.history(lead) } else { none }
 }
 

@@ -5,6 +5,7 @@ import ./lead { Lead }
 import ./ledger { Ledger }
 import ./notice { Refusal }
 import ./period { Period }
+import ./truth { fact, story }
 
 must only panic explicitly
 
@@ -16,6 +17,13 @@ pub type Journal {
   claim every name, _ in @closed { not name.is_empty() }
 
 pub fn Journal.new(take opening: Ledger) -> Journal { Journal { open: Period.new(opening) } }
+
+// Nothing has changed, except that the open period may have more records at its end.
+pub spec fn Journal.has_grown_from(self, was: Journal) -> Bool {
+  identical(@closed, was.closed)
+    and identical(@open.opening, was.open.opening)
+    and was.open.records.is_prefix_of(@open.records)
+}
 
 // Adds records that were saved.
 pub fn Journal.add_all(edit self, take records: List<Record>) {
@@ -33,6 +41,12 @@ pub fn Journal.add_all(edit self, take records: List<Record>) {
 // lose it.
 pub fn Journal.record(edit self, kind: EventKind, lead: Lead, take terms: Terms? = none) {
   proved require lead.is_balanced()
+  claim @has_grown_from(old self)
+  claim story(self, lead.id) == story(old self, lead.id) + [fact(kind, lead)]
+  claim @open.records_of(lead.id).last() is some(last) and last.terms == old terms
+  claim every other: Text {
+    other == lead.id or @open.records_of(other) == (old @open).records_of(other)
+  }
 
   @open.add(Record.new(kind, lead, terms))
 }
@@ -64,7 +78,15 @@ pub fn Journal.period(self, name: Str?) -> read Period fails Refusal {
   @closed.get(closed_as) else fail :unknown_period
 }
 
+// A lead's events in each closed period, oldest first, and then in the open one.
+pub spec fn Journal.events_of(self, lead: Str) -> [Event] {
+  @closed.entry_list().flat_map(it => it.value.events_of(lead, it.key))
+    + @open.events_of(lead, none)
+}
+
 pub fn Journal.history(self, lead: Str) -> List<Event> {
+  claim result == @events_of(lead)
+
   var events = List<Event>()
   for name, period in @closed { events += period.history(lead, name) }
   events + @open.history(lead, none)

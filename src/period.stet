@@ -12,6 +12,22 @@ pub type Period {
   // Where each lead's records are, so that a history needn't visit the rest.
   positions: Map<Text, List<Int>> = Map(),
 }
+  // The index is exact.
+  claim every lead: Text {
+    positions = @positions.get(lead) else []
+    every at in positions { 0 <= at < @records.size }
+      and positions.map(at => @records[at]) == @records_of(lead)
+  }
+
+pub spec fn Period.records_of(self, lead: Str) -> [Record] {
+  @records.filter(record => record.lead == lead)
+}
+
+pub spec fn Period.events_of(self, lead: Str, name: Text?) -> [Event] {
+  @records_of(lead).map(record => {
+    Event { kind: record.kind, person: record.person, period: name, terms: record.terms }
+  })
+}
 
 pub fn Period.new(take opening: Ledger) -> Period { Period { opening } }
 
@@ -24,6 +40,8 @@ pub fn Period.add(edit self, take record: Record) {
 
 // Returns a lead's events in this period, which has this name.
 pub fn Period.history(self, lead: Str, name: Str?) -> List<Event> {
+  claim result == @events_of(lead, name)
+
   positions = @positions.get(lead) else return []
   positions.map(at => {
     record = @records.get(at) else panic("the index only has the positions of records")
