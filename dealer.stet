@@ -56,6 +56,8 @@ pub type Dealer { roster: Roster, book: Book, journal: Journal }
       }
     }
   }
+  // The open period's events account for all that has changed since it opened.
+  claim @journal.open.ends_at(@book.ledger)
   // A closed period never changes.
   claim every pub method {
     every name, period in (old @journal).closed { identical(@journal.closed.get(name), period) }

@@ -15,7 +15,7 @@ import ./rules {
   has_true_figures, is_among_eligible, is_current, is_dealt, is_dealt_in_turn, is_furthest_behind,
   is_on_offer_to, is_overdue, is_passed_on, is_requeued, is_true_of, may_take, nobody_may_take,
 }
-import ./truth { has_terms_of, tells }
+import ./truth { has_terms_of, keeps_up }
 import ./turn { Candidate, adds_up, is_in_turn_order, is_shared_by_weight, line_up }
 
 must only panic explicitly
@@ -37,7 +37,7 @@ pub fn deal_queued(
   spec in_order = (old book).leads.keys().filter(id => (old book).queued.has(id))
   claim is_dealt_in_turn(roster, book, in_order)
   claim announces_all(result, book, in_order)
-  claim journal.has_grown_from(old journal) and tells(old journal, journal, old book, book)
+  claim keeps_up(old journal, journal, old book, book)
   claim every notice in result { has_terms_of(journal, notice) }
   claim book.leads.keys() == (old book).leads.keys()
 
@@ -54,7 +54,7 @@ pub fn deal_queued(
     // The leads dealt so far each had their turn, and `one_more_turn` adds the next.
     invariant is_dealt_in_turn(roster, book, ids[..at])
     invariant announces_all(notices, book, ids[..at])
-    invariant journal.has_grown_from(old journal) and tells(old journal, journal, old book, book)
+    invariant keeps_up(old journal, journal, old book, book)
     invariant every notice in notices { has_terms_of(journal, notice) }
     invariant every other: Text {
       if ids[..at].has(other) {
@@ -85,7 +85,7 @@ fn deal_lead(
   claim book.leads.get(id) is some(dealt) and is_dealt(roster, queued, dealt, deadline)
   claim book.is_after_put(old book, book.leads[id])
   claim announces(result, book.leads[id]) and has_terms_of(journal, result)
-  claim journal.has_grown_from(old journal) and tells(old journal, journal, old book, book)
+  claim keeps_up(old journal, journal, old book, book)
   claim every other: Text {
     other == id or journal.open.records_of(other) == (old journal).open.records_of(other)
   }
@@ -197,12 +197,12 @@ pub fn expire_overdue(edit book: Book, edit journal: Journal, now: Moment) -> Li
 
   claim book.leads.keys() == (old book).leads.keys()
   claim every notice in result { notice is :expired(..) }
-  claim journal.has_grown_from(old journal) and tells(old journal, journal, old book, book)
+  claim keeps_up(old journal, journal, old book, book)
 
   var notices = List<Notice>()
   ids = book.oldest_first(book.overdue(now))
   for at, id in ids {
-    invariant journal.has_grown_from(old journal) and tells(old journal, journal, old book, book)
+    invariant keeps_up(old journal, journal, old book, book)
     invariant book.leads.keys() == (old book).leads.keys()
     invariant every other: Text {
       if ids[..at].has(other) {
@@ -231,9 +231,11 @@ pub fn wake_stalled(roster: Roster, edit book: Book, person: Str) {
   }
 
   claim book.leads.keys() == (old book).leads.keys()
+  claim book.ledger.is_same((old book).ledger)
 
   ids = book.stalled.keys()
   for at, id in ids {
+    invariant book.ledger.is_same((old book).ledger)
     invariant book.leads.keys() == (old book).leads.keys()
     invariant every other: Text {
       was = (old book).leads.get(other)
@@ -259,12 +261,12 @@ pub fn withdraw_offers(
   }
 
   claim book.leads.keys() == (old book).leads.keys()
-  claim journal.has_grown_from(old journal) and tells(old journal, journal, old book, book)
+  claim keeps_up(old journal, journal, old book, book)
 
   var notices = List<Notice>()
   ids = book.oldest_first(book.on_offer_to(person))
   for at, id in ids {
-    invariant journal.has_grown_from(old journal) and tells(old journal, journal, old book, book)
+    invariant keeps_up(old journal, journal, old book, book)
     invariant book.leads.keys() == (old book).leads.keys()
     invariant every other: Text {
       was = (old book).leads.get(other)

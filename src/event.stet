@@ -1,7 +1,7 @@
 // The things that happen to a lead, and how each is kept.
 
-import ./lead { Lead }
-import ./ledger { Ledger, Sign, Totals, add }
+import ./lead { Lead, share_in }
+import ./ledger { Column, Ledger, Sign, Totals, add }
 import ./turn { Amount, Value, amount_of }
 
 must only panic explicitly
@@ -76,10 +76,62 @@ pub data Record {
   stake: Stake,
 }
 
+// How much of one of a person's totals the event had at stake.
+pub spec fn Record.stake_in(self, territory: Str, person: Str, column: Column) -> Int {
+  if @territory != territory { return 0 }
+  own = if @person == person { @value * 1_000_000 } else { 0 }
+  match (@stake, column) {
+    (:turn(shares), :fair_share) => shares_of(shares, person)
+    (:turn(_), :credit) | (:account, :account_credit) => own
+    else => 0
+  }
+}
+
+spec fn shares_of(shares: [Share], person: Str) -> Int {
+  shares.sum(share => if share.person == person { share.amount } else { 0 })
+}
+
+// The signed change that the event made to that total.
+pub spec fn Record.change_to(self, territory: Str, person: Str, column: Column) -> Int {
+  stake = @stake_in(territory, person, column)
+  if @kind is :declined | :missed | :withdrawn | :disqualified { -stake } else { stake }
+}
+
+pub spec fn net(records: [Record], territory: Str, person: Str, column: Column) -> Int {
+  opaque
+
+  records.sum(record => record.change_to(territory, person, column))
+}
+
+// The change that an event of this kind has to record. It's what the lead adds to the total, if the
+// event gives someone the lead, and the opposite if it takes the lead away.
+pub spec fn due_change(
+  kind: EventKind,
+  lead: Lead,
+  territory: Str,
+  person: Str,
+  column: Column,
+) -> Int {
+  part = match column {
+    :fair_share => lead.share_for(territory, person)
+    :credit => lead.credit_for(territory, person)
+    :account_credit => lead.account_credit_for(territory, person)
+  }
+
+  match kind {
+    :offered | :assigned => part
+    :accepted => 0
+    :declined | :missed | :withdrawn | :disqualified => -part
+  }
+}
+
 // The lead is as it stands while the event's person holds it. That's after it's offered or
 // assigned to them, and before they lose it.
 pub fn Record.new(kind: EventKind, lead: Lead, take terms: Terms?) -> Record {
   proved require lead.is_balanced()
+  claim every territory: Text, person: Text, column: Column {
+    result.change_to(territory, person, column) == due_change(kind, lead, territory, person, column)
+  }
 
   Record {
     lead: lead.id,
@@ -95,6 +147,10 @@ pub fn Record.new(kind: EventKind, lead: Lead, take terms: Terms?) -> Record {
 
 fn stake_of(lead: Lead) -> Stake {
   proved require lead.is_balanced()
+  claim if lead.credited_offer() is some(offer) {
+    result is :turn(shares)
+      and every person: Text { shares_of(shares, person) == share_in(offer.line, person) }
+  }
 
   if lead.status is :assigned(_) { return :account }
   offer = lead.credited_offer() else return :nothing
@@ -115,12 +171,18 @@ pub fn Record.sign(self) -> Sign {
 
 // Returns the signed change to a person's totals in the lead's territory.
 pub fn Record.change_for(self, person: Str) -> Totals {
+  claim every column: Column {
+    result.amount(column) == @change_to(@territory, person, column)
+  }
+
   own = if @person == person { amount_of(@value) * @sign() } else { 0 }
   match @stake {
     :nothing => Totals {}
     :turn(shares) => {
       var due: Amount = 0
-      for share in shares {
+      for at, share in shares {
+        invariant due == @sign() * shares_of(shares[..at], person)
+
         if share.person == person { due = add(due, share.amount, @sign()) }
       }
 
@@ -132,6 +194,12 @@ pub fn Record.change_for(self, person: Str) -> Totals {
 
 // Adds the event's stake to a ledger, or with -1 subtracts it.
 pub fn Record.post_stake(self, edit ledger: Ledger, sign: Sign) {
+  claim every territory: Text, person: Text, column: Column {
+    ledger.amount(territory, person, column)
+      == (old ledger).amount(territory, person, column)
+        + sign * @stake_in(territory, person, column)
+  }
+
   if @person is some(person) {
     value = amount_of(@value)
     match @stake {
@@ -142,14 +210,37 @@ pub fn Record.post_stake(self, edit ledger: Ledger, sign: Sign) {
   }
 
   :turn(shares) = @stake else return
-  for share in shares {
+  spec credited = ledger
+  for at, share in shares {
+    invariant every territory: Text, person: Text, column: Column {
+      is_shared = territory == @territory and column is :fair_share
+      posted = if is_shared { shares_of(shares[..at], person) } else { 0 }
+      ledger.amount(territory, person, column)
+        == credited.amount(territory, person, column) + sign * posted
+    }
+
     ledger.change(@territory, share.person, Totals { fair_share: share.amount }, sign)
+  }
+}
+
+// The totals have changed by just what these events changed, or with -1 by the opposite.
+pub spec fn is_moved(before: Ledger, after: Ledger, records: [Record], sign: Int) -> Bool {
+  every territory: Text, person: Text, column: Column {
+    change = net(records, territory, person, column)
+    after.amount(territory, person, column)
+      == before.amount(territory, person, column) + if sign == 1 { change } else { -change }
   }
 }
 
 // Makes the changes that these events made, or with -1 undoes them.
 pub fn post_all(records: [Record], edit ledger: Ledger, sign: Sign) {
-  for record in records { record.post_stake(edit ledger, record.sign() * sign) }
+  claim is_moved(old ledger, ledger, records, sign)
+
+  for at, record in records {
+    invariant is_moved(old ledger, ledger, records[..at], sign)
+
+    record.post_stake(edit ledger, record.sign() * sign)
+  }
 }
 
 pub fn Record.event(self, period: Str?) -> Event {

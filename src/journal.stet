@@ -1,8 +1,8 @@
 // What has happened, period by period. Only the open period is ever changed.
 
-import ./event { Event, EventKind, Record, Terms }
+import ./event { Event, EventKind, Record, Terms, due_change, net }
 import ./lead { Lead }
-import ./ledger { Ledger }
+import ./ledger { Column, Ledger }
 import ./notice { Refusal }
 import ./period { Period }
 import ./truth { fact, story }
@@ -15,6 +15,11 @@ pub type Journal {
   pub readonly open: Period,
 }
   claim every name, _ in @closed { not name.is_empty() }
+  // Each period opens with the totals that the one before it ended at.
+  claim every at in 0..@closed.size { @closed.values()[at].ends_at(@after(at).opening) }
+
+// The period that follows the closed one at this position.
+pub spec fn Journal.after(self, at: Int) -> Period { @closed.values().get(at + 1) else @open }
 
 pub fn Journal.new(take opening: Ledger) -> Journal { Journal { open: Period.new(opening) } }
 
@@ -44,6 +49,12 @@ pub fn Journal.record(edit self, kind: EventKind, lead: Lead, take terms: Terms?
   claim @has_grown_from(old self)
   claim story(self, lead.id) == story(old self, lead.id) + [fact(kind, lead)]
   claim @open.records_of(lead.id).last() is some(last) and last.terms == old terms
+  claim every territory: Text, person: Text, column: Column {
+    net(@open.records, territory, person, column)
+      == net(old @open.records, territory, person, column)
+        + due_change(kind, lead, territory, person, column)
+  }
+
   claim every other: Text {
     other == lead.id or @open.records_of(other) == (old @open).records_of(other)
   }
@@ -61,6 +72,7 @@ pub spec fn Journal.is_after_close(self, was: Journal, name: Str) -> Bool {
 
 // Gives the open period its name, and opens the next with the totals as they now stand.
 pub fn Journal.close(edit self, name: Str, totals: Ledger) fails Refusal {
+  proved require @open.ends_at(totals)
   claim fails == (name.is_empty() or (old @closed).has(name))
   claim if fails { identical(self, old self) }
   claim if succeeds {

@@ -16,6 +16,17 @@ pub data Totals {
 
 pub fn Totals.behind(self) -> Amount { add(@fair_share, @credit, -1) }
 
+// Lets a claim speak of all three totals at once.
+pub type Column = fair_share | credit | account_credit
+
+pub spec fn Totals.amount(self, column: Column) -> Int {
+  match column {
+    :fair_share => @fair_share
+    :credit => @credit
+    :account_credit => @account_credit
+  }
+}
+
 // By territory, and then by person.
 pub type Ledger { totals: Map<Text, Map<Text, Totals>> = Map() }
 
@@ -24,6 +35,16 @@ pub fn Ledger.new() -> Ledger { Ledger {} }
 pub fn Ledger.totals_of(self, territory: Str, person: Str) -> Totals {
   team = @totals.get(territory) else return Totals {}
   team.get(person) else Totals {}
+}
+
+pub spec fn Ledger.amount(self, territory: Str, person: Str, column: Column) -> Int {
+  @totals_of(territory, person).amount(column)
+}
+
+pub spec fn Ledger.is_same(self, other: Ledger) -> Bool {
+  every territory: Text, person: Text {
+    @totals_of(territory, person) == other.totals_of(territory, person)
+  }
 }
 
 // Returns the people who have anything to their name in a territory.

@@ -1,6 +1,6 @@
 // How things stood when a period opened, and what happened in it.
 
-import ./event { Event, Record }
+import ./event { Event, Record, is_moved }
 import ./ledger { Ledger }
 
 must only panic explicitly
@@ -18,6 +18,9 @@ pub type Period {
     every at in positions { 0 <= at < @records.size }
       and positions.map(at => @records[at]) == @records_of(lead)
   }
+
+// The period's events take its opening totals to these.
+pub spec fn Period.ends_at(self, totals: Ledger) -> Bool { is_moved(@opening, totals, @records, 1) }
 
 pub spec fn Period.records_of(self, lead: Str) -> [Record] {
   @records.filter(record => record.lead == lead)

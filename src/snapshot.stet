@@ -5,10 +5,10 @@ import bytes { Bytes }
 import ./book { Book }
 import ./checksum
 import ./dealing { agrees_with_roster }
-import ./event { Record, post_all }
+import ./event { Record, net, post_all }
 import ./journal { Journal }
 import ./lead { Lead }
-import ./ledger { Ledger }
+import ./ledger { Column, Ledger }
 import ./roster { Roster }
 import ./rules { has_same_events, is_current, is_same_book, is_same_roster }
 
@@ -91,6 +91,7 @@ pub fn parse(saved: [u8]) -> (Roster, Book, Journal) fails BadSnapshot {
     every _, lead in result.1.leads { is_current(result.0, lead) }
   }
 
+  claim if succeeds { result.2.open.ends_at(result.1.ledger) }
   claim every intact: List<u8>, at: Int, byte: u8 {
     if checksum.is_intact(intact) and checksum.is_altered(saved, intact, at, byte) { fails }
   }
@@ -136,14 +137,23 @@ fn replay(take closed: List<ClosedPeriod>, take open: List<Record>, today: Ledge
     closed_of(result) == old closed and result.open.records == old open
   }
 
+  claim if succeeds { result.open.ends_at(today) }
+
   var totals = copy today
   post_all(open, edit totals, -1)
-  for period in closed { post_all(period.records, edit totals, -1) }
+  spec last_close = totals
+  for at, period in closed {
+    invariant is_before(totals, closed[..at], last_close)
+
+    post_all(period.records, edit totals, -1)
+  }
 
   var journal = Journal.new(totals)
   for at, period in take closed {
     invariant closed_of(journal) == (old closed)[..at] and journal.open.records.is_empty()
     invariant has_good_names((old closed)[..at])
+    invariant identical(journal.open.opening, totals)
+      and is_before(totals, (old closed)[at..], last_close)
 
     ClosedPeriod { name, records } = take period
     post_all(records, edit totals, 1)
@@ -153,6 +163,14 @@ fn replay(take closed: List<ClosedPeriod>, take open: List<Record>, today: Ledge
 
   journal.add_all(open)
   journal
+}
+
+// These periods' events take the first totals to the second.
+spec fn is_before(first: Ledger, closed: [ClosedPeriod], second: Ledger) -> Bool {
+  every territory: Text, person: Text, column: Column {
+    change = closed.sum(period => net(period.records, territory, person, column))
+    first.amount(territory, person, column) + change == second.amount(territory, person, column)
+  }
 }
 
 spec fn has_good_names(closed: [ClosedPeriod]) -> Bool {

@@ -1,9 +1,10 @@
 // What a lead's history has to say about what happened to it. None of this runs.
 
 import ./book { Book }
-import ./event { EventKind, Record }
+import ./event { EventKind, Record, net }
 import ./journal { Journal }
 import ./lead { Lead }
+import ./ledger { Column }
 import ./notice { Notice }
 
 // What a record says happened.
@@ -70,6 +71,18 @@ pub spec fn tells(earlier: Journal, later: Journal, before: Book, after: Book) -
   every id: Text {
     story(later, id) == story(earlier, id) + facts_of(id, before, after)
   }
+}
+
+// The journal has grown to tell of a change to the book, and its totals have stayed in step.
+pub spec fn keeps_up(earlier: Journal, later: Journal, before: Book, after: Book) -> Bool {
+  later.has_grown_from(earlier)
+    and tells(earlier, later, before, after)
+    and every territory: Text, person: Text, column: Column {
+      after.ledger.amount(territory, person, column)
+          - net(later.open.records, territory, person, column)
+        == before.ledger.amount(territory, person, column)
+          - net(earlier.open.records, territory, person, column)
+    }
 }
 
 // If this notice is of an offer, the lead's latest event has the same deadline and explanation.
