@@ -3,6 +3,7 @@
 // Report what has happened, and then call `deal`, which is the only call that makes offers.
 
 import ./src/absence
+import ./src/accounts
 import ./src/balance
 import ./src/book { Book }
 import ./src/checksum
@@ -443,12 +444,58 @@ export fn Dealer.history(self, lead: Str) -> List<Event>? {
 // open one. It has a row, in order of name, for each person with a figure or a count that isn't
 // zero.
 export fn Dealer.statement(self, territory: Str, period: Str?) -> List<Row> fails Refusal {
-  statement.rows(@journal.period(period), territory)
+  claim fails == (period is some(name) and not @journal.closed.has(name))
+  claim if succeeds and @journal.named(period) is some(found) {
+    accounts.is_statement(result, found, territory)
+  }
+
+  // Everyone ends where the next period starts, or at today's standing if the period is open.
+  spec end = @journal.next_opening(period) else @book.ledger
+  claim if succeeds {
+    every person: Text {
+      accounts.row_of(result, person).behind_at_end == rules.behind(end, territory, person)
+    }
+  }
+
+  found = @journal.period(period)
+  rows = statement.rows(found, territory)
+  prove found.ends_at(end)
+  prove every person: Text {
+    accounts.row_of(rows, person).behind_at_end == rules.behind(end, territory, person)
+  } by {
+    accounts.row_ends_at(accounts.row_of(rows, person), found, territory, end)
+  }
+
+  rows
 }
 
 // Returns the events in a territory and a period that were a person's own or that changed their
 // totals, in order. The period is the name of a closed one, or none for the open one.
 export fn Dealer.entries(self, territory: Str, period: Str?, person: Str) -> List<Entry>
     fails Refusal {
-  statement.entries(@journal.period(period), territory, person)
+  claim fails == (period is some(name) and not @journal.closed.has(name))
+  claim if succeeds and @journal.named(period) is some(found) {
+    accounts.are_entries(result, found.records, territory, person)
+  }
+
+  // They add up to the person's row in the statement.
+  claim every rows: List<Row> {
+    if succeeds
+        and @journal.named(period) is some(found)
+        and accounts.is_statement(rows, found, territory) {
+      accounts.add_up_to(result, accounts.row_of(rows, person))
+    }
+  }
+
+  found = @journal.period(period)
+  entries = statement.entries(found, territory, person)
+  prove every rows: List<Row> {
+    if accounts.is_statement(rows, found, territory) {
+      accounts.add_up_to(entries, accounts.row_of(rows, person))
+    }
+  } by {
+    accounts.entries_add_up(entries, accounts.row_of(rows, person), found, territory)
+  }
+
+  entries
 }

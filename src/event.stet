@@ -78,6 +78,8 @@ pub data Record {
 
 // How much of one of a person's totals the event had at stake.
 pub spec fn Record.stake_in(self, territory: Str, person: Str, column: Column) -> Int {
+  claim result >= 0
+
   if @territory != territory { return 0 }
   own = if @person == person { @value * 1_000_000 } else { 0 }
   match (@stake, column) {

@@ -84,8 +84,20 @@ pub fn Journal.close(edit self, name: Str, totals: Ledger) fails Refusal {
   @closed[name] = replace(edit @open, Period.new(totals))
 }
 
+pub spec fn Journal.named(self, name: Str?) -> Period? {
+  if name is some(closed_as) { @closed.get(closed_as) } else { @open }
+}
+
+// The totals that the next period opened with, or none if there's no next period yet.
+pub spec fn Journal.next_opening(self, name: Str?) -> Ledger? {
+  @after(try @closed.position(try name)).opening
+}
+
 // Finds a closed period by its name, or the open one by none.
 pub fn Journal.period(self, name: Str?) -> read Period fails Refusal {
+  claim fails == (@named(name) is none)
+  claim if succeeds { identical(@named(name), result) }
+
   closed_as = name else return @open
   @closed.get(closed_as) else fail :unknown_period
 }

@@ -1,7 +1,8 @@
 // Reads a period's records as an account of one territory.
 
-import ./event { EventKind, describe }
-import ./ledger { Ledger, Totals, add }
+import ./accounts
+import ./event { EventKind, Record, describe }
+import ./ledger { Column, Ledger, Totals, add }
 import ./period { Period }
 import ./turn { Amount, Value, amount_of }
 
@@ -21,7 +22,7 @@ pub data Tallies {
   disqualified: Tally = Tally {},
 }
 
-pub fn Tallies.of(self, kind: EventKind) -> edit Tally {
+fn Tallies.of(self, kind: EventKind) -> edit Tally {
   match kind {
     :offered => @offered
     :accepted => @accepted
@@ -46,39 +47,91 @@ pub data Row {
 }
 
 pub fn rows(period: Period, territory: Str) -> List<Row> {
-  var added = Ledger.new(), taken_back = Ledger.new(), events = Map<Text, Tallies>()
-  for record in period.records {
-    if record.territory != territory { continue }
-    if record.sign() == 1 {
-      record.post_stake(edit added, 1)
-    } else {
-      record.post_stake(edit taken_back, 1)
-    }
+  claim accounts.is_statement(result, period, territory)
 
-    person = record.person else continue
-    edit tally = events.get_or_insert(person, Tallies {}).of(record.kind)
-    tally.count = tally.count.checked_add(1) else panic("the records fit in memory")
-    tally.value = add(tally.value, amount_of(record.value), 1)
+  sums = add_up(period.records, territory)
+  named = period.opening.people(territory)
+    + sums.added.people(territory)
+    + sums.taken_back.people(territory)
+    + sums.events.keys()
+  people = Set.of(named).keys().sorted()
+  all = people.map(person => row_for(person, period, territory, sums))
+  prove people.strictly_sorted((a, b) => a < b)
+  prove all.strictly_sorted((a, b) => a.person < b.person)
+  prove every row in all { accounts.is_true_row(row, period, territory) }
+  prove every person: Text {
+    if not people.has(person) { accounts.is_true_row(Row { person }, period, territory) }
   }
 
-  named = period.opening.people(territory)
-    + added.people(territory)
-    + taken_back.people(territory)
-    + events.keys()
-  all = Set.of(named).keys().sorted().map(person => {
-    start = period.opening.totals_of(territory, person).behind()
-    (plus, minus) = (added.totals_of(territory, person), taken_back.totals_of(territory, person))
-    Row {
-      person,
-      behind_at_start: start,
-      behind_at_end: add(add(start, plus.behind(), 1), minus.behind(), -1),
-      added: plus,
-      taken_back: minus,
-      events: events.get(person) else Tallies {},
+  prove every person: Text {
+    if people.has(person) {
+      any row in all { row.person == person }
     }
-  })
+  }
 
   all.filter(row => row != Row { person: row.person })
+}
+
+// What a territory's events come to, by person.
+type Sums { added: Ledger, taken_back: Ledger, events: Map<Text, Tallies> }
+
+spec fn Sums.are_of(self, records: [Record], territory: Str) -> Bool {
+  every person: Text, column: Column {
+    @added.amount(territory, person, column) == accounts.added(records, territory, person, column)
+      and @taken_back.amount(territory, person, column)
+        == accounts.taken_back(records, territory, person, column)
+  }
+    and every person: Text {
+      accounts.has_true_tallies(@events.get(person) else Tallies {}, records, territory, person)
+    }
+}
+
+fn add_up(records: [Record], territory: Str) -> Sums {
+  claim result.are_of(records, territory)
+
+  var sums = Sums { added: Ledger.new(), taken_back: Ledger.new(), events: Map() }
+  for at, record in records {
+    invariant sums.are_of(records[..at], territory)
+
+    if record.territory != territory { continue }
+    edit side = if record.sign() == 1 { sums.added } else { sums.taken_back }
+    record.post_stake(edit side, 1)
+    if record.person is some(person) { sums.events.get_or_insert(person, Tallies {}).count(record) }
+  }
+
+  sums
+}
+
+fn Tallies.count(edit self, record: Record) {
+  claim every kind: EventKind {
+    (was, now) = (accounts.tally_in(old self, kind), accounts.tally_in(self, kind))
+    if kind == record.kind {
+      now.count == was.count + 1 and now.value == was.value + record.value * 1_000_000
+    } else {
+      now == was
+    }
+  }
+
+  edit tally = @of(record.kind)
+  tally.count = tally.count.checked_add(1) else panic("the records fit in memory")
+  tally.value = add(tally.value, amount_of(record.value), 1)
+}
+
+fn row_for(person: Str, period: Period, territory: Str, sums: Sums) -> Row {
+  proved require sums.are_of(period.records, territory)
+  claim result.person == person and accounts.is_true_row(result, period, territory)
+
+  start = period.opening.totals_of(territory, person).behind()
+  added = sums.added.totals_of(territory, person)
+  taken_back = sums.taken_back.totals_of(territory, person)
+  Row {
+    person,
+    behind_at_start: start,
+    behind_at_end: add(add(start, added.behind(), 1), taken_back.behind(), -1),
+    added,
+    taken_back,
+    events: sums.events.get(person) else Tallies {},
+  }
 }
 
 // An event that was a person's own, or that changed their totals.
@@ -98,8 +151,12 @@ Entry is Shown {
 }
 
 pub fn entries(period: Period, territory: Str, person: Str) -> List<Entry> {
+  claim accounts.are_entries(result, period.records, territory, person)
+
   var found = List<Entry>()
-  for record in period.records {
+  for at, record in period.records {
+    invariant accounts.are_entries(found, period.records[..at], territory, person)
+
     if record.territory != territory { continue }
     change = record.change_for(person)
     if record.person != person and change == Totals {} { continue }
