@@ -97,6 +97,15 @@ export fn Dealer.restore(saved: [u8]) -> Dealer fails BadSnapshot {
     }
   }
 
+  // The totals that each period opened with aren't saved, but they come out the same.
+  claim every original: Dealer {
+    if succeeds and snapshot.is_of(saved, original.roster, original.book, original.journal) {
+      rules.has_same_openings(result.journal, original.journal)
+    }
+  } by {
+    accounts.same_openings(result.journal, original.journal, result.book, original.book)
+  }
+
   // A change to any one byte of what a dealer saved is noticed.
   claim every original: Dealer, intact: List<u8>, at: Int, byte: u8 {
     if snapshot.is_of(intact, original.roster, original.book, original.journal)

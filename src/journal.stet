@@ -16,10 +16,10 @@ pub type Journal {
 }
   claim every name, _ in @closed { not name.is_empty() }
   // Each period opens with the totals that the one before it ended at.
-  claim every at in 0..@closed.size { @closed.values()[at].ends_at(@after(at).opening) }
+  claim every at in 0..@closed.size { @period_at(at).ends_at(@period_at(at + 1).opening) }
 
-// The period that follows the closed one at this position.
-pub spec fn Journal.after(self, at: Int) -> Period { @closed.values().get(at + 1) else @open }
+// Periods are numbered from 0, and the open one comes last.
+pub spec fn Journal.period_at(self, at: Int) -> Period { @closed.values().get(at) else @open }
 
 pub fn Journal.new(take opening: Ledger) -> Journal { Journal { open: Period.new(opening) } }
 
@@ -90,7 +90,8 @@ pub spec fn Journal.named(self, name: Str?) -> Period? {
 
 // The totals that the next period opened with, or none if there's no next period yet.
 pub spec fn Journal.next_opening(self, name: Str?) -> Ledger? {
-  @after(try @closed.position(try name)).opening
+  at = try @closed.position(try name)
+  @period_at(at + 1).opening
 }
 
 // Finds a closed period by its name, or the open one by none.

@@ -231,3 +231,9 @@ pub spec fn has_same_events(a: Journal, b: Journal) -> Bool {
     }
     and a.open.records == b.open.records
 }
+
+// Each period opens with the same totals.
+pub spec fn has_same_openings(a: Journal, b: Journal) -> Bool {
+  a.closed.size == b.closed.size
+    and every at in 0..=a.closed.size { a.period_at(at).opening.is_same(b.period_at(at).opening) }
+}
