@@ -65,6 +65,8 @@ pub spec fn reconciles(row: Row) -> Bool {
 }
 
 pub spec fn is_true_row(row: Row, period: Period, territory: Str) -> Bool {
+  opaque
+
   row.behind_at_start == behind(period.opening, territory, row.person)
     and reconciles(row)
     and has_true_tallies(row.events, period.records, territory, row.person)

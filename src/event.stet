@@ -156,10 +156,6 @@ fn stake_of(lead: Lead) -> Stake {
 
   if lead.status is :assigned(_) { return :account }
   offer = lead.credited_offer() else return :nothing
-  prove every at in 0..offer.line.size { offer.line[at].share <= lead.value * 1_000_000 } by {
-    sum_without(offer.line, at, candidate => candidate.share)
-  }
-
   :turn(offer.line.map(candidate => Share { person: candidate.person, amount: candidate.share }))
 }
 
@@ -182,9 +178,7 @@ pub fn Record.change_for(self, person: Str) -> Totals {
     :nothing => Totals {}
     :turn(shares) => {
       var due: Amount = 0
-      for at, share in shares {
-        invariant due == @sign() * shares_of(shares[..at], person)
-
+      for share in shares {
         if share.person == person { due = add(due, share.amount, @sign()) }
       }
 

@@ -35,11 +35,7 @@ pub fn Journal.add_all(edit self, take records: List<Record>) {
   claim @open.records == old @open.records + old records
   claim identical(@closed, old @closed) and identical(@open.opening, old @open.opening)
 
-  for at, record in take records {
-    invariant @open.records == old @open.records + (old records)[..at]
-
-    @open.add(record)
-  }
+  for record in take records { @open.add(record) }
 }
 
 // Records an event of a lead's holder. So call it just after they get the lead, or just before they

@@ -71,7 +71,6 @@ pub fn write(roster: Roster, book: Book, journal: Journal) -> List<u8> {
   claim is_of(result, roster, book, journal)
 
   closed = journal.closed.map((name, period) => ClosedPeriod { name, records: period.records })
-  prove closed == closed_of(journal)
   snapshot = Snapshot { roster, leads: book.leads.values(), closed, open: journal.open.records }
   checksum.wrap(bytes.encode(snapshot))
 }

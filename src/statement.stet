@@ -56,11 +56,16 @@ pub fn rows(period: Period, territory: Str) -> List<Row> {
     + sums.events.keys()
   people = Set.of(named).keys().sorted()
   all = people.map(person => row_for(person, period, territory, sums))
+  listed = all.filter(row => row != Row { person: row.person })
+
+  // These steps keep the search short. Whoever isn't listed has a true row of zeros.
   prove people.strictly_sorted((a, b) => a < b)
   prove all.strictly_sorted((a, b) => a.person < b.person)
   prove every row in all { accounts.is_true_row(row, period, territory) }
   prove every person: Text {
     if not people.has(person) { accounts.is_true_row(Row { person }, period, territory) }
+  } by {
+    zeros_are_true(person, period, territory, sums)
   }
 
   prove every person: Text {
@@ -69,7 +74,15 @@ pub fn rows(period: Period, territory: Str) -> List<Row> {
     }
   }
 
-  all.filter(row => row != Row { person: row.person })
+  listed
+}
+
+proof fn zeros_are_true(person: Text, period: Period, territory: Str, sums: Sums) {
+  require sums.are_of(period.records, territory), not sums.events.has(person)
+  require period.opening.totals_of(territory, person) == Totals {}
+  require sums.added.totals_of(territory, person) == Totals {}
+  require sums.taken_back.totals_of(territory, person) == Totals {}
+  claim accounts.is_true_row(Row { person }, period, territory)
 }
 
 // What a territory's events come to, by person.
@@ -154,9 +167,7 @@ pub fn entries(period: Period, territory: Str, person: Str) -> List<Entry> {
   claim accounts.are_entries(result, period.records, territory, person)
 
   var found = List<Entry>()
-  for at, record in period.records {
-    invariant accounts.are_entries(found, period.records[..at], territory, person)
-
+  for record in period.records {
     if record.territory != territory { continue }
     change = record.change_for(person)
     if record.person != person and change == Totals {} { continue }
