@@ -470,3 +470,22 @@ test "an old snapshot with any one bit changed is refused, or makes a dealer tha
     }
   }
 }
+
+// The checksum is made to match, so that the damage reaches the periods and their events.
+test "a forged history is refused, or makes statements that still reconcile" {
+  var dealer = pair()
+  _ = dealer.sell([1000])
+  dealer.close_period("Jan")
+  _ = dealer.disqualify("lead 0")
+
+  body = copy dealer.save()[checksum.header_size..]
+  for bit in 0..body.size * 8 {
+    var altered = copy body
+    altered[bit / 8] ^= u8(1) << (bit % 8)
+    restored = Dealer.restore(checksum.wrap(altered)) catch _ { continue }
+    for row in restored.statement("north", none) {
+      expect row.behind_at_end == restored.book.ledger.totals_of("north", row.person).behind()
+      expect row.added.fair_share >= 0 and row.taken_back.fair_share >= 0
+    }
+  }
+}
