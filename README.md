@@ -60,7 +60,9 @@ fn main() -> Result<(), Box<dyn std::error::Error>> {
 | Give a waiting or offered lead to its account's owner | `assign` |
 | Start again on a lead that everyone let go | `offer_again` |
 | End overdue offers and make new ones | `deal`, `next_deadline` |
-| Answer a complaint | `standings`, `explanation`, `lead` |
+| See how things stand | `standings`, `explanation`, `lead` |
+| End a period | `close_period`, `closed_periods` |
+| Answer a complaint | `history`, `statement`, `entries` |
 | Survive a restart | `save`, `restore` |
 
 - **Only `deal` makes offers.** Call it after each report or batch of reports, and at
@@ -72,13 +74,41 @@ fn main() -> Result<(), Box<dyn std::error::Error>> {
 - **A value** is a whole number, in any one unit. Shares and totals are in millionths of that unit.
 - **Threads** can share a dealer in a `Mutex`.
 
-The dealer keeps every lead in memory, so that any can be reversed. It keeps the explanation of an
-open or accepted offer only, so store the notices if you need those of offers that have ended.
+## Answer a complaint
+One period is always open. `close_period("Jan")` names it and opens the next. A call takes a closed
+period as `Some("Jan")` and the open one as `None`, and an event gives its period in the same way.
 
-With 100,000 leads in a territory of 20 people, a lead takes about 12 µs to report, deal and accept.
-A snapshot is then 39 MB and takes half a second, and saving and restoring it peaks at 500 MB of
-memory. That grows with both the leads and the people, to 5 GB at a million leads. A report on staff
-visits every open or stalled lead, which takes about 10 ms if there are 100,000.
+- `history(lead)` lists a lead's events: offered, accepted, declined, missed, withdrawn, assigned and
+  disqualified. An offer has its deadline, and its explanation word for word. It's `None` for a lead
+  that was never reported.
+- `statement(territory, period)` has a row for each person: how far behind they were at the start
+  and the end, what was added and what was taken back, and the count and value of their own events
+  of each kind. Its amounts are all in millionths, including those values.
+- `entries(territory, period, person)` backs up a row, with each event that was theirs or changed
+  their totals, and the signed change that it made.
+
+A reversal shows in the period when it happens, so a closed one never changes.
+[hosts/rust/src/report.rs](hosts/rust/src/report.rs) prints all three for a rep.
+
+## Time and size
+The dealer keeps every lead and every event in memory. These figures are for one territory of 20
+people, with each lead offered once and accepted, and all of them in one period.
+
+| | 100,000 leads | 1,000,000 leads |
+|-|-:|-:|
+| Report, deal and accept one lead | 7 to 10 µs | 7 to 10 µs |
+| Close the period, or read one history | 10 µs | 15 µs |
+| A statement, or one person's entries | 60 ms | 0.6 s |
+| Save | 0.3 to 0.8 s | 6 to 8 s |
+| Restore | 0.4 s | 4 s |
+| The snapshot | 150 MB | 1.5 GB |
+| Memory | 500 MB | 5 GB |
+| Memory at its peak, during a save | 1.2 GB | 12 GB |
+
+Size grows with both the offers and the people, and over half of a snapshot is explanations. A
+statement or a list of entries only visits its own period's events, and a history looks in each
+period once. A report on staff visits every open or stalled lead, which takes about 10 ms if there
+are 100,000.
 
 ## What's proved
 These are claimed of the calls that the service makes, in dealer.stet, and hold for every call that
@@ -113,14 +143,30 @@ returns. They hold of any dealer that `restore` returns, too.
 - The standings list everyone with a weight or a total in the territory, once each. They balance:
   the fair shares add up to the same as the credits.
 
+**Periods, histories and statements**
+- Closing is refused just for an empty or used name. It moves the open period, as it is, to the end
+  of the closed ones, and touches no lead and no total.
+- No call changes a closed period, and its statement and entries come from it alone.
+- A history is a lead's events from every period, in order. A call only adds events, to the open
+  period, and they're just the ones that take each lead from how it was to how it is, each with the
+  right kind and person. An offer's event has the same deadline and explanation as its notice.
+- The changes that a period's events record add up to the change in each person's three totals.
+- A row's start, plus its net fair share, less its net credit, is its end. That's the next period's
+  start, or today's standing for the open period. It holds of someone with no row too, as zeros.
+- A row's amounts and counts are those of the period's events. Rows are in order of name, and a
+  person has one just when something in it isn't zero.
+- A person's entries are just the events that were theirs or changed their totals, in order. They
+  add up to every amount and count in their row.
+- A statement or a list of entries is refused just for an unknown period.
+
 **Everything else stays as it was**
 - Only `set_weight` and `set_available` change the roster, each just for its one person. They queue
   the offers that this person can no longer take and the stalled leads that they now can, and touch
   no other lead.
 - A refused call changes nothing.
-- `restore` accepts whatever `save` returned, with the same roster and the same leads in the same
-  order, and refuses it if any one byte has changed. That rests on the standard library's claims
-  about its byte format and its CRC-32.
+- `restore` accepts whatever `save` returned, with the same roster, the same leads in the same
+  order, and the same periods, events and starting figures. It refuses it if any one byte has
+  changed. That rests on the standard library's claims about its byte format and its CRC-32.
 
 The proofs stop at the edge of the library. They take the service's word for the time, for who is
 away and for who owns an account, and they don't cover the generated Rust crate.
@@ -129,10 +175,11 @@ away and for who owns an account, and they don't cover the generated Rust crate.
 - The text of each explanation, the kind of each refusal, the notices other than a deal's offers and
   stalls, the order of the standings, and that a restored dealer goes on to give the same answers.
   These are compared in full with a slow model, in tests/model.tests, among three people in two
-  territories.
+  territories. So are all histories, statements and entries, after every call.
+- The order of the events of different leads within one call, which the same model checks.
 - That an explanation's figures, as they read, lead to the same person for the same reason.
-- How notices and refusals read, that turns follow the weights over a long run, that a snapshot from
-  an earlier version is restored, and the Rust caller.
+- How notices, refusals, events and entries read, that turns follow the weights over a long run,
+  that a snapshot from an earlier version is restored, and the Rust caller.
 
 ## What's checked at run time
 - A negative value is rejected. So is a time to answer that isn't positive, or is too long to hold,
@@ -140,8 +187,10 @@ away and for who owns an account, and they don't cover the generated Rust crate.
 - `restore` refuses a snapshot that's cut short, fails its checksum or repeats a lead. It refuses an
   offer that isn't to the first in its line, or whose line is out of order, repeats someone, has
   someone who was left out or has the wrong shares. It also refuses an open offer to someone who
-  isn't eligible, and a stalled lead that someone could take.
-- The checksum catches accidents, and not forgery. A snapshot from an earlier version has none, so
-  damage to one can go unnoticed. It's still restored, and the next `save` adds a checksum.
+  isn't eligible, and a stalled lead that someone could take. It refuses a period whose name is
+  empty or used, and an event with a negative or impossibly large share. It doesn't check that the
+  saved events agree with the leads.
+- The checksum catches accidents, and not forgery. A snapshot from the earliest versions has none,
+  so damage to one can go unnoticed. It's still restored, and the next `save` adds a checksum.
 - The library panics if a total outgrows 128 bits, which would take ten trillion leads of the
-  largest value, or if an id in one of its own indexes isn't what it expects.
+  largest value, or if an entry in one of its own indexes isn't what it expects.
