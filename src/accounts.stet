@@ -89,6 +89,34 @@ pub spec fn is_statement(rows: [Row], period: Period, territory: Str) -> Bool {
     and rows.strictly_sorted((a, b) => a.person < b.person)
 }
 
+pub proof fn sorted_once_each(people: [Text]) {
+  require people.is_sorted(), people.all_distinct(person => person)
+  claim people.strictly_sorted((a, b) => a < b)
+}
+
+// True rows for these people make a statement, if everyone else's would be all zeros.
+pub proof fn leave_out_zeros(people: [Text], all: [Row], period: Period, territory: Str) {
+  require people.strictly_sorted((a, b) => a < b), all.size == people.size
+  require every at, row in all {
+    row.person == people[at] and is_true_row(row, period, territory)
+  }
+
+  require every person: Text {
+    people.has(person) or is_true_row(Row { person }, period, territory)
+  }
+
+  claim is_statement(all.filter(row => row != Row { person: row.person }), period, territory)
+
+  // These steps keep the search short.
+  listed = all.filter(row => row != Row { person: row.person })
+  prove all.strictly_sorted((a, b) => a.person < b.person)
+  prove listed.strictly_sorted((a, b) => a.person < b.person)
+  prove every row in listed { is_true_row(row, period, territory) }
+  prove every person: Text {
+    listed.any(row => row.person == person) or is_true_row(Row { person }, period, territory)
+  }
+}
+
 // The event was this person's, or changed their totals.
 pub spec fn concerns(record: Record, territory: Str, person: Str) -> Bool {
   record.territory == territory and record.person == person

@@ -56,25 +56,15 @@ pub fn rows(period: Period, territory: Str) -> List<Row> {
     + sums.events.keys()
   people = Set.of(named).keys().sorted()
   all = people.map(person => row_for(person, period, territory, sums))
-  listed = all.filter(row => row != Row { person: row.person })
-
-  // These steps keep the search short. Whoever isn't listed has a true row of zeros.
-  prove people.strictly_sorted((a, b) => a < b)
-  prove all.strictly_sorted((a, b) => a.person < b.person)
-  prove every row in all { accounts.is_true_row(row, period, territory) }
+  prove people.strictly_sorted((a, b) => a < b) by { accounts.sorted_once_each(people) }
   prove every person: Text {
     if not people.has(person) { accounts.is_true_row(Row { person }, period, territory) }
   } by {
     zeros_are_true(person, period, territory, sums)
   }
 
-  prove every person: Text {
-    if people.has(person) {
-      any row in all { row.person == person }
-    }
-  }
-
-  listed
+  proof accounts.leave_out_zeros(people, all, period, territory)
+  all.filter(row => row != Row { person: row.person })
 }
 
 proof fn zeros_are_true(person: Text, period: Period, territory: Str, sums: Sums) {
