@@ -107,14 +107,7 @@ pub proof fn leave_out_zeros(people: [Text], all: [Row], period: Period, territo
 
   claim is_statement(all.filter(row => row != Row { person: row.person }), period, territory)
 
-  // These steps keep the search short.
-  listed = all.filter(row => row != Row { person: row.person })
   prove all.strictly_sorted((a, b) => a.person < b.person)
-  prove listed.strictly_sorted((a, b) => a.person < b.person)
-  prove every row in listed { is_true_row(row, period, territory) }
-  prove every person: Text {
-    listed.any(row => row.person == person) or is_true_row(Row { person }, period, territory)
-  }
 }
 
 // The event was this person's, or changed their totals.
