@@ -1,7 +1,11 @@
 # Notes
 
 ## Open questions
-None. The owner has settled the eight that were here, and they're under "Settled by the owner".
+- Should a correction restate a lead's worth in a period that's already closed? The ticket on
+  corrections asks for the corrected value "for the lead's earlier events too", but rule 10 says that
+  a closed period never changes, and the ticket doesn't lift it. So rule 10 is kept, and only the
+  open period's earlier events are restated. A typo that's found after the close still shows in that
+  period's values, and its correction shows in the period when it was made.
 
 ## Rules that must always hold
 1. A lead has at most one owner or open offer, and an owned lead never changes hands.
@@ -20,6 +24,9 @@ None. The owner has settled the eight that were here, and they're under "Settled
     end. That's the next period's start, or today's standing for the open period. A person's entries
     add up to their row.
 12. A history only grows, and says what really happened, with each explanation as it was given.
+13. However often a lead is corrected, it adds to the standings just what the same offer or
+    assignment would have added at its latest value.
+14. A correction never changes who has a lead.
 
 ## Other rules
 ### Settled by the owner
@@ -73,6 +80,22 @@ None. The owner has settled the eight that were here, and they're under "Settled
 - A person's entries are the events that were theirs or that changed their totals. A share of 0 in
   someone else's lead changes nothing, so it has no entry.
 - An unknown period is refused. An unknown territory or person just has no rows or entries.
+
+### Corrections
+- A new value has the same limits as a new lead's. An unknown or disqualified lead is refused.
+  Otherwise, giving the value that the lead already has succeeds, and records nothing.
+- The lead keeps its status, its deadline, its place in the queue and its passes. There's no notice,
+  and no other lead is dealt again.
+- The new value is divided among the people who shared in the offer, at the weights that they had
+  then. Like a reversal, it reaches those who have since gone away or left, since it corrects an
+  earlier turn. Someone who was away for the offer gets nothing.
+- An offer's explanation keeps the value that it was made at, in `explanation` as in the history.
+- A correction is an event, with the old and new values, and names whoever has the lead, if anyone.
+- It changes each total by just the difference. That's added if the total rises and taken back if it
+  falls, whichever way the value went: rounding can move a holder's tiny share the other way.
+- The values beside a statement's counts, and a lead's worth in entries, use the lead's last
+  correction in that period. That goes for all its events there, including earlier corrections. The
+  amounts that those events added or took back stay as they were.
 
 ### Snapshots
 - One bad lead makes `restore` refuse the whole snapshot. It repairs nothing.
