@@ -7,7 +7,8 @@ must only panic explicitly
 
 // Returns a sentence that gives the reason, and then a line for each person in the territory.
 pub fn explain(lead: Lead, offer: Offer) -> Text {
-  var text = "{offer.person} was offered this lead, worth {lead.value}, {reason(offer.line)}."
+  value = offer.original_value else lead.value
+  var text = "{offer.person} was offered this lead, worth {value}, {reason(offer.line)}."
   is_exact = would_look_tied(offer.line)
   for candidate in offer.line {
     place = position(candidate.behind, is_exact)

@@ -1,6 +1,6 @@
 // A lead, and where it stands.
 
-import ./turn { Candidate, Value, adds_up, amount_of, is_lined_up, is_valid_line }
+import ./turn { Candidate, Value, adds_up, amount_of, is_lined_up, is_valid_line, share_out }
 
 must only panic explicitly
 
@@ -16,6 +16,8 @@ pub data Offer {
   line: List<Candidate>,
   // The rest of the territory's people.
   excluded: Map<Text, Exclusion>,
+  // What the lead was worth when the offer was made, or none if it hasn't been corrected since.
+  original_value: Value? = none,
 }
 
 // A lead has one status, so it can't have two owners, two offers, or one of each.
@@ -66,6 +68,28 @@ pub fn Lead.owner(self) -> Str? {
 
 // Returns whoever owns the lead or has it on offer.
 pub fn Lead.holder(self) -> Str? { @owner() else @open_offer()?.person }
+
+// Returns the lead at another value. If it has an offer, the same people share the new value, at
+// the weights that they had then.
+pub fn Lead.corrected_to(self, value: Value) -> Lead {
+  proved require @is_sound()
+
+  status: Status = match @status {
+    :offered(offer) => :offered(offer.shared_again(@value, value))
+    :accepted(offer) => :accepted(offer.shared_again(@value, value))
+    :queued | :stalled | :assigned(_) | :disqualified => @status
+  }
+
+  Lead { ..self, value, status }
+}
+
+fn Offer.shared_again(self, old_value: Value, new_value: Value) -> Offer {
+  proved require is_lined_up(@line, old_value)
+
+  var line = copy @line
+  share_out(edit line, new_value)
+  Offer { ..self, line, original_value: @original_value else old_value }
+}
 
 // Tests a lead that was read from outside: no share is negative, and they add up to its value.
 pub fn Lead.has_valid_shares(self) -> Bool {

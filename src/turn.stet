@@ -129,7 +129,7 @@ fn goes_before(a: Candidate, b: Candidate) -> Bool {
 
 // What's left by rounding down goes to the first in line. That's whoever is offered the lead, so no
 // one person collects it turn after turn.
-fn share_out(edit line: List<Candidate>, value: Value) {
+pub fn share_out(edit line: List<Candidate>, value: Value) {
   proved require not line.is_empty(), every candidate in line { candidate.weight > 0 }
   claim line.size == old line.size
     and every at in 0..line.size { is_same(line[at], (old line)[at]) }
