@@ -339,6 +339,16 @@ export fn Dealer.disqualify(edit self, lead: Str) -> List<Notice> fails Refusal 
   if holder is some(person) { [:disqualified(lead, person)] } else { [] }
 }
 
+// Corrects a lead's estimated value. Its credit and its shares become what they'd have been at that
+// value, and it stays where it is. Giving the value that it already has changes nothing.
+export fn Dealer.correct_value(edit self, lead: Str, value: Value) fails Refusal {
+  found = @live_lead(lead)
+  if found.value == value { return }
+  corrected = found.corrected_to(value)
+  @journal.record_correction(@book.lead(lead), corrected)
+  @book.put(corrected)
+}
+
 fn Dealer.offer_to(self, id: Str, person: Str) -> read Offer fails Refusal {
   offer = @unowned_lead(id).open_offer() else fail :no_open_offer
   if offer.person != person { fail :no_open_offer }

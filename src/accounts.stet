@@ -42,6 +42,7 @@ pub spec fn tally_in(tallies: Tallies, kind: EventKind) -> Tally {
     :withdrawn => tallies.withdrawn
     :assigned => tallies.assigned
     :disqualified => tallies.disqualified
+    :corrected => tallies.corrected
   }
 }
 

@@ -18,24 +18,35 @@ pub type EventKind =
   // The lead went to its account's owner.
   | assigned
   | disqualified
+  // The lead was given another value.
+  | corrected
 
 // What came with an offer. The explanation is kept as text, so that it stays as it was given even
 // if a later version words explanations differently.
 pub data Terms { deadline: Moment, explanation: Text }
 
+// A lead's value before and after it was corrected, in whole units.
+pub data Correction { old_value: Value, new_value: Value }
+
 // An event in a lead's history.
 pub data Event {
   kind: EventKind,
-  // It's none just for a disqualified lead that nobody owned or had on offer.
+  // It's none just for a disqualified or corrected lead that nobody owned or had on offer.
   person: Text?,
   // The name of its period, or none if that's still open.
   period: Text?,
   // Only an offer has these.
   terms: Terms?,
+  // Only a correction has this.
+  correction: Correction? = none,
 }
 
 Event is Shown {
   fn text(self) -> Text {
+    if @correction is some(values) {
+      return "{describe(@kind, @person)}, from {values.old_value} to {values.new_value}"
+    }
+
     terms = @terms else return describe(@kind, @person)
     "{describe(@kind, @person)} until {terms.deadline}"
   }
@@ -51,6 +62,7 @@ pub fn describe(kind: EventKind, person: Str?) -> Text {
     :withdrawn => "withdrawn from {name}"
     :assigned => "assigned to {name}"
     :disqualified => "disqualified while with {name}"
+    :corrected => "corrected while with {name}"
   }
 }
 
@@ -65,6 +77,9 @@ pub type Stake =
   // The lead's value, as the account credit of the event's person.
   | account
 
+// A lead's value and stake just before a correction.
+pub data Replaced { value: Value, stake: Stake }
+
 // An event as it's kept. It never changes, so it doesn't refer to the lead as that stands now.
 pub data Record {
   lead: Text,
@@ -74,15 +89,32 @@ pub data Record {
   person: Text?,
   terms: Terms?,
   stake: Stake,
+  // Only a correction has this. What it has at stake is the difference from it.
+  replaced: Replaced? = none,
 }
 
-// How much of one of a person's totals the event had at stake.
+// How much of one of a person's totals the event had at stake. A correction's may be negative.
 pub spec fn Record.stake_in(self, territory: Str, person: Str, column: Column) -> Int {
+  claim if @replaced is none { result >= 0 }
+
+  part = @part_in(@stake, @value, territory, person, column)
+  was = @replaced else return part
+  part - @part_in(was.stake, was.value, territory, person, column)
+}
+
+spec fn Record.part_in(
+  self,
+  stake: Stake,
+  value: Value,
+  territory: Str,
+  person: Str,
+  column: Column,
+) -> Int {
   claim result >= 0
 
   if @territory != territory { return 0 }
-  own = if @person == person { @value * 1_000_000 } else { 0 }
-  match (@stake, column) {
+  own = if @person == person { value * 1_000_000 } else { 0 }
+  match (stake, column) {
     (:turn(shares), :fair_share) => shares_of(shares, person)
     (:turn(_), :credit) | (:account, :account_credit) => own
     else => 0
@@ -106,7 +138,8 @@ pub spec fn net(records: [Record], territory: Str, person: Str, column: Column) 
 }
 
 // The change that an event of this kind has to record. It's what the lead adds to the total, if the
-// event gives someone the lead, and the opposite if it takes the lead away.
+// event gives someone the lead, and the opposite if it takes the lead away. A correction's is this
+// for the lead as it is, less this for the lead as it was.
 pub spec fn due_change(
   kind: EventKind,
   lead: Lead,
@@ -121,7 +154,7 @@ pub spec fn due_change(
   }
 
   match kind {
-    :offered | :assigned => part
+    :offered | :assigned | :corrected => part
     :accepted => 0
     :declined | :missed | :withdrawn | :disqualified => -part
   }
@@ -147,6 +180,13 @@ pub fn Record.new(kind: EventKind, lead: Lead, take terms: Terms?) -> Record {
   }
 }
 
+pub fn Record.of_correction(was: Lead, now: Lead) -> Record {
+  proved require was.is_balanced() and now.is_balanced()
+
+  replaced = Replaced { value: was.value, stake: stake_of(was) }
+  Record { ..Record.new(:corrected, now, none), replaced }
+}
+
 fn stake_of(lead: Lead) -> Stake {
   proved require lead.is_balanced()
   claim if lead.credited_offer() is some(offer) {
@@ -162,7 +202,7 @@ fn stake_of(lead: Lead) -> Stake {
 // 1 if the event adds its stake, and -1 if it takes that back.
 pub fn Record.sign(self) -> Sign {
   match @kind {
-    :offered | :accepted | :assigned => 1
+    :offered | :accepted | :assigned | :corrected => 1
     :declined | :missed | :withdrawn | :disqualified => -1
   }
 }
@@ -173,8 +213,18 @@ pub fn Record.change_for(self, person: Str) -> Totals {
     result.amount(column) == @change_to(@territory, person, column)
   }
 
-  own = if @person == person { amount_of(@value) * @sign() } else { 0 }
-  match @stake {
+  change = @part_for(@stake, @value, person)
+  was = @replaced else return change
+  change.less(@part_for(was.stake, was.value, person))
+}
+
+fn Record.part_for(self, stake: Stake, value: Value, person: Str) -> Totals {
+  claim every column: Column {
+    result.amount(column) == @sign() * @part_in(stake, value, @territory, person, column)
+  }
+
+  own = if @person == person { amount_of(value) * @sign() } else { 0 }
+  match stake {
     :nothing => Totals {}
     :turn(shares) => {
       var due: Amount = 0
@@ -196,16 +246,27 @@ pub fn Record.post_stake(self, edit ledger: Ledger, sign: Sign) {
         + sign * @stake_in(territory, person, column)
   }
 
+  @post_part(@stake, @value, edit ledger, sign)
+  if @replaced is some(was) { @post_part(was.stake, was.value, edit ledger, -sign) }
+}
+
+fn Record.post_part(self, stake: Stake, value: Value, edit ledger: Ledger, sign: Sign) {
+  claim every territory: Text, person: Text, column: Column {
+    ledger.amount(territory, person, column)
+      == (old ledger).amount(territory, person, column)
+        + sign * @part_in(stake, value, territory, person, column)
+  }
+
   if @person is some(person) {
-    value = amount_of(@value)
-    match @stake {
+    own = amount_of(value)
+    match stake {
       :nothing => {}
-      :turn(_) => ledger.change(@territory, person, Totals { credit: value }, sign)
-      :account => ledger.change(@territory, person, Totals { account_credit: value }, sign)
+      :turn(_) => ledger.change(@territory, person, Totals { credit: own }, sign)
+      :account => ledger.change(@territory, person, Totals { account_credit: own }, sign)
     }
   }
 
-  :turn(shares) = @stake else return
+  :turn(shares) = stake else return
   spec credited = ledger
   for at, share in shares {
     invariant every territory: Text, person: Text, column: Column {
@@ -240,5 +301,6 @@ pub fn post_all(records: [Record], edit ledger: Ledger, sign: Sign) {
 }
 
 pub fn Record.event(self, period: Str?) -> Event {
-  Event { kind: @kind, person: @person, period, terms: @terms }
+  correction = @replaced.map(was => Correction { old_value: was.value, new_value: @value })
+  Event { kind: @kind, person: @person, period, terms: @terms, correction }
 }

@@ -58,6 +58,12 @@ pub fn Journal.record(edit self, kind: EventKind, lead: Lead, take terms: Terms?
   @open.add(Record.new(kind, lead, terms))
 }
 
+pub fn Journal.record_correction(edit self, was: Lead, now: Lead) {
+  proved require was.is_balanced() and now.is_balanced()
+
+  @open.add(Record.of_correction(was, now))
+}
+
 // The open period of `was` has joined the closed ones under this name, and nothing has happened
 // since.
 pub spec fn Journal.is_after_close(self, was: Journal, name: Str) -> Bool {

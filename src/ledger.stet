@@ -16,6 +16,14 @@ pub data Totals {
 
 pub fn Totals.behind(self) -> Amount { add(@fair_share, @credit, -1) }
 
+pub fn Totals.less(self, other: Totals) -> Totals {
+  Totals {
+    fair_share: add(@fair_share, other.fair_share, -1),
+    credit: add(@credit, other.credit, -1),
+    account_credit: add(@account_credit, other.account_credit, -1),
+  }
+}
+
 // Lets a claim speak of all three totals at once.
 pub type Column = fair_share | credit | account_credit
 

@@ -1,6 +1,6 @@
 // How things stood when a period opened, and what happened in it.
 
-import ./event { Event, Record, is_moved }
+import ./event { Correction, Event, Record, is_moved }
 import ./ledger { Ledger }
 
 must only panic explicitly
@@ -28,7 +28,19 @@ pub spec fn Period.records_of(self, lead: Str) -> [Record] {
 
 pub spec fn Period.events_of(self, lead: Str, name: Text?) -> [Event] {
   @records_of(lead).map(record => {
-    Event { kind: record.kind, person: record.person, period: name, terms: record.terms }
+    correction: Correction? = if record.replaced is some(was) {
+      Correction { old_value: was.value, new_value: record.value }
+    } else {
+      none
+    }
+
+    Event {
+      kind: record.kind,
+      person: record.person,
+      period: name,
+      terms: record.terms,
+      correction,
+    }
   })
 }
 

@@ -20,6 +20,7 @@ pub data Tallies {
   withdrawn: Tally = Tally {},
   assigned: Tally = Tally {},
   disqualified: Tally = Tally {},
+  corrected: Tally = Tally {},
 }
 
 fn Tallies.of(self, kind: EventKind) -> edit Tally {
@@ -31,6 +32,7 @@ fn Tallies.of(self, kind: EventKind) -> edit Tally {
     :withdrawn => @withdrawn
     :assigned => @assigned
     :disqualified => @disqualified
+    :corrected => @corrected
   }
 }
 
@@ -97,12 +99,35 @@ fn add_up(records: [Record], territory: Str) -> Sums {
     invariant sums.are_of(records[..at], territory)
 
     if record.territory != territory { continue }
-    edit side = if record.sign() == 1 { sums.added } else { sums.taken_back }
-    record.post_stake(edit side, 1)
+    if record.replaced is none {
+      edit side = if record.sign() == 1 { sums.added } else { sums.taken_back }
+      record.post_stake(edit side, 1)
+    } else {
+      post_correction(record, edit sums.added, edit sums.taken_back)
+    }
+
     if record.person is some(person) { sums.events.get_or_insert(person, Tallies {}).count(record) }
   }
 
   sums
+}
+
+// Each total goes by its own sign. The holder's share has what's left by rounding, so it can fall
+// when the others rise.
+fn post_correction(record: Record, edit added: Ledger, edit taken_back: Ledger) {
+  var changes = Ledger.new()
+  record.post_stake(edit changes, record.sign())
+  for person in changes.people(record.territory) {
+    change = changes.totals_of(record.territory, person)
+    rise = Totals {
+      fair_share: max(change.fair_share, 0),
+      credit: max(change.credit, 0),
+      account_credit: max(change.account_credit, 0),
+    }
+
+    added.change(record.territory, person, rise, 1)
+    taken_back.change(record.territory, person, rise.less(change), 1)
+  }
 }
 
 fn Tallies.count(edit self, record: Record) {

@@ -3,7 +3,7 @@
 
 import random
 import /dealer { Dealer, NewLead }
-import /src/event { Event, EventKind, Terms }
+import /src/event { Correction, Event, EventKind, Terms }
 import /src/lead { Pass }
 import /src/ledger { Totals }
 import /src/notice { Notice, Refusal }
@@ -25,6 +25,7 @@ type Step =
   | decline(Number, Person)
   | offer_again(Number)
   | disqualify(Number)
+  | correct(Number, u16)
   | wait(minutes: Number)
   | set_clock_back(minutes: Number)
   | deal(extra_minutes: Number)
@@ -46,14 +47,25 @@ type Entry {
   is_closed: Bool = false,
   is_stalled: Bool = false,
   passed: Map<Person, Pass> = Map(),
-  // These two are empty unless the lead counts as someone's turn.
-  shares: List<(Person, Int)> = [],
+  // These two are empty unless the lead counts as someone's turn. The weights are those of the
+  // people who were eligible for its offer, as they were then.
+  weights: List<(Person, Int)> = [],
   explanation: Text? = none,
 }
 
 fn Entry.offered_to(self) -> Person? { @offer.map(offer => offer.0) }
 
-fn Entry.end_offer(edit self) { (@offer, @shares, @explanation) = (none, [], none) }
+fn Entry.end_offer(edit self) { (@offer, @weights, @explanation) = (none, [], none) }
+
+// These are worked out afresh from the lead's latest value.
+fn Entry.shares(self) -> List<(Person, Int)> {
+  if @weights.is_empty() { return [] }
+  holder = @owner else @offered_to() else panic("it's someone's turn")
+  whole = @value * 1_000_000
+  total = @weights.sum(each => each.1)
+  shares = @weights.map(((person, weight)) => (person, whole * weight / total))
+  shares + [(holder, whole - shares.sum(share => share.1))]
+}
 
 type Happening {
   lead: Text,
@@ -64,6 +76,7 @@ type Happening {
   // How many periods had been closed.
   period: Int,
   terms: Terms?,
+  correction: Correction?,
   // How each person's totals differed afterward, in the order of `Person.all`.
   changes: List<Totals>,
 }
@@ -80,7 +93,14 @@ type Model {
 }
 
 // This is called after each thing that happens to a lead.
-fn Model.note(edit self, at: Int, kind: EventKind, person: Person?, take terms: Terms? = none) {
+fn Model.note(
+  edit self,
+  at: Int,
+  kind: EventKind,
+  person: Person?,
+  take terms: Terms? = none,
+  correction: Correction? = none,
+) {
   Entry { id, area, value, .. } = copy @entries[at]
   changes = Person.all.map(each => {
     (due, credit, account_credit) = @totals(area, each)
@@ -100,6 +120,7 @@ fn Model.note(edit self, at: Int, kind: EventKind, person: Person?, take terms: 
     person,
     period: @closed.size,
     terms,
+    correction,
     changes,
   })
 }
@@ -148,7 +169,8 @@ fn Model.row(self, area: Area, period: Int, person: Person) -> Row {
 
   edit it = row.events
   (it.offered, it.accepted, it.declined, it.missed) = (tally[0], tally[1], tally[2], tally[3])
-  (it.withdrawn, it.assigned, it.disqualified) = (tally[4], tally[5], tally[6])
+  (it.withdrawn, it.assigned, it.disqualified, it.corrected) =
+    (tally[4], tally[5], tally[6], tally[7])
   row
 }
 
@@ -167,6 +189,7 @@ fn Model.history(self, id: Str) -> List<Event> {
       person: it.person?.name,
       period: @closed.get(it.period),
       terms: it.terms,
+      correction: it.correction,
     }
   })
 }
@@ -186,12 +209,12 @@ fn Model.totals(self, area: Area, person: Person) -> (Int, Int, Int) {
   var due = 0, by_turn = 0, by_account = 0
   for entry in @entries {
     if entry.area != area { continue }
-    for (who, share) in entry.shares {
+    for (who, share) in entry.shares() {
       if who == person { due += share }
     }
 
     if (entry.owner else entry.offered_to()) != person { continue }
-    if entry.shares.is_empty() { by_account += entry.value } else { by_turn += entry.value }
+    if entry.weights.is_empty() { by_account += entry.value } else { by_turn += entry.value }
   }
 
   (due, by_turn * 1_000_000, by_account * 1_000_000)
@@ -230,10 +253,7 @@ fn Model.deal_entry(edit self, at: Int, until: Moment) -> List<Notice> {
 
   best = line[0]
   explanation = @explain(entry, line)
-  whole = entry.value * 1_000_000
-  weights = people.sum(person => @weight(entry.area, person))
-  shares = people.map(person => (person, whole * @weight(entry.area, person) / weights))
-  @entries[at].shares = shares + [(best, whole - shares.sum(share => share.1))]
+  @entries[at].weights = people.map(person => (person, @weight(entry.area, person)))
   @entries[at].offer = (best, until)
   @entries[at].explanation = explanation
   @note(at, :offered, best, Terms { deadline: until, explanation })
@@ -394,6 +414,14 @@ fn Model.step(edit self, step: Step) -> List<Notice> fails Refusal {
       @note(at, :disqualified, holder)
       if holder is some(person) { return [:disqualified(lead: @id(back), person: person.name)] }
     }
+    :correct(back, new_value) => {
+      at = @live(back)
+      was = copy @entries[at]
+      if was.value == new_value { return [] }
+      @entries[at].value = new_value
+      correction = Correction { old_value: was.value, new_value }
+      @note(at, :corrected, was.owner else was.offered_to(), correction: correction)
+    }
     :wait(minutes) => @now += 1m * minutes
     :set_clock_back(minutes) => @now -= 1m * minutes
     :deal(extra_minutes) => return @deal(now + shortest_window + 1m * extra_minutes)
@@ -435,6 +463,7 @@ fn perform(edit dealer: Dealer, model: Model, step: Step) -> List<Notice> {
     :decline(back, person) => dealer.decline(model.id(back), person.name)
     :offer_again(back) => dealer.offer_again(model.id(back))
     :disqualify(back) => return dealer.disqualify(model.id(back))
+    :correct(back, value) => dealer.correct_value(model.id(back), value)
     :wait(_) | :set_clock_back(_) => {}
     :deal(extra_minutes) => return dealer.deal(model.now, shortest_window + 1m * extra_minutes)
     :close_period(number) => dealer.close_period(period_name(number))
@@ -482,6 +511,7 @@ fn compare(steps: [Step]) -> Text {
 
 fn compare_lead(dealer: Dealer, entry: Entry) {
   lead = dealer.lead(entry.id) else panic("no lead is lost")
+  expect lead.value == entry.value
   expect lead.owner() == entry.owner?.name
   expect lead.open_offer()?.person == entry.offered_to()?.name
   expect (lead.status is :stalled) == entry.is_stalled
@@ -561,14 +591,20 @@ fn busy_month(seed: Int) -> List<Step> {
     steps.insert(rng.below(steps.size), :close_period(rng.below(6)))
   }
 
+  for _ in 0..40 {
+    steps.insert(rng.below(steps.size), :correct(rng.below(6), busy_value(edit rng)))
+  }
+
   steps
 }
+
+fn busy_value(edit rng: random.Rng) -> u16 { u16([0, 1, 100, 100, 7000][rng.below(5)]) }
 
 fn busy_step(edit rng: random.Rng) -> Step {
   area = Area.all[rng.below(2)]
   person = Person.all[rng.below(3)]
   back = rng.below(4)
-  value = u16([0, 1, 100, 100, 7000][rng.below(5)])
+  value = busy_value(edit rng)
   match rng.below(31) {
     0..=2 => :weigh(area, person, rng.below(4))
     3..=4 => :set_available(person, rng.below(3) > 0)

@@ -326,8 +326,15 @@ test "an earlier version's totals are the starting figures, and later events are
   dealer.close_period("Jan")
   restored = Dealer.restore(dealer.save())
   expect restored.closed_periods() == ["Jan"]
-  expect restored.history("L1")
-    is some([Event { kind: :disqualified, person: some("ann"), period: some("Jan"), terms: none }])
+  expect restored.history("L1") is some([
+    Event {
+      kind: :disqualified,
+      person: some("ann"),
+      period: some("Jan"),
+      terms: none,
+      correction: none,
+    },
+  ])
   expect restored.statement("north", "Jan") == reversal_rows()
   expect restored.entries("north", "Jan", "bob") == entries
 }
