@@ -1,46 +1,9 @@
 // Periods, histories, statements and entries, as the service sees them.
 
-import codec
-import /dealer { Dealer, NewLead }
+import /dealer { Dealer }
 import /src/event { Event, Terms }
-import /src/ledger { Totals }
 import /src/statement { Entry, Row, Tallies, Tally }
-import /src/turn { Amount }
-
-const start = Moment.from_seconds(1_800_000_000)
-const window = 30m
-
-fn pair() -> Dealer {
-  var dealer = Dealer.new()
-  for person in ["ann", "bob"] { _ = dealer.set_weight("north", person, 1) }
-  dealer
-}
-
-fn report(edit dealer: Dealer, id: Str, value: Int) {
-  _ = dealer.add_lead(NewLead { id, territory: "north", value, account_owner: none })
-}
-
-fn offer(edit dealer: Dealer, id: Str, value: Int) {
-  report(edit dealer, id, value)
-  _ = dealer.deal(start, window)
-}
-
-fn units(whole: Int) -> Amount { i128(whole) * 1_000_000 }
-
-fn totals(fair_share: Int = 0, credit: Int = 0, account_credit: Int = 0) -> Totals {
-  Totals {
-    fair_share: units(fair_share),
-    credit: units(credit),
-    account_credit: units(account_credit),
-  }
-}
-
-fn tally(count: Int, value: Int) -> Tally { Tally { count, value: units(value) } }
-
-fn story(dealer: Dealer, lead: Str) -> Text {
-  events = dealer.history(lead) else panic("the lead was reported")
-  events.map(event => "{event.kind.name} {event.person else "nobody"}").join(", ")
-}
+import ./helpers { from_hex, offer, pair, report, start, story, tally, totals, units, window }
 
 test "closed periods are listed oldest first, and survive a restart" {
   var dealer = pair()
@@ -302,8 +265,6 @@ test "leads of the largest value add up exactly, and survive a restart" {
   expect rows[0].events.offered == Tally { count: 3, value: units(Int.max_value()) * 3 }
   expect Dealer.restore(dealer.save()).statement("north", none) == rows
 }
-
-fn from_hex(hex: Str) -> Dealer { Dealer.restore(codec.from_hex(hex) else panic("it's hex")) }
 
 test "an earlier version's totals are the starting figures, and later events are recorded" {
   // The version before periods wrote this after Ann had accepted L1, worth 1,000. The one before
