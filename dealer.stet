@@ -494,7 +494,7 @@ export fn Dealer.entries(self, territory: Str, period: Str?, person: Str) -> Lis
     fails Refusal {
   claim fails == (period is some(name) and not @journal.closed.has(name))
   claim if succeeds and @journal.named(period) is some(found) {
-    accounts.are_entries(result, found.records, territory, person)
+    accounts.are_entries(result, found.records, found, territory, person)
   }
 
   // They add up to the person's row in the statement.

@@ -25,9 +25,25 @@ pub spec fn own_count(records: [Record], territory: Str, person: Str, kind: Even
   records.count(record => is_own(record, territory, person, kind))
 }
 
-pub spec fn own_value(records: [Record], territory: Str, person: Str, kind: EventKind) -> Int {
+// What an event's lead is given as worth in the event's period. That's the value of its last
+// correction there, even if that came after the event.
+pub spec fn worth(record: Record, period: Period) -> Int {
+  opaque
+
+  last = period.records.last_where(each => each.lead == record.lead and each.kind is :corrected)
+  (last else record).value
+}
+
+// Here and below, `records` are some of the period's.
+pub spec fn own_value(
+  records: [Record],
+  period: Period,
+  territory: Str,
+  person: Str,
+  kind: EventKind,
+) -> Int {
   records.sum(record => if is_own(record, territory, person, kind) {
-    record.value * 1_000_000
+    worth(record, period) * 1_000_000
   } else {
     0
   })
@@ -49,12 +65,13 @@ pub spec fn tally_in(tallies: Tallies, kind: EventKind) -> Tally {
 pub spec fn has_true_tallies(
   tallies: Tallies,
   records: [Record],
+  period: Period,
   territory: Str,
   person: Str,
 ) -> Bool {
   every kind: EventKind {
     tally_in(tallies, kind).count == own_count(records, territory, person, kind)
-      and tally_in(tallies, kind).value == own_value(records, territory, person, kind)
+      and tally_in(tallies, kind).value == own_value(records, period, territory, person, kind)
   }
 }
 
@@ -70,7 +87,7 @@ pub spec fn is_true_row(row: Row, period: Period, territory: Str) -> Bool {
 
   row.behind_at_start == behind(period.opening, territory, row.person)
     and reconciles(row)
-    and has_true_tallies(row.events, period.records, territory, row.person)
+    and has_true_tallies(row.events, period.records, period, territory, row.person)
     and every column: Column {
       row.added.amount(column) == added(period.records, territory, row.person, column)
         and row.taken_back.amount(column)
@@ -119,19 +136,31 @@ pub spec fn concerns(record: Record, territory: Str, person: Str) -> Bool {
     or record.change_to(territory, person, :account_credit) != 0
 }
 
-pub spec fn is_entry_for(entry: Entry, record: Record, territory: Str, person: Str) -> Bool {
-  (entry.lead, entry.value, entry.kind, entry.person)
-      == (record.lead, record.value, record.kind, record.person)
+pub spec fn is_entry_for(
+  entry: Entry,
+  record: Record,
+  period: Period,
+  territory: Str,
+  person: Str,
+) -> Bool {
+  (entry.lead, entry.kind, entry.person) == (record.lead, record.kind, record.person)
+    and entry.value == worth(record, period)
     and every column: Column {
       entry.change.amount(column) == record.change_to(territory, person, column)
     }
 }
 
 // There's an entry for each event that concerns the person, in order.
-pub spec fn are_entries(entries: [Entry], records: [Record], territory: Str, person: Str) -> Bool {
+pub spec fn are_entries(
+  entries: [Entry],
+  records: [Record],
+  period: Period,
+  territory: Str,
+  person: Str,
+) -> Bool {
   theirs = records.filter(record => concerns(record, territory, person))
   entries.size == theirs.size
-    and every at, entry in entries { is_entry_for(entry, theirs[at], territory, person) }
+    and every at, entry in entries { is_entry_for(entry, theirs[at], period, territory, person) }
 }
 
 // The entries add up to each amount and each count in the row.
@@ -153,7 +182,7 @@ pub spec fn add_up_to(entries: [Entry], row: Row) -> Bool {
 }
 
 pub proof fn entries_add_up(entries: [Entry], row: Row, period: Period, territory: Str) {
-  require are_entries(entries, period.records, territory, row.person),
+  require are_entries(entries, period.records, period, territory, row.person),
     is_true_row(row, period, territory)
   claim add_up_to(entries, row)
 
@@ -162,7 +191,7 @@ pub proof fn entries_add_up(entries: [Entry], row: Row, period: Period, territor
       and entries.sum(entry => max(-entry.change.amount(column), 0))
         == row.taken_back.amount(column)
   } by {
-    amounts_add_up(entries, period.records, territory, row.person, column)
+    amounts_add_up(entries, period.records, period, territory, row.person, column)
   }
 
   prove every kind: EventKind {
@@ -174,18 +203,19 @@ pub proof fn entries_add_up(entries: [Entry], row: Row, period: Period, territor
         0
       }) == tally.value
   } by {
-    tallies_add_up(entries, period.records, territory, row.person, kind)
+    tallies_add_up(entries, period.records, period, territory, row.person, kind)
   }
 }
 
 proof fn amounts_add_up(
   entries: [Entry],
   records: [Record],
+  period: Period,
   territory: Str,
   person: Str,
   column: Column,
 ) {
-  require are_entries(entries, records, territory, person)
+  require are_entries(entries, records, period, territory, person)
   claim entries.sum(entry => max(entry.change.amount(column), 0))
     == added(records, territory, person, column)
   claim entries.sum(entry => max(-entry.change.amount(column), 0))
@@ -193,29 +223,30 @@ proof fn amounts_add_up(
 
   if records.last() is some(last) {
     earlier = if concerns(last, territory, person) { entries[..entries.size - 1] } else { entries }
-    amounts_add_up(earlier, records[..records.size - 1], territory, person, column)
+    amounts_add_up(earlier, records[..records.size - 1], period, territory, person, column)
   }
 }
 
 proof fn tallies_add_up(
   entries: [Entry],
   records: [Record],
+  period: Period,
   territory: Str,
   person: Str,
   kind: EventKind,
 ) {
-  require are_entries(entries, records, territory, person)
+  require are_entries(entries, records, period, territory, person)
   claim entries.count(entry => entry.person == person and entry.kind == kind)
     == own_count(records, territory, person, kind)
   claim entries.sum(entry => if entry.person == person and entry.kind == kind {
     entry.value * 1_000_000
   } else {
     0
-  }) == own_value(records, territory, person, kind)
+  }) == own_value(records, period, territory, person, kind)
 
   if records.last() is some(last) {
     earlier = if concerns(last, territory, person) { entries[..entries.size - 1] } else { entries }
-    tallies_add_up(earlier, records[..records.size - 1], territory, person, kind)
+    tallies_add_up(earlier, records[..records.size - 1], period, territory, person, kind)
   }
 }
 

@@ -8,7 +8,7 @@ import ./turn { Amount, Value, amount_of }
 
 must only panic explicitly
 
-// A number of events, and the total value of their leads.
+// A number of events, and the total value of their leads, as last corrected in the period.
 pub data Tally { count: Int = 0, value: Amount = 0 }
 
 // A person's own events, by kind.
@@ -51,7 +51,7 @@ pub data Row {
 pub fn rows(period: Period, territory: Str) -> List<Row> {
   claim accounts.is_statement(result, period, territory)
 
-  sums = add_up(period.records, territory)
+  sums = add_up(period, territory)
   named = period.opening.people(territory)
     + sums.added.people(territory)
     + sums.taken_back.people(territory)
@@ -70,7 +70,7 @@ pub fn rows(period: Period, territory: Str) -> List<Row> {
 }
 
 proof fn zeros_are_true(person: Text, period: Period, territory: Str, sums: Sums) {
-  require sums.are_of(period.records, territory), not sums.events.has(person)
+  require sums.are_of(period.records, period, territory), not sums.events.has(person)
   require period.opening.totals_of(territory, person) == Totals {}
   require sums.added.totals_of(territory, person) == Totals {}
   require sums.taken_back.totals_of(territory, person) == Totals {}
@@ -80,23 +80,45 @@ proof fn zeros_are_true(person: Text, period: Period, territory: Str, sums: Sums
 // What a territory's events come to, by person.
 type Sums { added: Ledger, taken_back: Ledger, events: Map<Text, Tallies> }
 
-spec fn Sums.are_of(self, records: [Record], territory: Str) -> Bool {
+spec fn Sums.are_of(self, records: [Record], period: Period, territory: Str) -> Bool {
   every person: Text, column: Column {
     @added.amount(territory, person, column) == accounts.added(records, territory, person, column)
       and @taken_back.amount(territory, person, column)
         == accounts.taken_back(records, territory, person, column)
   }
     and every person: Text {
-      accounts.has_true_tallies(@events.get(person) else Tallies {}, records, territory, person)
+      accounts.has_true_tallies(
+        @events.get(person) else Tallies {},
+        records,
+        period,
+        territory,
+        person,
+      )
     }
 }
 
-fn add_up(records: [Record], territory: Str) -> Sums {
-  claim result.are_of(records, territory)
+// Returns the value that each lead was last corrected to in a period. A later period's corrections
+// don't count, since a closed period never changes.
+fn corrected_values(period: Period) -> Map<Text, Value> {
+  claim every record: Record {
+    (result.get(record.lead) else record.value) == accounts.worth(record, period)
+  }
 
+  var values = Map<Text, Value>()
+  for record in period.records {
+    if record.kind is :corrected { values[record.lead] = record.value }
+  }
+
+  values
+}
+
+fn add_up(period: Period, territory: Str) -> Sums {
+  claim result.are_of(period.records, period, territory)
+
+  corrected = corrected_values(period)
   var sums = Sums { added: Ledger.new(), taken_back: Ledger.new(), events: Map() }
-  for at, record in records {
-    invariant sums.are_of(records[..at], territory)
+  for at, record in period.records {
+    invariant sums.are_of(period.records[..at], period, territory)
 
     if record.territory != territory { continue }
     if record.replaced is none {
@@ -106,7 +128,10 @@ fn add_up(records: [Record], territory: Str) -> Sums {
       post_correction(record, edit sums.added, edit sums.taken_back)
     }
 
-    if record.person is some(person) { sums.events.get_or_insert(person, Tallies {}).count(record) }
+    if record.person is some(person) {
+      value = corrected.get(record.lead) else record.value
+      sums.events.get_or_insert(person, Tallies {}).count(record.kind, value)
+    }
   }
 
   sums
@@ -130,23 +155,23 @@ fn post_correction(record: Record, edit added: Ledger, edit taken_back: Ledger) 
   }
 }
 
-fn Tallies.count(edit self, record: Record) {
+fn Tallies.count(edit self, counted: EventKind, value: Value) {
   claim every kind: EventKind {
     (was, now) = (accounts.tally_in(old self, kind), accounts.tally_in(self, kind))
-    if kind == record.kind {
-      now.count == was.count + 1 and now.value == was.value + record.value * 1_000_000
+    if kind == counted {
+      now.count == was.count + 1 and now.value == was.value + value * 1_000_000
     } else {
       now == was
     }
   }
 
-  edit tally = @of(record.kind)
+  edit tally = @of(counted)
   tally.count = tally.count.checked_add(1) else panic("the records fit in memory")
-  tally.value = add(tally.value, amount_of(record.value), 1)
+  tally.value = add(tally.value, amount_of(value), 1)
 }
 
 fn row_for(person: Str, period: Period, territory: Str, sums: Sums) -> Row {
-  proved require sums.are_of(period.records, territory)
+  proved require sums.are_of(period.records, period, territory)
   claim result.person == person and accounts.is_true_row(result, period, territory)
 
   start = period.opening.totals_of(territory, person).behind()
@@ -165,7 +190,7 @@ fn row_for(person: Str, period: Period, territory: Str, sums: Sums) -> Row {
 // An event that was a person's own, or that changed their totals.
 pub data Entry {
   lead: Text,
-  // The lead's value, in whole units.
+  // The lead's value, in whole units, as last corrected in the period.
   value: Value,
   kind: EventKind,
   // Whose event it was.
@@ -179,8 +204,9 @@ Entry is Shown {
 }
 
 pub fn entries(period: Period, territory: Str, person: Str) -> List<Entry> {
-  claim accounts.are_entries(result, period.records, territory, person)
+  claim accounts.are_entries(result, period.records, period, territory, person)
 
+  corrected = corrected_values(period)
   var found = List<Entry>()
   for record in period.records {
     if record.territory != territory { continue }
@@ -188,7 +214,7 @@ pub fn entries(period: Period, territory: Str, person: Str) -> List<Entry> {
     if record.person != person and change == Totals {} { continue }
     found.push(Entry {
       lead: record.lead,
-      value: record.value,
+      value: corrected.get(record.lead) else record.value,
       kind: record.kind,
       person: record.person,
       change,

@@ -1,9 +1,10 @@
 // Correcting a lead's value, as the service sees it.
 
-import /dealer { Dealer }
+import /dealer { Dealer, NewLead }
 import /src/event { Correction, Event }
 import /src/ledger { Totals }
-import ./helpers { offer, pair, report, start, story, totals, units, window }
+import /src/statement { Entry, Row, Tallies }
+import ./helpers { offer, pair, report, start, story, tally, totals, units, window }
 
 // Ann accepts L1.
 fn sold(value: Int) -> Dealer {
@@ -131,4 +132,85 @@ test "a lead can be corrected to the largest value and back" {
   expect all_totals(dealer) == [totals(), totals()]
   ann = Dealer.restore(dealer.save()).statement("north", none)[0]
   expect ann.added.credit == units(Int.max_value()) * 2 and ann.taken_back == ann.added
+}
+
+test "a typo no longer inflates what a rep seems to have been given" {
+  var dealer = sold(100_000)
+  dealer.correct_value("L1", 1000)
+  expect all_totals(dealer) == [totals(500, 1000), totals(500)]
+  expect story(dealer, "L1") == "offered ann, accepted ann, corrected ann"
+  expect dealer.history("L1") is some([_, _, event])
+    and "{event}" == "corrected while with ann, from 100000 to 1000"
+
+  once = tally(1, 1000)
+  expect dealer.statement("north", none) == [
+    Row {
+      person: "ann",
+      behind_at_end: units(-500),
+      added: totals(50_000, 100_000),
+      taken_back: totals(49_500, 99_000),
+      events: Tallies { offered: once, accepted: once, corrected: once },
+    },
+    Row {
+      person: "bob",
+      behind_at_end: units(500),
+      added: totals(50_000),
+      taken_back: totals(49_500),
+    },
+  ]
+
+  expect dealer.entries("north", none, "bob") == [
+    Entry { lead: "L1", value: 1000, kind: :offered, person: "ann", change: totals(50_000) },
+    Entry { lead: "L1", value: 1000, kind: :corrected, person: "ann", change: totals(-49_500) },
+  ]
+}
+
+test "correcting an owned account's lead changes just its owner's account credit" {
+  var dealer = pair()
+  _ = dealer.add_lead(NewLead { id: "L1", territory: "north", value: 900, account_owner: "cy" })
+  dealer.correct_value("L1", 400)
+  expect dealer.statement("north", none) == [
+    Row {
+      person: "cy",
+      added: totals(account_credit: 900),
+      taken_back: totals(account_credit: 500),
+      events: Tallies { assigned: tally(1, 400), corrected: tally(1, 400) },
+    },
+  ]
+}
+
+test "a stalled lead stays stalled, and those who let it go are shown its new value" {
+  var dealer = pair()
+  offer(edit dealer, "L1", 200)
+  for person in ["ann", "bob"] {
+    dealer.decline("L1", person)
+    _ = dealer.deal(start, window)
+  }
+
+  dealer.correct_value("L1", 20)
+  expect dealer.lead("L1")?.status is some(:stalled)
+  expect dealer.deal(start, window).is_empty()
+
+  row = dealer.statement("north", none)[each(0, 1)]
+  expect row.added.credit == units(200) and row.taken_back.credit == units(200)
+  expect row.events == Tallies { offered: tally(1, 20), declined: tally(1, 20) }
+}
+
+test "a closed period keeps the value that a lead had at the close" {
+  var dealer = sold(100_000)
+  at_the_close = each(100_000, 10_000)
+  dealer.correct_value("L1", at_the_close)
+  rows = dealer.statement("north", none)
+  entries = dealer.entries("north", none, "ann")
+  dealer.close_period("Jan")
+
+  for value in [2000, 1000] { dealer.correct_value("L1", value) }
+  if each(true, false) { dealer = Dealer.restore(dealer.save()) }
+  expect dealer.statement("north", "Jan") == rows
+    and rows[0].events.offered == tally(1, at_the_close)
+  expect dealer.entries("north", "Jan", "ann") == entries
+
+  ann = dealer.statement("north", none)[0]
+  expect ann.events == Tallies { corrected: tally(2, 2000) }
+  expect ann.taken_back.credit == units(at_the_close - 1000)
 }

@@ -70,7 +70,6 @@ fn Entry.shares(self) -> List<(Person, Int)> {
 type Happening {
   lead: Text,
   area: Area,
-  value: Int,
   kind: EventKind,
   person: Person?,
   // How many periods had been closed.
@@ -89,6 +88,8 @@ type Model {
   closed: List<Text> = [],
   // How far behind each person was when each period was closed.
   behind_at_close: Map<(Int, Area, Person), Int> = Map(),
+  // What each lead was worth then.
+  value_at_close: Map<(Int, Text), Int> = Map(),
   diary: List<Happening> = [],
 }
 
@@ -101,7 +102,7 @@ fn Model.note(
   take terms: Terms? = none,
   correction: Correction? = none,
 ) {
-  Entry { id, area, value, .. } = copy @entries[at]
+  Entry { id, area, .. } = copy @entries[at]
   changes = Person.all.map(each => {
     (due, credit, account_credit) = @totals(area, each)
     noted = added_up(@diary.filter(it => it.area == area).map(it => it.changes[Int(each)]))
@@ -115,7 +116,6 @@ fn Model.note(
   @diary.push(Happening {
     lead: id,
     area,
-    value,
     kind,
     person,
     period: @closed.size,
@@ -133,6 +133,12 @@ fn added_up(changes: [Totals]) -> Totals {
   }
 }
 
+// A closed period gives a lead's value at the close, and the open one gives today's.
+fn Model.worth(self, id: Text, period: Int) -> Int {
+  entry = @entries.first_where(each => each.id == id) else panic("no lead is lost")
+  @value_at_close.get((period, id)) else entry.value
+}
+
 fn Model.entries_of(self, area: Area, period: Int, person: Person) -> List<statement.Entry> {
   var found = List<statement.Entry>()
   for it in @diary {
@@ -140,7 +146,7 @@ fn Model.entries_of(self, area: Area, period: Int, person: Person) -> List<state
     if it.area == area and it.period == period and (it.person == person or change != Totals {}) {
       found.push(statement.Entry {
         lead: it.lead,
-        value: it.value,
+        value: @worth(it.lead, period),
         kind: it.kind,
         person: it.person?.name,
         change,
@@ -434,6 +440,7 @@ fn Model.step(edit self, step: Step) -> List<Notice> fails Refusal {
         }
       }
 
+      for entry in @entries { @value_at_close[(@closed.size, entry.id)] = entry.value }
       @closed.push(period_name(number))
     }
     :restart => {}
