@@ -476,6 +476,7 @@ test "a forged history is refused, or makes statements that still reconcile" {
   var dealer = pair()
   _ = dealer.sell([1000])
   dealer.close_period("Jan")
+  if each(false, true) { dealer.correct_value("lead 0", 400) }
   _ = dealer.disqualify("lead 0")
 
   body = copy dealer.save()[checksum.header_size..]

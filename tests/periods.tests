@@ -3,7 +3,9 @@
 import /dealer { Dealer }
 import /src/event { Event, Terms }
 import /src/statement { Entry, Row, Tallies, Tally }
-import ./helpers { from_hex, offer, pair, report, start, story, tally, totals, units, window }
+import ./helpers {
+  from_hex, offer, pair, report, sold_before_periods, start, story, tally, totals, units, window,
+}
 
 test "closed periods are listed oldest first, and survive a restart" {
   var dealer = pair()
@@ -267,12 +269,7 @@ test "leads of the largest value add up exactly, and survive a restart" {
 }
 
 test "an earlier version's totals are the starting figures, and later events are recorded" {
-  // The version before periods wrote this after Ann had accepted L1, worth 1,000. The one before
-  // that left out the checksum.
-  body = "8226a542f4822741b1d362456e6f7274686443616e6e0143626f620160a1051915d85d949160b0a4"
-    + "cd456e6f727468424c3119e80360c1802a84fc01894b42561761a204f155e456176119ce1b0065cd"
-    + "1d0043616e6e011b0065cd1d0043626f62011e0052e2931765066043616e6e"
-  var dealer = from_hex(each("534c443130a5fccb", "") + body)
+  var dealer = sold_before_periods()
   expect dealer.closed_periods().is_empty() and dealer.history("L1") is some([])
   expect dealer.statement("north", none) == [
     Row { person: "ann", behind_at_start: units(-500), behind_at_end: units(-500) },
