@@ -140,3 +140,52 @@ entries north bob
                                                   fair share      credit  account credit
     L4, worth 6000, disqualified while with bob     -2000.00    -6000.00            0.00
     net change                                      -2000.00    -6000.00            0.00
+
+# A lead worth 12,000 is mistyped, which would cost Ann hundreds of turns.
+lead L5 hooli north 1200000
+  L5 is offered to ann until 2027-01-15T09:15:00.000Z
+    ann was offered this lead, worth 1200000, in a tie that went to the larger weight.
+    - ann (weight 2) was level
+    - bob (weight 1) was level
+    - cy (weight 1) was level
+accept L5 ann
+correct L5 12000
+standings north
+  person  weight  fair share      credit      behind    accounts
+  ann          2     9000.00    15000.00    -6000.00        0.00
+  bob          1     3000.00        0.00     3000.00    20000.00
+  cy           1     3000.00        0.00     3000.00        0.00
+history L5
+  In the open period: offered to ann until 2027-01-15T09:15:00.000Z
+    ann was offered this lead, worth 1200000, in a tie that went to the larger weight.
+    - ann (weight 2) was level
+    - bob (weight 1) was level
+    - cy (weight 1) was level
+  In the open period: accepted by ann
+  In the open period: corrected while with ann, from 1200000 to 12000
+statement north
+  Statement for north in the open period
+  ann started 4000.00 behind and is now 6000.00 ahead
+                                                  fair share      credit  account credit
+    added                                          600000.00  1200000.00            0.00
+    taken back                                     598000.00  1188000.00            0.00
+    1 offered, worth 12000.00
+    1 accepted, worth 12000.00
+    1 corrected, worth 12000.00
+  bob started 4000.00 ahead and is now 3000.00 behind
+                                                  fair share      credit  account credit
+    added                                          300000.00        0.00            0.00
+    taken back                                     299000.00     6000.00            0.00
+    1 disqualified, worth 6000.00
+  cy started level and is now 3000.00 behind
+                                                  fair share      credit  account credit
+    added                                          300000.00        0.00            0.00
+    taken back                                     297000.00        0.00            0.00
+entries north ann
+  Entries for ann in north in the open period
+                                                  fair share      credit  account credit
+    L4, worth 6000, disqualified while with bob     -4000.00        0.00            0.00
+    L5, worth 12000, offered to ann               +600000.00 +1200000.00            0.00
+    L5, worth 12000, accepted by ann                    0.00        0.00            0.00
+    L5, worth 12000, corrected while with ann     -594000.00 -1188000.00            0.00
+    net change                                      +2000.00   +12000.00            0.00

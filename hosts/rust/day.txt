@@ -38,3 +38,12 @@ statement north Jan
 entries north bob Jan
 statement north
 entries north bob
+
+# A lead worth 12,000 is mistyped, which would cost Ann hundreds of turns.
+lead L5 hooli north 1200000
+accept L5 ann
+correct L5 12000
+standings north
+history L5
+statement north
+entries north ann

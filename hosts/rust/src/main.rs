@@ -46,6 +46,7 @@ impl Desk {
             ["assign", lead, owner] => send(dealer.assign(lead, owner)?),
             ["again", lead] => dealer.offer_again(lead)?,
             ["disqualify", lead] => send(dealer.disqualify(lead)?),
+            ["correct", lead, value] => dealer.correct_value(lead, value.parse()?)?,
             ["wait", minutes] => self.wait(minutes.parse()?)?,
             ["standings", territory] => self.print_standings(territory)?,
             ["close", name] => dealer.close_period(name)?,

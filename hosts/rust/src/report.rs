@@ -35,6 +35,7 @@ pub fn print_statement(territory: &str, period: Option<&str>, rows: &[Row]) {
             ("withdrawn", &events.withdrawn),
             ("assigned", &events.assigned),
             ("disqualified", &events.disqualified),
+            ("corrected", &events.corrected),
         ] {
             if tally.count > 0 {
                 println!("    {} {kind}, worth {}", tally.count, figure(tally.value));

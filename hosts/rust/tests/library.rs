@@ -1,7 +1,7 @@
 //! Checks the library as a Rust service sees it.
 
 use std::time::{Duration, SystemTime};
-use stet_dealer::{stet, BadSnapshot, Dealer, NewLead, Notice, Refusal};
+use stet_dealer::{stet, BadSnapshot, Correction, Dealer, NewLead, Notice, Refusal};
 
 const WINDOW: Duration = Duration::from_secs(30 * 60);
 
@@ -108,4 +108,19 @@ fn an_offer_that_lasts_past_the_last_date_stays_open_and_can_be_saved() {
     assert!(dealer.next_deadline().unwrap() > Some(much_later));
     assert!(dealer.deal(much_later, WINDOW.into()).unwrap().is_empty());
     dealer.accept("a", "ann", much_later).unwrap();
+}
+
+#[test]
+fn a_correction_to_a_negative_value_is_rejected_and_changes_nothing() {
+    let mut dealer = pair();
+    dealer.add_lead(&lead("a", 300)).unwrap();
+    dealer.deal(start(), WINDOW.into()).unwrap();
+    dealer.accept("a", "ann", start()).unwrap();
+    let before = dealer.save().unwrap();
+    assert!(matches!(dealer.correct_value("a", -1), Err(stet::Error::Call(_))));
+    assert_eq!(dealer.save().unwrap(), before);
+
+    dealer.correct_value("a", i64::MAX).unwrap();
+    let history = dealer.history("a").unwrap().unwrap();
+    assert_eq!(history[2].correction, Some(Correction { old_value: 300, new_value: i64::MAX }));
 }

@@ -109,6 +109,35 @@ fn a_hundred_thousand_leads_stay_fair_and_survive_a_restart() {
 }
 
 #[test]
+fn a_hundred_thousand_corrections_add_up_and_survive_a_restart() {
+    let mut dealer = team();
+    for n in 0..100_000 {
+        report(&mut dealer, n);
+    }
+    offers(&mut dealer, START);
+    timed("correct", || {
+        for n in 0..100_000 {
+            dealer.correct_value(&n.to_string(), 700).unwrap();
+        }
+    });
+
+    let saved = timed("save, corrected", || dealer.save().unwrap());
+    println!("saved, corrected: {} MB", saved.len() / 1_000_000);
+    drop(dealer);
+    let dealer = timed("restore, corrected", || Dealer::restore(&saved).unwrap());
+    assert_balanced(&dealer, 700 * 100_000);
+
+    let rows = timed("statement, corrected", || dealer.statement("north", None).unwrap());
+    assert_eq!(rows.len(), PEOPLE as usize);
+    for (row, standing) in rows.iter().zip(dealer.standings("north").unwrap()) {
+        assert_eq!(row.behind_at_end, standing.behind);
+        assert_eq!(row.events.offered.value, standing.totals.credit);
+    }
+    let entries = timed("entries, corrected", || dealer.entries("north", None, "rep0").unwrap());
+    assert!(entries.iter().all(|entry| entry.value == 700));
+}
+
+#[test]
 fn a_backlog_of_unanswered_offers_moves_on_together() {
     let mut dealer = team();
     let mut total_value = 0;
@@ -127,21 +156,24 @@ fn a_backlog_of_unanswered_offers_moves_on_together() {
 #[test]
 fn when_everyone_grabs_at_every_lead_each_gets_one_owner() {
     let mut dealer = team();
-    let total_value = (0..200).map(|n| report(&mut dealer, n)).sum();
+    let values: Vec<i64> = (0..200).map(|n| report(&mut dealer, n)).collect();
     let dealer = Mutex::new(dealer);
     let barrier = Barrier::new(PEOPLE as usize);
     let wins = Mutex::new(Vec::new());
 
     // Some threads decline, and every thread deals, so offers move while others reach for them.
-    // They also race to close each period.
+    // They also race to close each period, and to mistype a lead's value and put it right.
     thread::scope(|scope| {
         for n in 0..PEOPLE {
-            let (dealer, barrier, wins) = (&dealer, &barrier, &wins);
+            let (dealer, barrier, wins, values) = (&dealer, &barrier, &wins, &values);
             scope.spawn(move || {
                 let person = format!("rep{n}");
                 for round in 0..PEOPLE {
                     barrier.wait();
                     let _ = dealer.lock().unwrap().close_period(&format!("round {round}"));
+                    for value in [i64::from(n), values[round as usize]] {
+                        dealer.lock().unwrap().correct_value(&round.to_string(), value).unwrap();
+                    }
                     for lead in (0..200).map(|id| id.to_string()) {
                         offers(&mut dealer.lock().unwrap(), START);
                         if n % 3 == 0 {
@@ -167,5 +199,5 @@ fn when_everyone_grabs_at_every_lead_each_gets_one_owner() {
     }
     assert_eq!(dealer.closed_periods().unwrap().len(), PEOPLE as usize);
     assert_reconciled(&dealer);
-    assert_balanced(&dealer, total_value);
+    assert_balanced(&dealer, values.iter().sum());
 }
