@@ -7,6 +7,7 @@ import ./src/accounts
 import ./src/balance
 import ./src/book { Book }
 import ./src/checksum
+import ./src/correction
 import ./src/dealing
 import ./src/event { Event, EventKind }
 import ./src/explanation { explain }
@@ -27,28 +28,35 @@ must only panic explicitly
 pub type Dealer { roster: Roster, book: Book, journal: Journal }
   // No lead is left with someone who can't take it, or stalled while someone can.
   claim every _, lead in @book.leads { rules.is_current(@roster, lead) }
-  // An owned lead never changes hands, and a disqualified one never comes back.
-  claim every pub method except [disqualify] { rules.keeps_settled_leads(old @book, @book) }
-  // No lead is dropped, moved or given another value.
+  // An owned lead never changes hands, and a disqualified one never comes back. `correct_value` has
+  // its own claim.
+  claim every pub method except [disqualify, correct_value] {
+    rules.keeps_settled_leads(old @book, @book)
+  }
+  // No lead is dropped or moved.
   claim every pub method {
     every id, was in (old @book).leads {
-      @book.leads.get(id) is some(lead)
-        and (lead.territory, lead.value) == (was.territory, was.value)
+      @book.leads.get(id) is some(lead) and lead.territory == was.territory
     }
+  }
+  // Only a correction gives a lead another value.
+  claim every pub method except [correct_value] {
+    every id, was in (old @book).leads { @book.leads.get(id)?.value == was.value }
   }
   // Leads keep the order that they arrived in, and only a report adds one.
   claim every pub method except [add_lead] { @book.leads.keys() == (old @book).leads.keys() }
   // Only a report on staff changes the roster.
   claim every pub method except [set_weight, set_available] { identical(@roster, old @roster) }
-  // Only a deal makes an offer.
-  claim every pub method except [deal] {
+  // Only a deal makes an offer. `correct_value` has its own claim, since it changes the shares.
+  claim every pub method except [deal, correct_value] {
     every id, lead in @book.leads {
       if lead.status is :offered(_) { identical((old @book).leads.get(id), lead) }
     }
   }
   // Time away builds up no claim, and costs none either. All that reaches someone who is away, or
-  // is going or coming back, is the reversal of an earlier offer.
-  claim every pub method {
+  // is going or coming back, is the reversal of an earlier offer. `correct_value` has its own
+  // claim.
+  claim every pub method except [correct_value] {
     every territory: Text, person: Text {
       if @roster.is_away(person) or (old @roster).is_away(person) {
         absence.only_has_reversals(old @book, @book, territory, person)
@@ -342,6 +350,43 @@ export fn Dealer.disqualify(edit self, lead: Str) -> List<Notice> fails Refusal 
 // Corrects a lead's estimated value. Its credit and its shares become what they'd have been at that
 // value, and it stays where it is. Giving the value that it already has changes nothing.
 export fn Dealer.correct_value(edit self, lead: Str, value: Value) fails Refusal {
+  spec was = (old @book).leads.get(lead)
+  claim succeeds == (was is some(found) and found.status is not :disqualified)
+  claim if fails or was?.value == value { identical(self, old self) }
+  claim if succeeds and was is some(found) {
+    correction.is_corrected(found, @book.leads[lead], value)
+      and @book.is_after_put(old @book, @book.leads[lead])
+  }
+
+  // The lead adds just what the same offer or assignment would have added at this value.
+  claim every fresh: Lead {
+    if succeeds and was is some(found) and correction.is_same_at(found, fresh, value) {
+      correction.adds_the_same(@book.leads[lead], fresh)
+    }
+  } by {
+    correction.shares_are_settled((old @book).leads[lead], @book.leads[lead], fresh, value)
+  }
+
+  // Nobody gains or loses a lead.
+  claim every id, before in (old @book).leads {
+    @book.leads.get(id) is some(after)
+      and after.owner() == before.owner()
+      and after.open_offer()?.person == before.open_offer()?.person
+  }
+
+  // It can't move the turn of someone who had no part in the offer, such as by being away for it.
+  claim every territory: Text, person: Text {
+    if not (was is some(found) and correction.has_part_in(found, territory, person)) {
+      before = (old @book.ledger).totals_of(territory, person)
+      after = @book.ledger.totals_of(territory, person)
+      (after.fair_share, after.credit) == (before.fair_share, before.credit)
+    }
+  } by {
+    if succeeds and was is some(found) {
+      correction.others_have_nothing(found, @book.leads[lead], territory, person)
+    }
+  }
+
   found = @live_lead(lead)
   if found.value == value { return }
   corrected = found.corrected_to(value)

@@ -138,8 +138,7 @@ pub spec fn net(records: [Record], territory: Str, person: Str, column: Column) 
 }
 
 // The change that an event of this kind has to record. It's what the lead adds to the total, if the
-// event gives someone the lead, and the opposite if it takes the lead away. A correction's is this
-// for the lead as it is, less this for the lead as it was.
+// event gives someone the lead, and the opposite if it takes the lead away.
 pub spec fn due_change(
   kind: EventKind,
   lead: Lead,
@@ -158,6 +157,18 @@ pub spec fn due_change(
     :accepted => 0
     :declined | :missed | :withdrawn | :disqualified => -part
   }
+}
+
+// The change that a correction has to record: what the lead now adds, less what it added before.
+pub spec fn due_difference(
+  was: Lead,
+  now: Lead,
+  territory: Str,
+  person: Str,
+  column: Column,
+) -> Int {
+  due_change(:corrected, now, territory, person, column)
+    - due_change(:corrected, was, territory, person, column)
 }
 
 // The lead is as it stands while the event's person holds it. That's after it's offered or
@@ -182,6 +193,11 @@ pub fn Record.new(kind: EventKind, lead: Lead, take terms: Terms?) -> Record {
 
 pub fn Record.of_correction(was: Lead, now: Lead) -> Record {
   proved require was.is_balanced() and now.is_balanced()
+  proved require was.territory == now.territory and was.holder() == now.holder()
+  claim every territory: Text, person: Text, column: Column {
+    result.change_to(territory, person, column)
+      == due_difference(was, now, territory, person, column)
+  }
 
   replaced = Replaced { value: was.value, stake: stake_of(was) }
   Record { ..Record.new(:corrected, now, none), replaced }

@@ -1,11 +1,11 @@
 // What has happened, period by period. Only the open period is ever changed.
 
-import ./event { Event, EventKind, Record, Terms, due_change, net }
+import ./event { Event, EventKind, Record, Terms, due_change, due_difference, net }
 import ./lead { Lead }
 import ./ledger { Column, Ledger }
 import ./notice { Refusal }
 import ./period { Period }
-import ./truth { fact, story }
+import ./truth { correction, fact, story }
 
 must only panic explicitly
 
@@ -60,6 +60,18 @@ pub fn Journal.record(edit self, kind: EventKind, lead: Lead, take terms: Terms?
 
 pub fn Journal.record_correction(edit self, was: Lead, now: Lead) {
   proved require was.is_balanced() and now.is_balanced()
+  proved require was.territory == now.territory and was.holder() == now.holder()
+  claim @has_grown_from(old self)
+  claim story(self, now.id) == story(old self, now.id) + [correction(was, now)]
+  claim every territory: Text, person: Text, column: Column {
+    net(@open.records, territory, person, column)
+      == net(old @open.records, territory, person, column)
+        + due_difference(was, now, territory, person, column)
+  }
+
+  claim every other: Text {
+    other == now.id or @open.records_of(other) == (old @open).records_of(other)
+  }
 
   @open.add(Record.of_correction(was, now))
 }

@@ -1,5 +1,6 @@
 // A lead, and where it stands.
 
+import ./correction { is_corrected }
 import ./turn { Candidate, Value, adds_up, amount_of, is_lined_up, is_valid_line, share_out }
 
 must only panic explicitly
@@ -73,6 +74,7 @@ pub fn Lead.holder(self) -> Str? { @owner() else @open_offer()?.person }
 // the weights that they had then.
 pub fn Lead.corrected_to(self, value: Value) -> Lead {
   proved require @is_sound()
+  claim result.is_sound() and is_corrected(self, result, value)
 
   status: Status = match @status {
     :offered(offer) => :offered(offer.shared_again(@value, value))

@@ -61,6 +61,8 @@ pub fn Ledger.people(self, territory: Str) -> List<Text> {
     result.has(person) == (@totals_of(territory, person) != Totals {})
   }
 
+  claim result.all_distinct(person => person)
+
   team = @totals.get(territory) else return []
   team.filter((_, totals) => totals != Totals {}).keys()
 }

@@ -140,9 +140,31 @@ fn add_up(period: Period, territory: Str) -> Sums {
 // Each total goes by its own sign. The holder's share has what's left by rounding, so it can fall
 // when the others rise.
 fn post_correction(record: Record, edit added: Ledger, edit taken_back: Ledger) {
+  claim every person: Text, column: Column {
+    change = record.change_to(record.territory, person, column)
+    added.amount(record.territory, person, column)
+        == (old added).amount(record.territory, person, column) + max(change, 0)
+      and taken_back.amount(record.territory, person, column)
+        == (old taken_back).amount(record.territory, person, column) + max(-change, 0)
+  }
+
   var changes = Ledger.new()
   record.post_stake(edit changes, record.sign())
-  for person in changes.people(record.territory) {
+  people = changes.people(record.territory)
+  for at, person in people {
+    invariant every other: Text, column: Column {
+      done = if people[..at].has(other) {
+        changes.amount(record.territory, other, column)
+      } else {
+        0
+      }
+
+      added.amount(record.territory, other, column)
+          == (old added).amount(record.territory, other, column) + max(done, 0)
+        and taken_back.amount(record.territory, other, column)
+          == (old taken_back).amount(record.territory, other, column) + max(-done, 0)
+    }
+
     change = changes.totals_of(record.territory, person)
     rise = Totals {
       fair_share: max(change.fair_share, 0),

@@ -8,7 +8,13 @@ import ./ledger { Column }
 import ./notice { Notice }
 
 // What a record says happened.
-pub spec data Fact { kind: EventKind, person: Text?, territory: Text, value: Int }
+pub spec data Fact {
+  kind: EventKind,
+  person: Text?,
+  territory: Text,
+  value: Int,
+  old_value: Int? = none,
+}
 
 pub spec fn fact_in(record: Record) -> Fact {
   Fact {
@@ -16,6 +22,7 @@ pub spec fn fact_in(record: Record) -> Fact {
     person: record.person,
     territory: record.territory,
     value: record.value,
+    old_value: record.replaced?.value,
   }
 }
 
@@ -29,6 +36,10 @@ pub spec fn fact(kind: EventKind, lead: Lead) -> Fact {
   Fact { kind, person, territory: lead.territory, value: lead.value }
 }
 
+pub spec fn correction(was: Lead, now: Lead) -> Fact {
+  Fact { ..fact(:corrected, now), old_value: was.value }
+}
+
 // What the open period says of a lead.
 pub spec fn story(journal: Journal, id: Str) -> [Fact] {
   journal.open.records_of(id).map(record => fact_in(record))
@@ -37,6 +48,7 @@ pub spec fn story(journal: Journal, id: Str) -> [Fact] {
 // What must have happened for one call to take a lead from one state to the other. A pass is a
 // decline or a missed deadline, and an offer that ends without one was withdrawn.
 pub spec fn facts_between(was: Lead, now: Lead) -> [Fact] {
+  if was.value != now.value { return [correction(was, now)] }
   if identical(was.status, now.status) { return [] }
   if now.status is :disqualified { return [fact(:disqualified, was)] }
   if now.status is :accepted(_) { return [fact(:accepted, now)] }
