@@ -12,6 +12,8 @@ person who is furthest **behind**, with a deadline and an explanation.
 - An offer adds the lead's value to its holder's **credit**, and divides the same value by weight
   among the **fair shares** of everyone eligible. Behind is fair share less credit.
 - If the offer isn't accepted, or the lead is disqualified later, those same amounts are taken back.
+- If the lead's value is corrected, those amounts become what the same offer would have added at
+  the new value. The lead stays where it is.
 
 NOTES.md has the smaller rules, and the choices that the owner may want to change.
 
@@ -57,6 +59,7 @@ fn main() -> Result<(), Box<dyn std::error::Error>> {
 |-|-|
 | Report on staff | `set_weight`, `set_available` |
 | Report on a lead | `add_lead`, `accept`, `decline`, `disqualify` |
+| Correct a mistyped estimate | `correct_value` |
 | Give a waiting or offered lead to its account's owner | `assign` |
 | Start again on a lead that everyone let go | `offer_again` |
 | End overdue offers and make new ones | `deal`, `next_deadline` |
@@ -78,16 +81,20 @@ fn main() -> Result<(), Box<dyn std::error::Error>> {
 One period is always open. `close_period("Jan")` names it and opens the next. A call takes a closed
 period as `Some("Jan")` and the open one as `None`, and an event gives its period in the same way.
 
-- `history(lead)` lists a lead's events: offered, accepted, declined, missed, withdrawn, assigned and
-  disqualified. An offer has its deadline, and its explanation word for word. It's `None` for a lead
-  that was never reported.
+- `history(lead)` lists a lead's events: offered, accepted, declined, missed, withdrawn, assigned,
+  disqualified and corrected. An offer has its deadline, and its explanation word for word. A
+  correction has the old and new values. It's `None` for a lead that was never reported.
 - `statement(territory, period)` has a row for each person: how far behind they were at the start
   and the end, what was added and what was taken back, and the count and value of their own events
   of each kind. Its amounts are all in millionths, including those values.
 - `entries(territory, period, person)` backs up a row, with each event that was theirs or changed
   their totals, and the signed change that it made.
 
-A reversal shows in the period when it happens, so a closed one never changes.
+A reversal or a correction shows in the period when it happens, so a closed one never changes. In
+that period's statement and entries, all of a corrected lead's events give its new value, though the
+amounts that they added stay as they were. **Correct a typo before you close its period,** or that
+period goes on showing the mistyped value.
+
 [hosts/rust/src/report.rs](hosts/rust/src/report.rs) prints all three for a rep.
 
 ## Time and size
@@ -109,6 +116,9 @@ Size grows with both the offers and the people, and over half of a snapshot is e
 statement or a list of entries only visits its own period's events, and a history looks in each
 period once. A report on staff visits every open or stalled lead, which takes about 10 ms if there
 are 100,000.
+
+A correction takes about 5 µs. It adds about 430 bytes to a snapshot, and 6 µs to its period's
+statement.
 
 ## What's proved
 These are claimed of the calls that the service makes, in dealer.stet, and hold for every call that
@@ -137,11 +147,22 @@ returns. They hold of any dealer that `restore` returns, too.
 
 **The fairness record**
 - While someone is away, and as they go or come back, their fair share and their credit change only
-  when an earlier offer is taken back, and by just what it had added.
+  when an earlier offer is taken back, by just what it had added, or when a lead whose offer they
+  shared in is corrected.
 - The totals in the standings are the sums of what each lead adds as it now stands. A decline or a
   disqualification takes back exactly what that lead had added, and can't do so twice.
 - The standings list everyone with a weight or a total in the territory, once each. They balance:
   the fair shares add up to the same as the credits.
+
+**Corrections**
+- However often a lead is corrected, it adds to the standings just what the same offer or assignment
+  would have added at its latest value. It moves no turn of anyone who wasn't in line for that offer.
+- A correction never changes who has a lead. The lead keeps its status, its deadline, its place in
+  the queue and its passes, and no other lead is touched.
+- Its offer keeps the value and the figures that it was made with. That its explanation still reads
+  the same is only tested.
+- A correction is refused just for an unknown or disqualified lead. Giving the value that a lead
+  already has changes nothing, and any other is recorded with the old and new values.
 
 **Periods, histories and statements**
 - Closing is refused just for an empty or used name. It moves the open period, as it is, to the end
@@ -157,6 +178,8 @@ returns. They hold of any dealer that `restore` returns, too.
   person has one just when something in it isn't zero.
 - A person's entries are just the events that were theirs or changed their totals, in order. They
   add up to every amount and count in their row.
+- The values beside the counts, and a lead's worth in entries, are those of the lead's last
+  correction in the period, if it has one there.
 - A statement or a list of entries is refused just for an unknown period.
 
 **Everything else stays as it was**
