@@ -125,9 +125,10 @@ These are claimed of the calls that the service makes, in dealer.stet, and hold 
 returns. They hold of any dealer that `restore` returns, too.
 
 **Ownership**
-- A lead has at most one owner or open offer. An offer can be accepted just by its holder, before
-  its deadline, though `assign` can still give them the lead after it. An owned lead never changes
-  hands, and a disqualified one never comes back.
+- A lead has at most one owner or open offer. An owned lead never changes hands, and a disqualified
+  one never comes back.
+- An offer's holder can accept it before its deadline, and nobody else can. `assign` can still give
+  them the lead after the deadline.
 - A lead that's reported with an account owner goes to that person, and moves nobody's turn.
 
 **Dealing**
@@ -135,20 +136,19 @@ returns. They hold of any dealer that `restore` returns, too.
   drops a lead, leaves one stalled that someone could take, or leaves an offer with someone who is
   no longer eligible. `next_deadline` is the earliest deadline of an open offer.
 - Leads are dealt oldest first. Each goes to the eligible person who is then furthest behind,
-  counting the offers made earlier in the same deal. A tie goes by weight, and then by name.
+  counting the offers made earlier in the same deal. A tie goes to the larger weight, then by name.
 - The people who share in an offer are exactly those who are eligible. Their shares follow their
   weights, and add up to the lead's value.
 - An offer records each eligible person's weight and how far behind they were, and a true reason for
-  each other person in the territory. Putting that into words is only tested.
+  each other person in the territory.
 - A deal returns one notice for each lead that it offers or stalls, with the right person and
   deadline.
 - A decline or a missed deadline bars its holder from that lead and nobody else, and forgets no
   earlier pass. `offer_again` clears the passes of one stalled lead, and touches no other.
 
 **The fairness record**
-- While someone is away, and as they go or come back, their fair share and their credit change only
-  when an earlier offer is taken back, by just what it had added, or when a lead whose offer they
-  shared in is corrected.
+- From when someone goes away until they're back, their fair share and their credit change only if
+  an earlier offer that they shared in is taken back, or its lead is corrected.
 - The totals in the standings are the sums of what each lead adds as it now stands. A decline or a
   disqualification takes back exactly what that lead had added, and can't do so twice.
 - The standings list everyone with a weight or a total in the territory, once each. They balance:
@@ -156,31 +156,33 @@ returns. They hold of any dealer that `restore` returns, too.
 
 **Corrections**
 - However often a lead is corrected, it adds to the standings just what the same offer or assignment
-  would have added at its latest value. It moves no turn of anyone who wasn't in line for that offer.
+  would have added at its latest value.
+- A correction changes no fair share or credit of anyone who wasn't eligible for the lead's offer.
+  Their turn can still come sooner or later, since the others' totals move.
 - A correction never changes who has a lead. The lead keeps its status, its deadline, its place in
   the queue and its passes, and no other lead is touched.
-- Its offer keeps the value and the figures that it was made with. That its explanation still reads
-  the same is only tested.
-- A correction is refused just for an unknown or disqualified lead. Giving the value that a lead
-  already has changes nothing, and any other is recorded with the old and new values.
+- A corrected lead's offer gets new shares. It still records the value that it was made at, and each
+  person's weight and how far behind they were then.
+- A correction is refused if, and only if, it's for an unknown or disqualified lead. Giving the
+  value that a lead already has changes nothing, and any other is recorded with both values.
 
 **Periods, histories and statements**
-- Closing is refused just for an empty or used name. It moves the open period, as it is, to the end
-  of the closed ones, and touches no lead and no total.
+- Closing is refused if, and only if, the name is empty or used. It moves the open period, as it is,
+  to the end of the closed ones, and touches no lead and no total.
 - No call changes a closed period, and its statement and entries come from it alone.
-- A history is a lead's events from every period, in order. A call only adds events, to the open
-  period, and they're just the ones that take each lead from how it was to how it is, each with the
-  right kind and person. An offer's event has the same deadline and explanation as its notice.
+- A history is a lead's events from every period, in order, and it only grows. Each call adds the
+  events that it caused to the open period, with the right kind and person, and adds no others. An
+  offer's event has the same deadline and explanation as its notice.
 - The changes that a period's events record add up to the change in each person's three totals.
 - A row's start, plus its net fair share, less its net credit, is its end. That's the next period's
-  start, or today's standing for the open period. It holds of someone with no row too, as zeros.
+  start, or today's standing for the open period. Someone with no row starts and ends level.
 - A row's amounts and counts are those of the period's events. Rows are in order of name, and a
-  person has one just when something in it isn't zero.
+  person has one if, and only if, something in it isn't zero.
 - A person's entries are just the events that were theirs or changed their totals, in order. They
   add up to every amount and count in their row.
 - The values beside the counts, and a lead's worth in entries, are those of the lead's last
   correction in the period, if it has one there.
-- A statement or a list of entries is refused just for an unknown period.
+- A statement or a list of entries is refused if, and only if, the period is unknown.
 
 **Everything else stays as it was**
 - Only `set_weight` and `set_available` change the roster, each just for its one person. They queue
@@ -188,11 +190,12 @@ returns. They hold of any dealer that `restore` returns, too.
   no other lead.
 - A refused call changes nothing.
 - `restore` accepts whatever `save` returned, with the same roster, the same leads in the same
-  order, and the same periods, events and starting figures. It refuses it if any one byte has
-  changed. That rests on the standard library's claims about its byte format and its CRC-32.
+  order, and the same periods, events and starting figures. It refuses such a snapshot if any one
+  byte has changed. Both rest on the standard library's claims about its byte format and its CRC-32.
 
 The proofs stop at the edge of the library. They take the service's word for the time, for who is
-away and for who owns an account, and they don't cover the generated Rust crate.
+away and for who owns an account, and a snapshot's word for what happened before it was saved. They
+cover the figures behind an explanation but not its text, and not the generated Rust crate.
 
 ## What's only tested
 - The text of each explanation, the kind of each refusal, the notices other than a deal's offers and
@@ -200,7 +203,8 @@ away and for who owns an account, and they don't cover the generated Rust crate.
   These are compared in full with a slow model, in tests/model.tests, among three people in two
   territories. So are all histories, statements and entries, after every call.
 - The order of the events of different leads within one call, which the same model checks.
-- That an explanation's figures, as they read, lead to the same person for the same reason.
+- That an explanation's figures, as they read, lead to the same person for the same reason, and that
+  `explanation` reads the same after a correction.
 - How notices, refusals, events and entries read, that turns follow the weights over a long run,
   that a snapshot from an earlier version is restored, and the Rust caller.
 
