@@ -40,3 +40,48 @@ The ticket, README.md or NOTES.md allows each of these, but each could hurt a us
 6. **Whoever can write a snapshot can rewrite its history.** I changed the offered event of a lead
    worth 100 to 200, and worked out the checksum again. It was restored, and the statement gave Ann
    200 of credit and a start of 100 behind, though she had started level.
+
+## 2027-01-07, of cf217ce (a second look, at running it as a service)
+**No bug found.** I read the code that runs, and tried the released crate from Rust.
+
+### What I tried
+- **A crash and a replayed log,** as README.md advises: 100 random runs of 3,000 steps, with 40 people
+  in six territories, each resumed in a new process from five snapshots. Every answer was the same,
+  and so was the last snapshot.
+- **A rollback:** 6530f96, d9e257a and 708493a refuse today's snapshots that have an offer or a
+  correction. 708493a restores those with no events, though NOTES.md says it can't, and loses nothing.
+- **A long life:** memory stayed flat over 15,000 saves, as many restores, millions of refused calls
+  and 60,000 short-lived threads. When 16 threads took turns to save 20,000 leads, it grew from 240 to
+  650 MB, but that was glibc keeping freed blocks, and it didn't happen with 100,000 leads.
+- **Readers side by side:** twelve threads with 64 KB stacks read, saved and restored under an
+  `RwLock` while another wrote. The end was the same as with one thread.
+- **Other sizes:** a snapshot of 4.6 GB was saved and restored. I also tried 20,000 dealers at once,
+  and 5,000 territories over 365 periods. For 1,000 territories in one period of 200,000 leads, all
+  the statements took 7 s, and all 5,000 lists of entries 29 s.
+- **Fairness over 50,000 leads,** with one of ten reps away half the time, declining everything or
+  declining the small leads. The other nine stayed within 0.1% of each other.
+- **README.md's example and the sample caller,** with CRLF, its own output and huge values. The caller
+  stops with an error at a line that isn't UTF-8, and its standings round values beyond 2^53.
+
+### For the owner to decide
+These are in addition to the six above. The rules allow each, but each could hurt a user.
+
+7. **A lead that nobody answers overnight stays stalled.** Ann and then Bob miss L1, and it stalls with
+   one notice. Both go away and come back, and the next day's deal offers nothing. It waits for
+   `offer_again` or a newcomer, and no call lists the stalled leads, so the service has to remember it.
+8. **A rep who never answers delays every lead.** Bob is behind and stops answering, but isn't
+   reported away. A miss costs no turn, so he was offered each of the next 1,000 leads, and each
+   waited out his 30 minutes. A typo can cause this, since `set_available("Ann", false)` succeeds
+   though the rep is "ann", and she goes on getting offers.
+9. **One deal with a wrong clock can't be undone.** L1 is on offer to Ann, and a deal is made with the
+   clock a year ahead. She misses it, and it's offered to Bob until next year. With the clock put
+   right, her acceptance is refused, and a deal 30 days later still leaves it with Bob.
+10. **A mistyped territory can't be corrected.** L1 is reported in "N" for "n", and stalls. Reporting
+    it again is refused, even once it's disqualified, so it needs a new id to be dealt in "n".
+11. **Missed offers in a large team use far more memory than README.md's table suggests.** With 200
+    reps in a territory, none reported away, 500 leads and 30 minutes to answer, one unanswered
+    weekend made 64,000 offers. That left a snapshot of 690 MB, and saving it peaked at 4.4 GB. No
+    call drops old events. With 20 reps the snapshot was 11 MB.
+12. **A late retry undoes newer work.** L1 is corrected to 120,000 and then to 12,000. If the first
+    call is sent again, it succeeds, and L1 is back at 120,000. Likewise a decline that's sent again
+    after `offer_again` and a deal ends the same rep's new offer.
