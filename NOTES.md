@@ -1,11 +1,7 @@
 # Notes
 
 ## Open questions
-- Should a correction restate a lead's worth in a period that's already closed? The ticket on
-  corrections asks for the corrected value "for the lead's earlier events too", but rule 10 says that
-  a closed period never changes, and the ticket doesn't lift it. So rule 10 is kept, and only the
-  open period's earlier events are restated. A typo that's found after the close still shows in that
-  period's values, and its correction shows in the period when it was made.
+None.
 
 ## Rules that must always hold
 1. A lead has at most one owner or open offer, and an owned lead never changes hands.
@@ -27,6 +23,8 @@
 13. However often a lead is corrected, it adds to the standings just what the same offer or
     assignment would have added at its latest value.
 14. A correction never changes who has a lead.
+15. The list of stalled leads has every stalled lead once, and no other.
+16. Correcting a territory never changes who has a lead, anyone's totals or a closed period.
 
 ## Other rules
 ### Settled by the owner
@@ -43,6 +41,8 @@
 - The first person back gets everything that piled up, at no cost in turns, if the service deals
   before the others are back.
 - Rounding can break what would have been an exact tie.
+- A correction never restates a closed period. A typo that's found after the close still shows in
+  that period's values, and its correction shows in the period when it was made.
 
 ### Dealing
 - Who is furthest behind is measured before the lead is shared, so its value can't steer it. A tie
@@ -58,6 +58,8 @@
 - An offer can't be accepted at its deadline. It can be declined until a deal has ended it.
 - A lead that nobody is eligible for stalls, with one notice. It's queued again when someone becomes
   eligible, or by `offer_again`. A territory that nobody works in is treated the same way.
+- The list of stalled leads covers all territories, in the order that the leads were reported. Only
+  a deal stalls a lead, so one that's queued isn't listed, even if nobody could take it.
 - Assigning a lead to the person who has its offer counts as accepting, even past the deadline, so
   it stays on their turn.
 - A repeated report of a lead, an acceptance or a disqualification is refused.
@@ -81,7 +83,7 @@
   someone else's lead changes nothing, so it has no entry.
 - An unknown period is refused. An unknown territory or person just has no rows or entries.
 
-### Corrections
+### Correcting a value
 - A new value has the same limits as a new lead's. An unknown or disqualified lead is refused.
   Otherwise, giving the value that the lead already has succeeds, and records nothing.
 - The lead keeps its status, its deadline, its place in the queue and its passes. There's no notice,
@@ -96,6 +98,15 @@
 - The values beside a statement's counts, and a lead's worth in entries, use the lead's last
   correction in that period. That goes for all its events there, including earlier corrections. The
   amounts that those events added or took back stay as they were.
+
+### Correcting a territory
+- A lead that's unknown, on offer, owned or disqualified is refused, even for the territory that it
+  has. An overdue offer is still an offer until a deal ends it. Otherwise, giving the territory that
+  the lead already has succeeds and changes nothing, so a stalled lead stays stalled.
+- The lead is queued in the new territory, with its value, its age, its history and its passes. If
+  nobody is eligible there, the next deal stalls it again, with a new notice.
+- It isn't an event, gives no notice and moves no total. The lead's earlier events stay in the old
+  territory's statements and entries, where a corrected value shows as it would for any other lead.
 
 ### Snapshots
 - One bad lead makes `restore` refuse the whole snapshot. It repairs nothing.
