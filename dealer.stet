@@ -33,6 +33,14 @@ pub type Dealer { roster: Roster, book: Book, journal: Journal }
   claim every pub method except [disqualify, correct_value] {
     rules.keeps_settled_leads(old @book, @book)
   }
+  // No call gives a lead to a blank account owner, though an older snapshot may have one.
+  claim every pub method {
+    every id, lead in @book.leads {
+      if lead.status is :assigned(owner) and owner.is_blank() {
+        (old @book).leads.get(id)?.status == lead.status
+      }
+    }
+  }
   // No lead is dropped or moved.
   claim every pub method {
     every id, was in (old @book).leads {
