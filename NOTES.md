@@ -25,6 +25,7 @@ None.
 14. A correction never changes who has a lead.
 15. The list of stalled leads has every stalled lead once, and no other.
 16. Correcting a territory never changes who has a lead, anyone's totals or a closed period.
+17. No call gives a lead to a blank account owner.
 
 ## Other rules
 ### Settled by the owner
@@ -64,6 +65,9 @@ None.
   it stays on their turn.
 - A repeated report of a lead, an acceptance or a disqualification is refused.
 - Names are compared exactly, and needn't be registered. An account's owner needn't have a weight.
+- An account owner's name that's blank is refused, before any other refusal, in a report and in an
+  assignment. Blank is empty, or only Unicode's white space and zero-width spaces and joiners. Any
+  other name is kept as it's given, with no trimming. Names on the roster aren't tested.
 
 ### Periods, histories and statements
 - One period is always open, for all territories. It gets its name when it's closed, and the next
@@ -112,4 +116,5 @@ None.
 - One bad lead makes `restore` refuse the whole snapshot. It repairs nothing.
 - A snapshot from before there were periods is restored with no closed period and empty histories.
   Its totals are the open period's starting figures, and later events are recorded as usual.
+- A blank account owner in an older snapshot keeps the lead.
 - An earlier version can't restore a snapshot that this one saves.

@@ -74,6 +74,9 @@ fn main() -> Result<(), Box<dyn std::error::Error>> {
 - **Send on the notices** that a call returns, but store what `save` returns first, so that a crash
   can't forget an offer that someone has seen. Where that's too slow, log each call with its time,
   and save now and then. The same calls always give the same results.
+- **Check an account owner's name before you report it.** A blank one is refused, but a misspelled
+  one can't be told from a real one. It takes the lead for good, since an owned lead never changes
+  hands.
 - **A value** is a whole number, in any one unit. Shares and totals are in millionths of that unit.
 - **Threads** can share a dealer in a `Mutex`.
 
@@ -130,6 +133,8 @@ returns. They hold of any dealer that `restore` returns, too.
 - An offer's holder can accept it before its deadline, and nobody else can. `assign` can still give
   them the lead after the deadline.
 - A lead that's reported with an account owner goes to that person, and moves nobody's turn.
+- No call gives a lead to an account owner whose name is empty or only white space. One in an older
+  snapshot keeps the lead.
 
 **Dealing**
 - A deal ends every overdue offer, and offers every queued lead unless nobody is eligible. No call

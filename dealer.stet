@@ -180,13 +180,14 @@ pub data NewLead {
   id: Text,
   territory: Text,
   value: Value,
-  // Who owns the lead's account in the customer records, if anyone does.
+  // Who owns the lead's account in the customer records, if anyone does. A blank name is refused.
   account_owner: Text?,
 }
 
 // Reports a new lead. It goes straight to its account's owner, or else is queued for the next deal.
 export fn Dealer.add_lead(edit self, new: NewLead) -> List<Notice> fails Refusal {
-  claim fails == (old @book).leads.has(new.id)
+  spec is_blank = new.account_owner is some(name) and name.is_blank()
+  claim fails == (is_blank or (old @book).leads.has(new.id))
   claim if fails { identical(self, old self) }
   claim if succeeds {
     @book.leads.get(new.id) is some(added)
@@ -201,6 +202,7 @@ export fn Dealer.add_lead(edit self, new: NewLead) -> List<Notice> fails Refusal
 
   claim if succeeds { @book.is_after_put(old @book, @book.leads[new.id]) }
 
+  if new.account_owner is some(name) and name.is_blank() { fail :blank_owner }
   if @book.leads.has(new.id) { fail :duplicate_lead }
   @book.put(Lead { id: new.id, territory: new.territory, value: new.value, status: :queued })
   owner = new.account_owner else return []
@@ -210,7 +212,10 @@ export fn Dealer.add_lead(edit self, new: NewLead) -> List<Notice> fails Refusal
 // Gives a lead that has no owner yet to the owner of its account, for when the service learns of
 // one after reporting the lead. An offer to anyone else is withdrawn.
 export fn Dealer.assign(edit self, lead: Str, owner: Str) -> List<Notice> fails Refusal {
-  claim succeeds == ((old @book).leads.get(lead) is some(was) and not rules.is_settled(was))
+  claim succeeds
+    == (not owner.is_blank()
+      and (old @book).leads.get(lead) is some(was)
+      and not rules.is_settled(was))
   claim if fails { identical(self, old self) }
   claim if succeeds and (old @book).leads.get(lead) is some(was) {
     if was.status is :offered(open) and open.person == owner {
@@ -220,6 +225,7 @@ export fn Dealer.assign(edit self, lead: Str, owner: Str) -> List<Notice> fails 
     }
   }
 
+  if owner.is_blank() { fail :blank_owner }
   found = @unowned_lead(lead)
   var notices = List<Notice>(), status = Status.assigned(owner)
   if found.open_offer() is some(offer) {

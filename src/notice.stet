@@ -44,6 +44,8 @@ pub type Refusal =
   // A period with this name has been closed before.
   | duplicate_period
   | unknown_period
+  // The account owner's name is empty or only white space.
+  | blank_owner
 
 Refusal is Shown {
   fn text(self) -> Text {
@@ -58,6 +60,7 @@ Refusal is Shown {
       :empty_period_name => "a period needs a name"
       :duplicate_period => "a period with that name has already been closed"
       :unknown_period => "no period with that name has been closed"
+      :blank_owner => "an account's owner needs a name that isn't blank"
     }
   }
 }

@@ -1,7 +1,7 @@
 // An account owner's name that's empty or only white space.
 
-import /dealer { NewLead }
-import ./helpers { pair, report, start, story, window }
+import /dealer { Dealer, NewLead }
+import ./helpers { from_hex, offer, pair, report, start, story, window }
 
 fn owned(id: Str, owner: Str) -> NewLead {
   NewLead { id, territory: "north", value: 900, account_owner: owner }
@@ -9,7 +9,7 @@ fn owned(id: Str, owner: Str) -> NewLead {
 
 test "a lead can't be reported with a blank owner, and can then be reported without one" {
   var dealer = pair()
-  expect dealer.add_lead(owned("L1", each("", " \t"))) fails
+  expect dealer.add_lead(owned("L1", each("", " \t"))) fails :blank_owner
   expect dealer.lead("L1") is none
 
   report(edit dealer, "L1", 900)
@@ -20,7 +20,43 @@ test "a lead can't be assigned to a blank owner, and its offer stays open" {
   var dealer = pair()
   report(edit dealer, "L1", 900)
   _ = dealer.deal(start, window)
-  expect dealer.assign("L1", "") fails
+  expect dealer.assign("L1", "") fails :blank_owner
   expect dealer.lead("L1")?.open_offer()?.person == "ann"
   expect story(dealer, "L1") == "offered ann"
+}
+
+test "a blank owner comes before any other reason, and changes nothing" {
+  var dealer = pair()
+  offer(edit dealer, "on offer", 100)
+  for id in ["owned", "disqualified"] { _ = dealer.add_lead(owned(id, "bob")) }
+  _ = dealer.disqualify("disqualified")
+  before = dealer.save()
+
+  id = each("unknown", "on offer", "owned", "disqualified")
+  name = each("", " ", "\r\n", "\u{a0}", "\u{3000}\u{2003}", "\u{feff}\u{200b}")
+  expect dealer.add_lead(owned(id, name)) fails :blank_owner
+  expect dealer.assign(id, name) fails :blank_owner
+  expect dealer.save() == before
+}
+
+test "any other name is an owner, just as it's given" {
+  var dealer = pair()
+  name = each(" ann", "ann\t", "anne", "-")
+  _ = dealer.add_lead(owned("L1", name))
+  report(edit dealer, "L2", 900)
+  _ = dealer.assign("L2", name)
+  expect dealer.lead(each("L1", "L2"))?.owner() == name
+}
+
+test "a blank owner in an older snapshot keeps the lead" {
+  // The version that took blank owners wrote this after L1 was reported with an empty one.
+  hex = "534c44316e484c0f84971726a52bbb42f4a108d5131915503b176194911da056d267eec013ee456e"
+    + "6f727468c05d4e40198403e0e0424c31822741b1d3606060a1051915d85d949160b0a4cd456e6f72"
+    + "7468424c3119840360c15d4e40"
+  var dealer = Dealer.restore(from_hex(hex).save())
+  _ = dealer.set_weight("north", "ann", 1)
+  expect dealer.deal(start, window).is_empty() and dealer.lead("L1")?.owner() == ""
+  expect dealer.assign("L1", "ann") fails :already_owned("")
+  dealer.correct_value("L1", 400)
+  expect dealer.disqualify("L1") == [:disqualified(lead: "L1", person: "")]
 }
