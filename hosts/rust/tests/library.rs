@@ -1,7 +1,7 @@
 //! Checks the library as a Rust service sees it.
 
 use std::time::{Duration, SystemTime};
-use stet_dealer::{stet, BadSnapshot, Correction, Dealer, NewLead, Notice, Refusal};
+use stet_dealer::{stet, BadSnapshot, Correction, Dealer, NewLead, Notice, Refusal, Status};
 
 const WINDOW: Duration = Duration::from_secs(30 * 60);
 
@@ -123,4 +123,24 @@ fn a_correction_to_a_negative_value_is_rejected_and_changes_nothing() {
     dealer.correct_value("a", i64::MAX).unwrap();
     let history = dealer.history("a").unwrap().unwrap();
     assert_eq!(history[2].correction, Some(Correction { old_value: 300, new_value: i64::MAX }));
+}
+
+fn after_1970(seconds: u64) -> SystemTime {
+    SystemTime::UNIX_EPOCH + Duration::from_secs(seconds)
+}
+
+#[test]
+fn a_deal_whose_deadline_cant_be_held_is_rejected_and_the_dealer_carries_on() {
+    let mut dealer = pair();
+    dealer.add_lead(&lead("L1", 100)).unwrap();
+    let error = dealer.deal(after_1970(1000), Duration::from_secs(1_000_000_000_000).into());
+    assert_eq!(error.unwrap_err().kind, stet::ErrorKind::InvalidArgument);
+    assert_eq!(dealer.lead("L1").unwrap().unwrap().status, Status::Queued);
+    assert_eq!(dealer.history("L1").unwrap(), Some(vec![]));
+
+    let notices = dealer.deal(after_1970(1000), Duration::from_secs(100_000_000_000).into());
+    let [Notice::Offered { person, deadline, .. }] = &notices.unwrap()[..] else {
+        panic!("expected one offer");
+    };
+    assert_eq!((person.as_str(), *deadline), ("ann", after_1970(100_000_001_000)));
 }
