@@ -267,6 +267,14 @@ export fn Dealer.deal(edit self, now: Moment, time_to_answer: Duration) -> List<
   spec ids = rules.up_for_deal(old @book, now)
   claim rules.is_dealt_in_turn(@roster, @book, ids)
 
+  // A new offer lasts for just the time to answer. This counts in microseconds, since a sum of
+  // times stops at the last date.
+  claim every id, lead in @book.leads {
+    if lead.status is :offered(offer) and not identical((old @book).leads.get(id), lead) {
+      offer.deadline.micros() == now.micros() + time_to_answer.micros()
+    }
+  }
+
   // After the notices of expiry, the service is told of just the offers and stalls that happened.
   spec first = result.size - ids.size
   claim first >= 0
