@@ -26,6 +26,7 @@ None.
 15. The list of stalled leads has every stalled lead once, and no other.
 16. Correcting a territory never changes who has a lead, anyone's totals or a closed period.
 17. No call gives a lead to a blank account owner.
+18. An offer's deadline is the deal's time plus the time to answer.
 
 ## Other rules
 ### Settled by the owner
@@ -57,6 +58,8 @@ None.
   can be offered the same lead again.
 - A reversal reaches people who are away or have left, since it corrects an earlier turn.
 - An offer can't be accepted at its deadline. It can be declined until a deal has ended it.
+- A deal whose deadline can't be held is rejected, even if it has nothing to offer. It ends no
+  overdue offer.
 - A lead that nobody is eligible for stalls, with one notice. It's queued again when someone becomes
   eligible, or by `offer_again`. A territory that nobody works in is treated the same way.
 - The list of stalled leads covers all territories, in the order that the leads were reported. Only
@@ -116,5 +119,5 @@ None.
 - One bad lead makes `restore` refuse the whole snapshot. It repairs nothing.
 - A snapshot from before there were periods is restored with no closed period and empty histories.
   Its totals are the open period's starting figures, and later events are recorded as usual.
-- A blank account owner in an older snapshot keeps the lead.
+- A blank account owner in an older snapshot keeps the lead, and an offer there keeps its deadline.
 - An earlier version can't restore a snapshot that this one saves.

@@ -140,6 +140,8 @@ returns. They hold of any dealer that `restore` returns, too.
 - A deal ends every overdue offer, and offers every queued lead unless nobody is eligible. No call
   drops a lead, leaves one stalled that someone could take, or leaves an offer with someone who is
   no longer eligible. `next_deadline` is the earliest deadline of an open offer.
+- A new offer's deadline is exactly the deal's time plus the time to answer. Each of those two is
+  first cut to whole microseconds, by the Rust crate.
 - Leads are dealt oldest first. Each goes to the eligible person who is then furthest behind,
   counting the offers made earlier in the same deal. A tie goes to the larger weight, then by name.
 - The people who share in an offer are exactly those who are eligible. Their shares follow their
@@ -215,7 +217,8 @@ cover the figures behind an explanation but not its text, and not the generated 
 
 ## What's checked at run time
 - A negative value is rejected. So is a time to answer that isn't positive, or is too long to hold,
-  such as `Duration::MAX`.
+  such as `Duration::MAX`, and a deal whose deadline would be past the last date, about 18,000 years
+  after 1970. A rejected call changes nothing.
 - `restore` refuses a snapshot that's cut short, fails its checksum or repeats a lead. It refuses an
   offer that isn't to the first in its line, or whose line is out of order, repeats someone, has
   someone who was left out or has the wrong shares. It also refuses an open offer to someone who

@@ -249,6 +249,9 @@ export fn Dealer.assign(edit self, lead: Str, owner: Str) -> List<Notice> fails 
 export fn Dealer.deal(edit self, now: Moment, time_to_answer: Duration) -> List<Notice> {
   require time_to_answer > 0s, "an offer needs some time to be answered in"
 
+  // A sum of times stops at the last date, instead of overflowing.
+  require (now + time_to_answer) - now == time_to_answer, "the deadline is too far off to hold"
+
   // The leads that are queued or overdue are all dealt, and no other is touched.
   claim every id, was in (old @book).leads {
     @book.leads.get(id) is some(lead)
@@ -267,8 +270,7 @@ export fn Dealer.deal(edit self, now: Moment, time_to_answer: Duration) -> List<
   spec ids = rules.up_for_deal(old @book, now)
   claim rules.is_dealt_in_turn(@roster, @book, ids)
 
-  // A new offer lasts for just the time to answer. This counts in microseconds, since a sum of
-  // times stops at the last date.
+  // A new offer lasts for just the time to answer, by exact arithmetic.
   claim every id, lead in @book.leads {
     if lead.status is :offered(offer) and not identical((old @book).leads.get(id), lead) {
       offer.deadline.micros() == now.micros() + time_to_answer.micros()

@@ -166,6 +166,28 @@ test "after a long outage, the next person still gets their whole time to answer
   expect dealer.holder("a") == "bob" and dealer.next_deadline() == start + 1000h + window
 }
 
+test "an offer can last from the first date to the last" {
+  var dealer = pair()
+  first = Moment.checked_from_micros(-(1 << 59)) else panic("it's the first date")
+  dealer.report("a", 100)
+  _ = dealer.deal(first, 1us * (1 << 60))
+  expect dealer.next_deadline()?.micros() == 1 << 59
+}
+
+test "an older snapshot's offer keeps a deadline that was cut short to the last date" {
+  // The version that did that wrote this after L1 was offered to Ann for 18,250 years.
+  hex = "534c4431f018592c84971726a52bbb42f4a108d5131915503b176194911da056d267eec13143a102"
+    + "cc3917611b00e9a43543616e6e456e6f727468c0c1f643616e6e198403e082894b7fb21f00000000"
+    + "00000008585d616e6e20776173206f6666657265642074686973206c6561642c20776f7274682039"
+    + "30302c20617320746865206f6e6c7920656c696769626c6520706572736f6e2e0a2d20616e6e2028"
+    + "77656967687420312920776173206c6576656c424c31822741b1d362456e6f7274686243616e6e01"
+    + "6060a1051915d85d949160b0a4cd456e6f727468424c3119840360c1c1f685fc01894b42561761d7"
+    + "c4a104f155e456176119ce1b00e9a4350043616e6e011f00000000000000086043616e6ee0"
+  var dealer = Dealer.restore(codec.from_hex(hex) else panic("it's hex"))
+  expect dealer.next_deadline()?.micros() == 1 << 59
+  dealer.accept("L1", "ann", start)
+}
+
 test "a lead that everyone let go waits until it's offered again" {
   var dealer = pair()
   _ = dealer.offer("a", 100)

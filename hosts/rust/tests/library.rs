@@ -5,8 +5,16 @@ use stet_dealer::{stet, BadSnapshot, Correction, Dealer, NewLead, Notice, Refusa
 
 const WINDOW: Duration = Duration::from_secs(30 * 60);
 
+fn after_1970(seconds: u64) -> SystemTime {
+    SystemTime::UNIX_EPOCH + Duration::from_secs(seconds)
+}
+
 fn start() -> SystemTime {
-    SystemTime::UNIX_EPOCH + Duration::from_secs(1_800_000_000)
+    after_1970(1_800_000_000)
+}
+
+fn last_date() -> SystemTime {
+    SystemTime::UNIX_EPOCH + Duration::from_micros(1 << 59)
 }
 
 fn pair() -> Dealer {
@@ -94,18 +102,19 @@ fn an_altered_snapshot_cant_hand_an_offer_to_a_stranger() {
 }
 
 #[test]
-fn an_offer_that_lasts_past_the_last_date_stays_open_and_can_be_saved() {
+fn an_offer_that_lasts_until_the_last_date_stays_open_and_can_be_saved() {
     let mut dealer = pair();
     dealer.add_lead(&lead("a", 100)).unwrap();
     assert!(dealer.deal(start(), Duration::MAX.into()).is_err());
 
     // The library's dates end 18,267 years after 1970.
     let year = Duration::from_secs(31_556_952);
-    dealer.deal(start(), (year * 18_250).into()).unwrap();
+    assert!(dealer.deal(start(), (year * 18_250).into()).is_err());
+    dealer.deal(start(), last_date().duration_since(start()).unwrap().into()).unwrap();
     let much_later = start() + year * 1000;
 
     let mut dealer = Dealer::restore(&dealer.save().unwrap()).unwrap();
-    assert!(dealer.next_deadline().unwrap() > Some(much_later));
+    assert_eq!(dealer.next_deadline().unwrap(), Some(last_date()));
     assert!(dealer.deal(much_later, WINDOW.into()).unwrap().is_empty());
     dealer.accept("a", "ann", much_later).unwrap();
 }
@@ -125,10 +134,6 @@ fn a_correction_to_a_negative_value_is_rejected_and_changes_nothing() {
     assert_eq!(history[2].correction, Some(Correction { old_value: 300, new_value: i64::MAX }));
 }
 
-fn after_1970(seconds: u64) -> SystemTime {
-    SystemTime::UNIX_EPOCH + Duration::from_secs(seconds)
-}
-
 #[test]
 fn a_deal_whose_deadline_cant_be_held_is_rejected_and_the_dealer_carries_on() {
     let mut dealer = pair();
@@ -143,4 +148,19 @@ fn a_deal_whose_deadline_cant_be_held_is_rejected_and_the_dealer_carries_on() {
         panic!("expected one offer");
     };
     assert_eq!((person.as_str(), *deadline), ("ann", after_1970(100_000_001_000)));
+}
+
+#[test]
+fn a_deadline_one_microsecond_too_far_is_rejected_and_ends_no_overdue_offer() {
+    for now in [start() + WINDOW, last_date() - WINDOW, last_date()] {
+        let mut dealer = pair();
+        dealer.add_lead(&lead("a", 100)).unwrap();
+        dealer.deal(start(), WINDOW.into()).unwrap();
+        let before = dealer.save().unwrap();
+
+        let too_long = last_date().duration_since(now).unwrap() + Duration::from_micros(1);
+        let error = dealer.deal(now, too_long.into()).unwrap_err();
+        assert_eq!(error.kind, stet::ErrorKind::InvalidArgument);
+        assert_eq!(dealer.save().unwrap(), before);
+    }
 }
