@@ -200,6 +200,13 @@ fn Model.history(self, id: Str) -> List<Event> {
   })
 }
 
+// Counts back through the diary, to the person's last acceptance or decline.
+fn Model.missed_in_a_row(self, person: Person) -> Int {
+  own = @diary.filter(it => it.person == person)
+  answered = own.find_last_where(it => it.kind is :accepted | :declined) else 0
+  own[answered..].count(it => it.kind is :missed)
+}
+
 fn Model.weight(self, area: Area, person: Person) -> Int { @weights.get((area, person)) else 0 }
 
 fn Model.is_away(self, person: Person) -> Bool { @away.get(person) == true }
@@ -235,8 +242,10 @@ fn Model.deal(edit self, until: Moment) -> List<Notice> {
     if @now < deadline { continue }
     entry.end_offer()
     entry.passed[person] = :missed_deadline
-    told.push(:expired(lead: entry.id, person: person.name))
+    notice = Notice.expired(lead: entry.id, person: person.name)
     @note(at, :missed, person)
+    expect "{notice}".ends_with("({@missed_in_a_row(person)} missed in a row)")
+    told.push(notice)
   }
 
   for at in 0..@entries.size { told += @deal_entry(at, until) }
@@ -576,6 +585,7 @@ test "the busy months have every kind of reason, notice and refusal" {
     "but is away",
     "nobody is eligible",
     "who missed the deadline",
+    "(4 missed in a row)",
     "credit is reversed",
     "no such lead",
     "already been reported",
