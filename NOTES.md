@@ -1,7 +1,10 @@
 # Notes
 
 ## Open questions
-None.
+- Should assigning a lead to the person who has its offer start their count of misses again? The
+  ticket says that only an acceptance or a decline of theirs does. Such an assignment has always
+  counted as accepting, and is recorded as accepted, so an older snapshot can't tell the two apart.
+  So it does start the count again, though the rep may not have answered.
 
 ## Rules that must always hold
 1. A lead has at most one owner or open offer, and an owned lead never changes hands.
@@ -58,6 +61,9 @@ None.
   can be offered the same lead again.
 - A reversal reaches people who are away or have left, since it corrects an earlier turn.
 - An offer can't be accepted at its deadline. It can be declined until a deal has ended it.
+- A notice of a miss gives how many offers in a row that person has now missed, in all territories,
+  counting in the order of the notices. Only an acceptance or a decline of theirs starts the count
+  again. The count has no bearing on turns.
 - A deal whose deadline can't be held is rejected, even if it has nothing to offer. It ends no
   overdue offer.
 - A lead that nobody is eligible for stalls, with one notice. It's queued again when someone becomes
@@ -119,5 +125,7 @@ None.
 - One bad lead makes `restore` refuse the whole snapshot. It repairs nothing.
 - A snapshot from before there were periods is restored with no closed period and empty histories.
   Its totals are the open period's starting figures, and later events are recorded as usual.
+- The misses in an older snapshot's histories count. One from before there were periods has no
+  histories, so everyone's count starts at 0.
 - A blank account owner in an older snapshot keeps the lead, and an offer there keeps its deadline.
 - An earlier version can't restore a snapshot that this one saves.

@@ -74,6 +74,10 @@ fn main() -> Result<(), Box<dyn std::error::Error>> {
 - **Send on the notices** that a call returns, but store what `save` returns first, so that a crash
   can't forget an offer that someone has seen. Where that's too slow, log each call with its time,
   and save now and then. The same calls always give the same results.
+- **Report someone away if they stop answering.** The dealer can't know that they've gone, and a miss
+  costs no turn, so leads keep waiting for that person until the service reports them away. Each
+  notice of a miss gives how many offers in a row they've missed, as `missed_in_a_row` and in its
+  text.
 - **Check an account owner's name before you report it.** A blank one is refused, but a misspelled
   one can't be told from a real one. It takes the lead for good, since an owned lead never changes
   hands.

@@ -151,8 +151,10 @@ test "an offer moves on at its deadline, and not before" {
   expect dealer.next_deadline() is none
   expect dealer.offer("a", 100) == "ann" and dealer.next_deadline() == start + window
   expect dealer.deal(each(start - 24h, start + window - 1us), window).is_empty()
-  expect dealer.deal(start + window, 1h)
-    is [:expired(lead: "a", person: "ann"), :offered(lead: "a", person: "bob", ..)]
+  expect dealer.deal(start + window, 1h) is [
+    :expired(lead: "a", person: "ann", missed_in_a_row: 1),
+    :offered(lead: "a", person: "bob", ..),
+  ]
   expect dealer.next_deadline() == start + window + 1h
 
   // An answer that was held up on its way can't take the lead from Bob.

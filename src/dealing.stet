@@ -216,7 +216,7 @@ pub fn expire_overdue(edit book: Book, edit journal: Journal, now: Moment) -> Li
     person: Text = book.lead(id).open_offer()?.person else panic("only an offer has a deadline")
     journal.record(:missed, book.lead(id))
     book.pass_on(id, person, :missed_deadline)
-    notices.push(:expired(lead: id, person))
+    notices.push(:expired(lead: id, person, missed_in_a_row: journal.missed_in_a_row(person)))
   }
 
   notices

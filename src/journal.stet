@@ -13,6 +13,9 @@ pub type Journal {
   // By name, oldest first.
   pub readonly closed: Map<Text, Period> = Map(),
   pub readonly open: Period,
+  // How many offers in a row each person has missed, so that a deal needn't go back through the
+  // records.
+  misses: Map<Text, Int> = Map(),
 }
   claim every name, _ in @closed { not name.is_empty() }
   // Each period opens with the totals that the one before it ended at.
@@ -30,12 +33,28 @@ pub spec fn Journal.has_grown_from(self, was: Journal) -> Bool {
     and was.open.records.is_prefix_of(@open.records)
 }
 
+// Returns how many offers a person has missed since they last accepted or declined one.
+pub fn Journal.missed_in_a_row(self, person: Str) -> Int { @misses.get(person) else 0 }
+
+fn Journal.add(edit self, take record: Record) {
+  if record.person is some(person) {
+    match record.kind {
+      :missed => @misses[person] =
+        @missed_in_a_row(person).checked_add(1) else panic("the records fit in memory")
+      :accepted | :declined => @misses.swap_remove(person)
+      :offered | :withdrawn | :assigned | :disqualified | :corrected => {}
+    }
+  }
+
+  @open.add(record)
+}
+
 // Adds records that were saved.
 pub fn Journal.add_all(edit self, take records: List<Record>) {
   claim @open.records == old @open.records + old records
   claim identical(@closed, old @closed) and identical(@open.opening, old @open.opening)
 
-  for record in take records { @open.add(record) }
+  for record in take records { @add(record) }
 }
 
 // Records an event of a lead's holder. So call it just after they get the lead, or just before they
@@ -55,7 +74,7 @@ pub fn Journal.record(edit self, kind: EventKind, lead: Lead, take terms: Terms?
     other == lead.id or @open.records_of(other) == (old @open).records_of(other)
   }
 
-  @open.add(Record.new(kind, lead, terms))
+  @add(Record.new(kind, lead, terms))
 }
 
 pub fn Journal.record_correction(edit self, was: Lead, now: Lead) {
@@ -73,7 +92,7 @@ pub fn Journal.record_correction(edit self, was: Lead, now: Lead) {
     other == now.id or @open.records_of(other) == (old @open).records_of(other)
   }
 
-  @open.add(Record.of_correction(was, now))
+  @add(Record.of_correction(was, now))
 }
 
 // The open period of `was` has joined the closed ones under this name, and nothing has happened

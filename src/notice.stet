@@ -7,8 +7,9 @@ pub type Notice =
   | assigned(lead: Text, owner: Text, is_away: Bool)
   // Nobody is eligible, so the lead waits.
   | stalled(lead: Text)
-  // The deadline came without an answer.
-  | expired(lead: Text, person: Text)
+  // The deadline came without an answer. The count is of the offers that this person has missed,
+  // with this one and in any territory, since they last accepted or declined one.
+  | expired(lead: Text, person: Text, missed_in_a_row: Int)
   // The offer ended early, through no fault of the person's.
   | withdrawn(lead: Text, person: Text)
   // A lead that this person owned or had on offer is closed, and no longer counts against them.
@@ -22,7 +23,10 @@ Notice is Shown {
         "{lead} goes to {owner}, who owns the account" + if is_away { " but is away" } else { "" }
       }
       :stalled(lead) => "{lead} is waiting, since nobody is eligible"
-      :expired(lead, person) => "{lead} is no longer on offer to {person}, who missed the deadline"
+      :expired(lead, person, missed_in_a_row) => {
+        "{lead} is no longer on offer to {person}, who missed the deadline"
+          + " ({missed_in_a_row} missed in a row)"
+      }
       :withdrawn(lead, person) => "{lead} is no longer on offer to {person}"
       :disqualified(lead, person) => "{lead} is disqualified, and {person}'s credit is reversed"
     }

@@ -242,9 +242,11 @@ fn Model.deal(edit self, until: Moment) -> List<Notice> {
     if @now < deadline { continue }
     entry.end_offer()
     entry.passed[person] = :missed_deadline
-    notice = Notice.expired(lead: entry.id, person: person.name)
+    id = copy entry.id
     @note(at, :missed, person)
-    expect "{notice}".ends_with("({@missed_in_a_row(person)} missed in a row)")
+    missed_in_a_row = @missed_in_a_row(person)
+    notice = Notice.expired(lead: id, person: person.name, missed_in_a_row)
+    expect "{notice}".ends_with("({missed_in_a_row} missed in a row)")
     told.push(notice)
   }
 

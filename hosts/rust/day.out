@@ -26,7 +26,7 @@ decline L2 bob
     - ann (weight 2) was 4000.00 ahead
     - bob had declined it
 wait 45
-  L2 is no longer on offer to cy, who missed the deadline
+  L2 is no longer on offer to cy, who missed the deadline (1 missed in a row)
   L2 is offered to ann until 2027-01-15T09:00:00.000Z
     ann was offered this lead, worth 3000, as the only eligible person.
     - ann (weight 2) was 4000.00 ahead
