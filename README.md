@@ -61,6 +61,7 @@ fn main() -> Result<(), Box<dyn std::error::Error>> {
 | Report on a lead | `add_lead`, `accept`, `decline`, `disqualify` |
 | Correct a mistyped estimate | `correct_value` |
 | Give a waiting or offered lead to its account's owner | `assign` |
+| List the leads that nobody is eligible for | `stalled_leads` |
 | Start again on a lead that everyone let go | `offer_again` |
 | End overdue offers and make new ones | `deal`, `next_deadline` |
 | See how things stand | `standings`, `explanation`, `lead` |

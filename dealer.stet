@@ -443,6 +443,26 @@ export fn Dealer.lead(self, id: Str) -> Lead? {
   @book.leads.get(id)
 }
 
+// Returns the stalled leads of all territories, oldest first. Each has the people who let it go.
+export fn Dealer.stalled_leads(self) -> List<Lead> {
+  // It has every stalled lead once, as it stands, and no other.
+  spec stalled = @book.leads.keys().filter(id => @book.leads.get(id)?.status is some(:stalled))
+  claim result.size == stalled.size
+    and every at, id in stalled { identical(@book.leads.get(id), result[at]) }
+
+  ids = @book.oldest_first(@book.stalled.keys())
+  prove ids == stalled by {
+    prove @book.stalled.keys().all_distinct(id => id)
+    filter_same(
+      @book.leads.keys(),
+      id => @book.stalled.keys().has(id),
+      id => @book.leads.get(id)?.status is some(:stalled),
+    )
+  }
+
+  ids.map(id => @book.lead(id))
+}
+
 // Returns the explanation that came with a lead's open or accepted offer, or none if it has
 // neither.
 export fn Dealer.explanation(self, lead: Str) -> Text? {

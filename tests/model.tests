@@ -513,6 +513,8 @@ fn compare(steps: [Step]) -> Text {
 
     expect dealer.next_deadline() == model.entries.filter_map(entry => entry.offer?.1).min()
     expect dealer.closed_periods() == model.closed
+    expect dealer.stalled_leads()
+      == model.entries.filter(entry => entry.is_stalled).filter_map(entry => dealer.lead(entry.id))
     for entry in model.entries {
       compare_lead(dealer, entry)
       expect dealer.history(entry.id) == model.history(entry.id)
