@@ -60,6 +60,7 @@ fn main() -> Result<(), Box<dyn std::error::Error>> {
 | Report on staff | `set_weight`, `set_available` |
 | Report on a lead | `add_lead`, `accept`, `decline`, `disqualify` |
 | Correct a mistyped estimate | `correct_value` |
+| Correct the territory of a queued or stalled lead | `correct_territory` |
 | Give a waiting or offered lead to its account's owner | `assign` |
 | List the leads that nobody is eligible for | `stalled_leads` |
 | Start again on a lead that everyone let go | `offer_again` |

@@ -41,8 +41,8 @@ pub type Dealer { roster: Roster, book: Book, journal: Journal }
       }
     }
   }
-  // No lead is dropped or moved.
-  claim every pub method {
+  // No lead is dropped or moved. `correct_territory` has its own claim.
+  claim every pub method except [correct_territory] {
     every id, was in (old @book).leads {
       @book.leads.get(id) is some(lead) and lead.territory == was.territory
     }
@@ -416,6 +416,29 @@ export fn Dealer.correct_value(edit self, lead: Str, value: Value) fails Refusal
   corrected = found.corrected_to(value)
   @journal.record_correction(@book.lead(lead), corrected)
   @book.put(corrected)
+}
+
+// Corrects the territory of a lead that's queued or stalled, and queues it there. It keeps its age
+// and the people who let it go. Giving the territory that it already has changes nothing.
+export fn Dealer.correct_territory(edit self, lead: Str, territory: Str) fails Refusal {
+  spec was = (old @book).leads.get(lead)
+  claim succeeds == (was is some(found) and found.status is :queued | :stalled)
+  claim if fails or was?.territory == territory { identical(self, old self) }
+  claim if succeeds and was is some(found) and found.territory != territory {
+    @book.is_after_put(old @book, Lead { ..found, territory, status: :queued })
+  }
+
+  // Nobody gains or loses a lead, no total moves, and nothing is recorded.
+  claim every id, before in (old @book).leads {
+    @book.leads.get(id) is some(after) and after.holder() == before.holder()
+  }
+
+  claim @book.ledger.is_same(old @book.ledger) and identical(@journal, old @journal)
+
+  found = @unowned_lead(lead)
+  if found.open_offer() is some(offer) { fail :on_offer(offer.person) }
+  if found.territory == territory { return }
+  @book.put(Lead { ..found, territory, status: :queued })
 }
 
 fn Dealer.offer_to(self, id: Str, person: Str) -> read Offer fails Refusal {

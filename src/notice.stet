@@ -50,6 +50,8 @@ pub type Refusal =
   | unknown_period
   // The account owner's name is empty or only white space.
   | blank_owner
+  // A lead can't change its territory while someone has it on offer.
+  | on_offer(person: Text)
 
 Refusal is Shown {
   fn text(self) -> Text {
@@ -65,6 +67,7 @@ Refusal is Shown {
       :duplicate_period => "a period with that name has already been closed"
       :unknown_period => "no period with that name has been closed"
       :blank_owner => "an account's owner needs a name that isn't blank"
+      :on_offer(person) => "the lead is on offer to {person}"
     }
   }
 }

@@ -26,6 +26,7 @@ type Step =
   | offer_again(Number)
   | disqualify(Number)
   | correct(Number, u16)
+  | correct_territory(Number, Area)
   | wait(minutes: Number)
   | set_clock_back(minutes: Number)
   | deal(extra_minutes: Number)
@@ -439,6 +440,11 @@ fn Model.step(edit self, step: Step) -> List<Notice> fails Refusal {
       correction = Correction { old_value: was.value, new_value }
       @note(at, :corrected, was.owner else was.offered_to(), correction: correction)
     }
+    :correct_territory(back, area) => {
+      edit entry = @entries[@unowned(back)]
+      if entry.offered_to() is some(person) { fail :on_offer(person: person.name) }
+      if entry.area != area { (entry.area, entry.is_stalled) = (area, false) }
+    }
     :wait(minutes) => @now += 1m * minutes
     :set_clock_back(minutes) => @now -= 1m * minutes
     :deal(extra_minutes) => return @deal(now + shortest_window + 1m * extra_minutes)
@@ -482,6 +488,7 @@ fn perform(edit dealer: Dealer, model: Model, step: Step) -> List<Notice> {
     :offer_again(back) => dealer.offer_again(model.id(back))
     :disqualify(back) => return dealer.disqualify(model.id(back))
     :correct(back, value) => dealer.correct_value(model.id(back), value)
+    :correct_territory(back, area) => dealer.correct_territory(model.id(back), area.name)
     :wait(_) | :set_clock_back(_) => {}
     :deal(extra_minutes) => return dealer.deal(model.now, shortest_window + 1m * extra_minutes)
     :close_period(number) => dealer.close_period(period_name(number))
@@ -531,7 +538,7 @@ fn compare(steps: [Step]) -> Text {
 
 fn compare_lead(dealer: Dealer, entry: Entry) {
   lead = dealer.lead(entry.id) else panic("no lead is lost")
-  expect lead.value == entry.value
+  expect lead.value == entry.value and lead.territory == entry.area.name
   expect lead.owner() == entry.owner?.name
   expect lead.open_offer()?.person == entry.offered_to()?.name
   expect (lead.status is :stalled) == entry.is_stalled
@@ -598,6 +605,7 @@ test "the busy months have every kind of reason, notice and refusal" {
     "already belongs to",
     "has been disqualified",
     "isn't stalled",
+    "the lead is on offer to",
     "needs a name",
     "already been closed",
   ] {
@@ -614,6 +622,10 @@ fn busy_month(seed: Int) -> List<Step> {
 
   for _ in 0..40 {
     steps.insert(rng.below(steps.size), :correct(rng.below(6), busy_value(edit rng)))
+  }
+
+  for _ in 0..30 {
+    steps.insert(rng.below(steps.size), :correct_territory(rng.below(4), Area.all[rng.below(2)]))
   }
 
   steps
