@@ -189,3 +189,48 @@ entries north ann
     L5, worth 12000, accepted by ann                    0.00        0.00            0.00
     L5, worth 12000, corrected while with ann     -594000.00 -1188000.00            0.00
     net change                                      +2000.00   +12000.00            0.00
+
+# Nobody takes L6 overnight, and L7 comes in with a mistyped territory.
+lead L6 stark north 4000
+  L6 is offered to bob until 2027-01-15T09:15:00.000Z
+    bob was offered this lead, worth 4000, in a tie that went by name.
+    - bob (weight 1) was 3000.00 behind
+    - cy (weight 1) was 3000.00 behind
+    - ann (weight 2) was 6000.00 ahead
+decline L6 bob
+  L6 is offered to cy until 2027-01-15T09:15:00.000Z
+    cy was offered this lead, worth 4000, as the eligible person furthest behind.
+    - cy (weight 1) was 3000.00 behind
+    - ann (weight 2) was 6000.00 ahead
+    - bob had declined it
+wait 600
+  L6 is no longer on offer to cy, who missed the deadline (2 missed in a row)
+  L6 is offered to ann until 2027-01-15T09:45:00.000Z
+    ann was offered this lead, worth 4000, as the only eligible person.
+    - ann (weight 2) was 6000.00 ahead
+    - bob had declined it
+    - cy had missed its deadline
+  L6 is no longer on offer to ann, who missed the deadline (1 missed in a row)
+  L6 is waiting, since nobody is eligible
+lead L7 wayne North 2500
+  L7 is waiting, since nobody is eligible
+stalled
+  L6 is stalled in north, worth 4000
+    ann missed its deadline
+    bob declined it
+    cy missed its deadline
+  L7 is stalled in North, worth 2500
+territory L7 north
+  L7 is offered to bob until 2027-01-15T19:15:00.000Z
+    bob was offered this lead, worth 2500, in a tie that went by name.
+    - bob (weight 1) was 3000.00 behind
+    - cy (weight 1) was 3000.00 behind
+    - ann (weight 2) was 6000.00 ahead
+again L6
+  L6 is offered to cy until 2027-01-15T19:15:00.000Z
+    cy was offered this lead, worth 4000, as the eligible person furthest behind.
+    - cy (weight 1) was 3625.00 behind
+    - bob (weight 1) was 1125.00 behind
+    - ann (weight 2) was 4750.00 ahead
+stalled
+  No lead is stalled.

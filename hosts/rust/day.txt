@@ -47,3 +47,13 @@ standings north
 history L5
 statement north
 entries north ann
+
+# Nobody takes L6 overnight, and L7 comes in with a mistyped territory.
+lead L6 stark north 4000
+decline L6 bob
+wait 600
+lead L7 wayne North 2500
+stalled
+territory L7 north
+again L6
+stalled

@@ -8,7 +8,7 @@ use std::error::Error;
 use std::io::stdin;
 use std::process::ExitCode;
 use std::time::{Duration, SystemTime};
-use stet_dealer::{Dealer, NewLead, Notice, AMOUNT_PER_UNIT};
+use stet_dealer::{Dealer, Lead, NewLead, Notice, Pass, AMOUNT_PER_UNIT};
 
 type Result<T> = std::result::Result<T, Box<dyn Error>>;
 
@@ -47,6 +47,8 @@ impl Desk {
             ["again", lead] => dealer.offer_again(lead)?,
             ["disqualify", lead] => send(dealer.disqualify(lead)?),
             ["correct", lead, value] => dealer.correct_value(lead, value.parse()?)?,
+            ["territory", lead, territory] => dealer.correct_territory(lead, territory)?,
+            ["stalled"] => print_stalled(&dealer.stalled_leads()?),
             ["wait", minutes] => self.wait(minutes.parse()?)?,
             ["standings", territory] => self.print_standings(territory)?,
             ["close", name] => dealer.close_period(name)?,
@@ -108,6 +110,21 @@ fn send(notices: Vec<Notice>) {
         println!("  {notice}");
         if let Notice::Offered { explanation, .. } = &notice {
             explanation.lines().for_each(|line| println!("    {line}"));
+        }
+    }
+}
+
+fn print_stalled(leads: &[Lead]) {
+    if leads.is_empty() {
+        println!("  No lead is stalled.");
+    }
+    for lead in leads {
+        println!("  {} is stalled in {}, worth {}", lead.id, lead.territory, lead.value);
+        for (person, pass) in &lead.passes {
+            match pass {
+                Pass::Declined => println!("    {person} declined it"),
+                Pass::MissedDeadline => println!("    {person} missed its deadline"),
+            }
         }
     }
 }

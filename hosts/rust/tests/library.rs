@@ -55,6 +55,18 @@ fn a_refusal_arrives_as_its_own_type() {
 }
 
 #[test]
+fn a_blank_owner_is_refused_and_a_miss_has_its_count() {
+    let mut dealer = pair();
+    let blank = dealer.add_lead(&NewLead { account_owner: Some("".into()), ..lead("a", 100) });
+    assert!(matches!(blank, Err(stet::Error::Failed(Refusal::BlankOwner))));
+
+    dealer.add_lead(&lead("a", 100)).unwrap();
+    dealer.deal(start(), WINDOW.into()).unwrap();
+    let notices = dealer.deal(start() + WINDOW, WINDOW.into()).unwrap();
+    assert!(matches!(notices[0], Notice::Expired { missed_in_a_row: 1, .. }));
+}
+
+#[test]
 fn a_bad_argument_is_rejected_and_the_dealer_carries_on() {
     let mut dealer = pair();
     assert!(matches!(dealer.add_lead(&lead("a", -1)), Err(stet::Error::Call(_))));

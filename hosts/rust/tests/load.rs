@@ -154,6 +154,24 @@ fn a_backlog_of_unanswered_offers_moves_on_together() {
 }
 
 #[test]
+fn a_hundred_thousand_stalled_leads_are_listed_and_corrected() {
+    let mut dealer = team();
+    let total_value = (0..100_000).map(|n| report(&mut dealer, n)).sum();
+    let ids: Vec<String> = (0..100_000).map(|n| n.to_string()).collect();
+    timed("correct the territory", || {
+        ids.iter().rev().for_each(|id| dealer.correct_territory(id, "North").unwrap());
+    });
+    assert!(offers(&mut dealer, START).is_empty());
+
+    let stalled = timed("list the stalled", || dealer.stalled_leads().unwrap());
+    assert!(stalled.iter().map(|lead| &lead.id).eq(&ids));
+    ids.iter().rev().for_each(|id| dealer.correct_territory(id, "north").unwrap());
+    assert!(dealer.stalled_leads().unwrap().is_empty());
+    assert!(offers(&mut dealer, START).iter().map(|(lead, _)| lead).eq(&ids));
+    assert_balanced(&dealer, total_value);
+}
+
+#[test]
 fn when_everyone_grabs_at_every_lead_each_gets_one_owner() {
     let mut dealer = team();
     let values: Vec<i64> = (0..200).map(|n| report(&mut dealer, n)).collect();
@@ -162,7 +180,8 @@ fn when_everyone_grabs_at_every_lead_each_gets_one_owner() {
     let wins = Mutex::new(Vec::new());
 
     // Some threads decline, and every thread deals, so offers move while others reach for them.
-    // They also race to close each period, and to mistype a lead's value and put it right.
+    // They also race to close each period, and to mistype a lead's value or territory and put it
+    // right.
     thread::scope(|scope| {
         for n in 0..PEOPLE {
             let (dealer, barrier, wins, values) = (&dealer, &barrier, &wins, &values);
@@ -178,6 +197,9 @@ fn when_everyone_grabs_at_every_lead_each_gets_one_owner() {
                         offers(&mut dealer.lock().unwrap(), START);
                         if n % 3 == 0 {
                             let _ = dealer.lock().unwrap().decline(&lead, &person);
+                            for territory in ["North", "north"] {
+                                let _ = dealer.lock().unwrap().correct_territory(&lead, territory);
+                            }
                         } else if dealer.lock().unwrap().accept(&lead, &person, START).is_ok() {
                             wins.lock().unwrap().push((lead, person.clone()));
                         }
