@@ -279,9 +279,17 @@ export fn Dealer.deal(edit self, now: Moment, time_to_answer: Duration) -> List<
 
   // After the notices of expiry, the service is told of just the offers and stalls that happened.
   spec first = result.size - ids.size
+  claim first >= 0 and rules.announces_all(result[first..], @book, ids)
+
+  // Each overdue offer has one notice of expiry, which says how many its person has missed in a
+  // row.
   claim first >= 0
-    and rules.announces_all(result[first..], @book, ids)
-    and every notice in result[..first] { notice is :expired(..) }
+    and truth.counts_misses(
+      result[..first],
+      rules.overdue_ids(old @book, now),
+      old @book,
+      old @journal,
+    )
 
   // Each offer is recorded with the deadline and the explanation that its notice has.
   claim every notice in result { truth.has_terms_of(@journal, notice) }

@@ -27,7 +27,7 @@ pub spec fn only_has_reversals(before: Book, after: Book, territory: Str, person
 spec fn has_no_new_part(before: Book, after: Book, territory: Str, person: Str) -> Bool {
   before.leads.keys().is_prefix_of(after.leads.keys()) and every id, lead in after.leads {
     if before.leads.get(id) is some(was) and not is_taken_back(was, after) {
-      (lead.territory, lead.value) == (was.territory, was.value)
+      lead.credited_offer() is none or (lead.territory, lead.value) == (was.territory, was.value)
     } else {
       lead.share_for(territory, person) == 0 and lead.credit_for(territory, person) == 0
     }

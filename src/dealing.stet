@@ -14,8 +14,9 @@ import ./rules {
   announces, announces_all, behind, behind_without, effect_on, had_its_turn, has_true_exclusions,
   has_true_figures, is_among_eligible, is_current, is_dealt, is_dealt_in_turn, is_furthest_behind,
   is_on_offer_to, is_overdue, is_passed_on, is_requeued, is_true_of, may_take, nobody_may_take,
+  overdue_ids,
 }
-import ./truth { has_terms_of, keeps_up }
+import ./truth { counts_misses, has_terms_of, keeps_up, misses_in }
 import ./turn { Candidate, adds_up, is_in_turn_order, is_shared_by_weight, line_up }
 
 must only panic explicitly
@@ -196,12 +197,26 @@ pub fn expire_overdue(edit book: Book, edit journal: Journal, now: Moment) -> Li
   }
 
   claim book.leads.keys() == (old book).leads.keys()
-  claim every notice in result { notice is :expired(..) }
+  claim counts_misses(result, overdue_ids(old book, now), old book, old journal)
   claim keeps_up(old journal, journal, old book, book)
 
   var notices = List<Notice>()
   ids = book.oldest_first(book.overdue(now))
+  prove ids == overdue_ids(book, now) by {
+    filter_same(
+      book.leads.keys(),
+      id => ids.has(id),
+      id => book.leads.get(id) is some(lead) and is_overdue(lead, now),
+    )
+  }
+
   for at, id in ids {
+    invariant counts_misses(notices, ids[..at], old book, old journal)
+    invariant every other: Text {
+      journal.missed_in_a_row(other)
+        == (old journal).missed_in_a_row(other) + misses_in(notices, other)
+    }
+
     invariant keeps_up(old journal, journal, old book, book)
     invariant book.leads.keys() == (old book).leads.keys()
     invariant every other: Text {

@@ -5,7 +5,7 @@ import ./lead { Lead }
 import ./ledger { Column, Ledger }
 import ./notice { Refusal }
 import ./period { Period }
-import ./truth { correction, fact, story }
+import ./truth { correction, fact, misses_in_a_row, story }
 
 must only panic explicitly
 
@@ -20,6 +20,15 @@ pub type Journal {
   claim every name, _ in @closed { not name.is_empty() }
   // Each period opens with the totals that the one before it ended at.
   claim every at in 0..@closed.size { @period_at(at).ends_at(@period_at(at + 1).opening) }
+  // The counts are those of the records.
+  claim every person: Text {
+    (@misses.get(person) else 0) == misses_in_a_row(@all_records(), person)
+  }
+
+// Every period's records, in the order that they happened.
+pub spec fn Journal.all_records(self) -> [Record] {
+  @closed.values().flat_map(period => period.records) + @open.records
+}
 
 // Periods are numbered from 0, and the open one comes last.
 pub spec fn Journal.period_at(self, at: Int) -> Period { @closed.values().get(at) else @open }
@@ -114,7 +123,10 @@ pub fn Journal.close(edit self, name: Str, totals: Ledger) fails Refusal {
 
   if name.is_empty() { fail :empty_period_name }
   if @closed.has(name) { fail :duplicate_period }
+  spec (periods, records) = (@closed.values() + [@open], @all_records())
   @closed[name] = replace(edit @open, Period.new(totals))
+  prove identical(@closed.values(), periods)
+  prove identical(@closed.values().flat_map(period => period.records), records)
 }
 
 pub spec fn Journal.named(self, name: Str?) -> Period? {

@@ -92,6 +92,11 @@ pub spec fn up_for_deal(book: Book, now: Moment) -> [Text] {
   })
 }
 
+// The ids of the leads whose offers a deal has to end, oldest first.
+pub spec fn overdue_ids(book: Book, now: Moment) -> [Text] {
+  book.leads.keys().filter(id => book.leads.get(id) is some(lead) and is_overdue(lead, now))
+}
+
 pub spec fn effect_on(book: Book, id: Str, territory: Str, person: Str) -> Int {
   lead = book.leads.get(id) else return 0
   lead.effect_on(territory, person)
