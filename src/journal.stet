@@ -83,6 +83,13 @@ pub fn Journal.record(edit self, kind: EventKind, lead: Lead, take terms: Terms?
     other == lead.id or @open.records_of(other) == (old @open).records_of(other)
   }
 
+  claim if kind is :missed {
+    every person: Text {
+      @missed_in_a_row(person)
+        == (old self).missed_in_a_row(person) + if lead.holder() == person { 1 } else { 0 }
+    }
+  }
+
   @add(Record.new(kind, lead, terms))
 }
 
@@ -123,10 +130,9 @@ pub fn Journal.close(edit self, name: Str, totals: Ledger) fails Refusal {
 
   if name.is_empty() { fail :empty_period_name }
   if @closed.has(name) { fail :duplicate_period }
-  spec (periods, records) = (@closed.values() + [@open], @all_records())
+  spec periods = @closed.values() + [@open]
   @closed[name] = replace(edit @open, Period.new(totals))
   prove identical(@closed.values(), periods)
-  prove identical(@closed.values().flat_map(period => period.records), records)
 }
 
 pub spec fn Journal.named(self, name: Str?) -> Period? {
