@@ -445,6 +445,15 @@ fn Dealer.save_without_checksum(self) -> List<u8> {
   old_snapshot.body(@roster, @book.leads.values())
 }
 
+test "a snapshot from before there were histories starts the count of misses at 0" {
+  var dealer = team([("ann", 1)])
+  _ = dealer.offer("a", 100)
+  _ = dealer.deal(start + window, window)
+  dealer = Dealer.restore(dealer.save_without_checksum())
+  _ = dealer.offer("b", 100)
+  expect dealer.deal(start + window, window)[0] == :expired("b", "ann", 1)
+}
+
 test "a snapshot is refused if an offer's holder has been renamed anywhere in it" {
   var dealer = pair()
   expect dealer.offer("a", 100) == "ann"

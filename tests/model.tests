@@ -11,6 +11,14 @@ import /src/statement { Row, Tally }
 
 type Person = ann | bob | cy
 type Area = north | south
+
+table Blank | text: Str {
+  empty     | ""
+  space     | " "
+  mixed     | "\t \n"
+  wide      | "\u{3000}"
+}
+
 type Number = Int where 0 <= it <= 5
 
 // A step picks a lead by counting back from the newest.
@@ -20,7 +28,10 @@ type Step =
   | add(Area, u16)
   | add_owned(Area, u16, Person)
   | add_again(Number)
+  // This one counts back from the next lead, so 0 is a new id.
+  | add_blank(Number, Blank)
   | assign(Number, Person)
+  | assign_blank(Number, Blank)
   | accept(Number, Person)
   | decline(Number, Person)
   | offer_again(Number)
@@ -386,6 +397,7 @@ fn Model.step(edit self, step: Step) -> List<Notice> fails Refusal {
       return [@assigned(0, owner)]
     }
     :add_again(back) => if back < @entries.size { fail :duplicate_lead }
+    :add_blank(..) | :assign_blank(..) => fail :blank_owner
     :assign(back, owner) => {
       at = @unowned(back)
       holder = @entries[at].offered_to()
@@ -482,7 +494,17 @@ fn perform(edit dealer: Dealer, model: Model, step: Step) -> List<Notice> {
       again = NewLead { id: model.id(back), territory: "west", value: 7, account_owner: "ann" }
       return dealer.add_lead(again)
     }
+    :add_blank(back, owner) => {
+      lead = "{model.entries.size - back}"
+      return dealer.add_lead(NewLead {
+        id: lead,
+        territory: "north",
+        value: 7,
+        account_owner: owner.text,
+      })
+    }
     :assign(back, owner) => return dealer.assign(model.id(back), owner.name)
+    :assign_blank(back, owner) => return dealer.assign(model.id(back), owner.text)
     :accept(back, person) => dealer.accept(model.id(back), person.name, model.now)
     :decline(back, person) => dealer.decline(model.id(back), person.name)
     :offer_again(back) => dealer.offer_again(model.id(back))
@@ -606,7 +628,8 @@ test "the busy months have every kind of reason, notice and refusal" {
     "has been disqualified",
     "isn't stalled",
     "the lead is on offer to",
-    "needs a name",
+    "a period needs a name",
+    "that isn't blank",
     "already been closed",
   ] {
     expect (phrase, said.contains(phrase)) == (phrase, true)
@@ -626,6 +649,11 @@ fn busy_month(seed: Int) -> List<Step> {
 
   for _ in 0..30 {
     steps.insert(rng.below(steps.size), :correct_territory(rng.below(4), Area.all[rng.below(2)]))
+  }
+
+  for blank in Blank.all {
+    steps.insert(rng.below(steps.size), :add_blank(rng.below(2), blank))
+    steps.insert(rng.below(steps.size), :assign_blank(rng.below(4), blank))
   }
 
   steps
