@@ -23,9 +23,9 @@
     end. That's the next period's start, or today's standing for the open period. A person's entries
     add up to their row.
 12. A history only grows, and says what really happened, with each explanation as it was given.
-13. However often a lead is corrected, it adds to the standings just what the same offer or
+13. However often a lead's value is corrected, it adds to the standings just what the same offer or
     assignment would have added at its latest value.
-14. A correction never changes who has a lead.
+14. Correcting a value never changes who has a lead.
 15. The list of stalled leads has every stalled lead once, and no other.
 16. Correcting a territory never changes who has a lead, anyone's totals or a closed period.
 17. No call gives a lead to a blank account owner.
@@ -128,4 +128,4 @@
 - The misses in an older snapshot's histories count. One from before there were periods has no
   histories, so everyone's count starts at 0.
 - A blank account owner in an older snapshot keeps the lead, and an offer there keeps its deadline.
-- An earlier version can't restore a snapshot that this one saves.
+- A version from before values could be corrected may refuse a snapshot that this one saves.

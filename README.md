@@ -76,15 +76,24 @@ fn main() -> Result<(), Box<dyn std::error::Error>> {
 - **Send on the notices** that a call returns, but store what `save` returns first, so that a crash
   can't forget an offer that someone has seen. Where that's too slow, log each call with its time,
   and save now and then. The same calls always give the same results.
-- **Report someone away if they stop answering.** The dealer can't know that they've gone, and a miss
-  costs no turn, so leads keep waiting for that person until the service reports them away. Each
-  notice of a miss gives how many offers in a row they've missed, as `missed_in_a_row` and in its
-  text.
+- **Report someone away if they stop answering.** The dealer can't know that they've gone, and a
+  miss costs no turn, so leads keep waiting for that person until the service reports them away.
+  Each notice of a miss gives how many offers in a row they've missed, as `missed_in_a_row` and in
+  its text.
 - **Check an account owner's name before you report it.** A blank one is refused, but a misspelled
   one can't be told from a real one. It takes the lead for good, since an owned lead never changes
   hands.
 - **A value** is a whole number, in any one unit. Shares and totals are in millionths of that unit.
 - **Threads** can share a dealer in a `Mutex`.
+
+## Find a lead that's stuck
+A lead stalls, with one notice, when nobody is eligible for it. `stalled_leads` lists those of all
+territories, oldest first, each with its id, territory, value and `passes`, the people who let it
+go.
+
+- If everyone let it go, `offer_again` gives it another round.
+- If its territory is wrong, `correct_territory` queues it in the right one. It keeps its value, its
+  age, its history and its passes, and its earlier events stay in the old territory's statements.
 
 ## Answer a complaint
 One period is always open. `close_period("Jan")` names it and opens the next. A call takes a closed
@@ -114,6 +123,7 @@ people, with each lead offered once and accepted, and all of them in one period.
 |-|-:|-:|
 | Report, deal and accept one lead | 7 to 10 µs | 7 to 10 µs |
 | Close the period, or read one history | 10 µs | 15 µs |
+| List the stalled leads, if all of them are | 25 ms | 0.5 s |
 | A statement, or one person's entries | 60 ms | 0.6 s |
 | Save | 0.3 to 0.8 s | 6 to 8 s |
 | Restore | 0.4 s | 4 s |
@@ -126,8 +136,8 @@ statement or a list of entries only visits its own period's events, and a histor
 period once. A report on staff visits every open or stalled lead, which takes about 10 ms if there
 are 100,000.
 
-A correction takes about 5 µs. It adds about 430 bytes to a snapshot, and 6 µs to its period's
-statement.
+Correcting a value takes about 5 µs. It adds about 430 bytes to a snapshot, and 6 µs to its period's
+statement. Correcting a territory takes under 1 µs.
 
 ## What's proved
 These are claimed of the calls that the service makes, in dealer.stet, and hold for every call that
@@ -138,7 +148,8 @@ returns. They hold of any dealer that `restore` returns, too.
   one never comes back.
 - An offer's holder can accept it before its deadline, and nobody else can. `assign` can still give
   them the lead after the deadline.
-- A lead that's reported with an account owner goes to that person, and moves nobody's turn.
+- A new lead that's reported with an account owner goes to that person, unless the name is blank,
+  and moves nobody's turn.
 - No call gives a lead to an account owner whose name is empty or only white space. One in an older
   snapshot keeps the lead.
 
@@ -156,18 +167,23 @@ returns. They hold of any dealer that `restore` returns, too.
   each other person in the territory.
 - A deal returns one notice for each lead that it offers or stalls, with the right person and
   deadline.
+- A deal returns one notice for each offer that it ends, oldest lead first, with the right person.
+  Its count is of that person's misses since their last acceptance or decline, in all periods and
+  territories, up to and including that notice.
+- The list of stalled leads has every stalled lead once, as it stands, and no other. It's oldest
+  first.
 - A decline or a missed deadline bars its holder from that lead and nobody else, and forgets no
   earlier pass. `offer_again` clears the passes of one stalled lead, and touches no other.
 
 **The fairness record**
 - From when someone goes away until they're back, their fair share and their credit change only if
-  an earlier offer that they shared in is taken back, or its lead is corrected.
+  an earlier offer that they shared in is taken back, or its lead's value is corrected.
 - The totals in the standings are the sums of what each lead adds as it now stands. A decline or a
   disqualification takes back exactly what that lead had added, and can't do so twice.
 - The standings list everyone with a weight or a total in the territory, once each. They balance:
   the fair shares add up to the same as the credits.
 
-**Corrections**
+**Correcting a value**
 - However often a lead is corrected, it adds to the standings just what the same offer or assignment
   would have added at its latest value.
 - A correction changes no fair share or credit of anyone who wasn't eligible for the lead's offer.
@@ -178,6 +194,13 @@ returns. They hold of any dealer that `restore` returns, too.
   person's weight and how far behind they were then.
 - A correction is refused if, and only if, it's for an unknown or disqualified lead. Giving the
   value that a lead already has changes nothing, and any other is recorded with both values.
+
+**Correcting a territory**
+- It's refused unless the lead is queued or stalled, and never otherwise. Giving the territory that
+  the lead already has changes nothing.
+- Any other queues the lead there, with the same value, age and passes, and touches no other lead.
+- It never changes who has a lead, anyone's totals, a history or any period. No other call changes a
+  lead's territory.
 
 **Periods, histories and statements**
 - Closing is refused if, and only if, the name is empty or used. It moves the open period, as it is,
@@ -211,10 +234,10 @@ away and for who owns an account, and a snapshot's word for what happened before
 cover the figures behind an explanation but not its text, and not the generated Rust crate.
 
 ## What's only tested
-- The text of each explanation, the kind of each refusal, the notices other than a deal's offers and
-  stalls, the order of the standings, and that a restored dealer goes on to give the same answers.
-  These are compared in full with a slow model, in tests/model.tests, among three people in two
-  territories. So are all histories, statements and entries, after every call.
+- The text of each explanation, the kind of each refusal, the notices other than a deal's, the order
+  of the standings, and that a restored dealer goes on to give the same answers. These are compared
+  in full with a slow model, in tests/model.tests, among three people in two territories. So are all
+  histories, statements and entries, after every call.
 - The order of the events of different leads within one call, which the same model checks.
 - That an explanation's figures, as they read, lead to the same person for the same reason, and that
   `explanation` reads the same after a correction.
