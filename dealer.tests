@@ -1,62 +1,21 @@
 import codec
+import ./tests/helpers { new_lead, offer, offered_to, pair, report, sell, start, team, window }
 import ./tests/old_snapshot
-
-const start = Moment.from_seconds(1_800_000_000)
-const window = 30m
-
-// Returns a dealer with these people and weights in the north.
-fn team(people: [(Str, Weight)]) -> Dealer {
-  var dealer = Dealer.new()
-  for (person, weight) in people { _ = dealer.set_weight("north", person, weight) }
-  dealer
-}
-
-fn pair() -> Dealer { team([("ann", 1), ("bob", 1)]) }
-
-fn new_lead(id: Str, value: Value, territory: Str = "north", owner: Str? = none) -> NewLead {
-  NewLead { id, territory, value, account_owner: owner }
-}
-
-fn Dealer.report(edit self, id: Str, value: Value, territory: Str = "north") {
-  _ = @add_lead(new_lead(id, value, territory))
-}
-
-fn Dealer.holder(self, id: Str) -> Text? { @lead(id)?.open_offer()?.person }
-
-// Reports a lead and deals it, and returns who it was offered to.
-fn Dealer.offer(edit self, id: Str, value: Value) -> Text? {
-  @report(id, value)
-  _ = @deal(start, window)
-  @holder(id)
-}
-
-// Deals a run of leads that are all accepted, and returns who got each.
-fn Dealer.sell(edit self, values: [Value]) -> List<Text> {
-  var owners = List<Text>()
-  for value in values {
-    id = "lead {@book.leads.size}"
-    person = @offer(id, value) else panic("someone is eligible")
-    @accept(id, person, start)
-    owners.push(person)
-  }
-
-  owners
-}
 
 test "turns follow the weights, even when leads are only counted" {
   var dealer = team([("ann", 3), ("bob", 2), ("cy", 1)])
-  owners = dealer.sell(List.filled(600, each(1, 5000)))
+  owners = sell(edit dealer, List.filled(600, each(1, 5000)))
   expect ["ann", "bob", "cy"].map(name => owners.count(owner => owner == name)) == [300, 200, 100]
 }
 
 test "one large lead is made up for by several small ones" {
   var dealer = pair()
-  expect dealer.sell([900, 300, 300, 300, 300]) == ["ann", "bob", "bob", "bob", "ann"]
+  expect sell(edit dealer, [900, 300, 300, 300, 300]) == ["ann", "bob", "bob", "bob", "ann"]
 }
 
 test "a burst of leads is spread out before anyone has answered" {
   var dealer = pair()
-  for id in ["b", "a"] { dealer.report(id, 100) }
+  for id in ["b", "a"] { report(edit dealer, id, 100) }
   expect dealer.deal(start, window).map(notice => "{notice}") == [
     "b is offered to ann until 2027-01-15T08:30:00.000Z",
     "a is offered to bob until 2027-01-15T08:30:00.000Z",
@@ -68,44 +27,44 @@ test "a burst of leads is spread out before anyone has answered" {
 test "each territory has its own turns" {
   var dealer = pair()
   for person in ["ann", "bob"] { _ = dealer.set_weight("south", person, 1) }
-  dealer.report("a", 9000, "south")
-  expect dealer.offer("b", 100) == "ann" and dealer.holder("a") == "ann"
+  report(edit dealer, "a", 9000, "south")
+  expect offer(edit dealer, "b", 100) == "ann" and offered_to(dealer, "a") == "ann"
 }
 
 test "someone back from vacation has no backlog to claim" {
   var dealer = pair()
   _ = dealer.set_available("bob", false)
-  expect dealer.sell([500, 500, 500]) == ["ann", "ann", "ann"]
+  expect sell(edit dealer, [500, 500, 500]) == ["ann", "ann", "ann"]
   _ = dealer.set_available("bob", true)
-  expect dealer.sell([500, 500, 500, 500]) == ["ann", "bob", "ann", "bob"]
+  expect sell(edit dealer, [500, 500, 500, 500]) == ["ann", "bob", "ann", "bob"]
 }
 
 test "a claim from before a vacation is still there after it" {
   var dealer = pair()
-  expect dealer.sell([1000]) == ["ann"]
+  expect sell(edit dealer, [1000]) == ["ann"]
   _ = dealer.set_available("bob", false)
-  _ = dealer.sell([700, 700])
+  _ = sell(edit dealer, [700, 700])
   _ = dealer.set_available("bob", true)
-  expect dealer.sell([500, 500, 500]) == ["bob", "bob", "ann"]
+  expect sell(edit dealer, [500, 500, 500]) == ["bob", "bob", "ann"]
 }
 
 test "a newcomer has no claim on earlier leads" {
   var dealer = pair()
-  _ = dealer.sell([800, 800])
+  _ = sell(edit dealer, [800, 800])
   _ = dealer.set_weight("north", "cy", 1)
-  expect dealer.sell([300, 300, 300]) == ["ann", "bob", "cy"]
+  expect sell(edit dealer, [300, 300, 300]) == ["ann", "bob", "cy"]
 }
 
 test "a lead that nobody can take is reported once" {
   var dealer = Dealer.new()
-  dealer.report("a", 100)
+  report(edit dealer, "a", 100)
   expect dealer.deal(start, window) == [:stalled(lead: "a")]
   expect dealer.deal(start, window).is_empty()
 }
 
 test "only the person with the offer can accept it, once, before the deadline" {
   var dealer = pair()
-  dealer.report("a", 100)
+  report(edit dealer, "a", 100)
   expect dealer.accept("a", "ann", start) fails :no_open_offer
   _ = dealer.deal(start, window)
   expect dealer.accept("b", "ann", start) fails :unknown_lead
@@ -117,39 +76,39 @@ test "only the person with the offer can accept it, once, before the deadline" {
 
 test "a lead that's reported twice is dealt once" {
   var dealer = pair()
-  expect dealer.offer("a", 100) == "ann"
-  expect dealer.report("a", 200) fails :duplicate_lead
+  expect offer(edit dealer, "a", 100) == "ann"
+  expect report(edit dealer, "a", 200) fails :duplicate_lead
   expect dealer.deal(start, window).is_empty() and dealer.lead("a")?.value == 100
 }
 
 test "a declined lead goes to the next in line, and the decliner keeps their place" {
   var dealer = team([("ann", 1), ("bob", 1), ("cy", 1)])
-  expect dealer.offer("a", 600) == "ann"
+  expect offer(edit dealer, "a", 600) == "ann"
   expect dealer.decline("a", "bob") fails :no_open_offer
   dealer.decline("a", "ann")
   expect dealer.accept("a", "ann", start) fails :no_open_offer
   _ = dealer.deal(start, window)
-  expect dealer.holder("a") == "bob"
+  expect offered_to(dealer, "a") == "bob"
 
   // Only Bob and Cy had shares in it, so Cy is behind, Ann is level and Bob is ahead.
-  expect dealer.sell([450, 450]) == ["cy", "ann"]
+  expect sell(edit dealer, [450, 450]) == ["cy", "ann"]
 }
 
 test "declining lead after lead builds up no claim" {
   var dealer = pair()
   for id in ["a", "b", "c"] {
-    expect dealer.offer(id, 500) == "ann"
+    expect offer(edit dealer, id, 500) == "ann"
     dealer.decline(id, "ann")
     _ = dealer.deal(start, window)
   }
 
-  expect dealer.sell([500, 500]) == ["ann", "bob"]
+  expect sell(edit dealer, [500, 500]) == ["ann", "bob"]
 }
 
 test "an offer moves on at its deadline, and not before" {
   var dealer = pair()
   expect dealer.next_deadline() is none
-  expect dealer.offer("a", 100) == "ann" and dealer.next_deadline() == start + window
+  expect offer(edit dealer, "a", 100) == "ann" and dealer.next_deadline() == start + window
   expect dealer.deal(each(start - 24h, start + window - 1us), window).is_empty()
   expect dealer.deal(start + window, 1h) is [
     :expired(lead: "a", person: "ann", missed_in_a_row: 1),
@@ -163,15 +122,15 @@ test "an offer moves on at its deadline, and not before" {
 
 test "after a long outage, the next person still gets their whole time to answer" {
   var dealer = team([("ann", 1), ("bob", 1), ("cy", 1)])
-  _ = dealer.offer("a", 100)
+  _ = offer(edit dealer, "a", 100)
   _ = dealer.deal(start + 1000h, window)
-  expect dealer.holder("a") == "bob" and dealer.next_deadline() == start + 1000h + window
+  expect offered_to(dealer, "a") == "bob" and dealer.next_deadline() == start + 1000h + window
 }
 
 test "an offer can last from the first date to the last" {
   var dealer = pair()
   first = Moment.checked_from_micros(-(1 << 59)) else panic("it's the first date")
-  dealer.report("a", 100)
+  report(edit dealer, "a", 100)
   _ = dealer.deal(first, 1us * (1 << 60))
   expect dealer.next_deadline()?.micros() == 1 << 59
 }
@@ -192,7 +151,7 @@ test "an older snapshot's offer keeps a deadline that was cut short to the last 
 
 test "a lead that everyone let go waits until it's offered again" {
   var dealer = pair()
-  _ = dealer.offer("a", 100)
+  _ = offer(edit dealer, "a", 100)
   expect dealer.offer_again("a") fails :not_stalled
   expect dealer.offer_again("b") fails :unknown_lead
   _ = dealer.deal(start + window, window)
@@ -201,12 +160,12 @@ test "a lead that everyone let go waits until it's offered again" {
 
   dealer.offer_again("a")
   _ = dealer.deal(start + window, window)
-  expect dealer.holder("a") == "ann"
+  expect offered_to(dealer, "a") == "ann"
 }
 
 test "going away withdraws an open offer, which doesn't count as letting it go" {
   var dealer = team([("ann", 1)])
-  expect dealer.offer("a", 100) == "ann"
+  expect offer(edit dealer, "a", 100) == "ann"
   expect dealer.set_available("ann", false) == [:withdrawn(lead: "a", person: "ann")]
   expect dealer.accept("a", "ann", start) fails :no_open_offer
   expect dealer.deal(start, window) == [:stalled(lead: "a")]
@@ -218,25 +177,25 @@ test "going away withdraws an open offer, which doesn't count as letting it go" 
 test "leaving a territory only withdraws the offers there, and a new weight withdraws none" {
   var dealer = pair()
   _ = dealer.set_weight("south", "ann", 1)
-  dealer.report("a", 100, "south")
-  expect dealer.offer("b", 100) == "ann"
+  report(edit dealer, "a", 100, "south")
+  expect offer(edit dealer, "b", 100) == "ann"
   expect dealer.set_weight("north", "ann", 7).is_empty()
   expect dealer.set_weight("north", "ann", 0) == [:withdrawn(lead: "b", person: "ann")]
   _ = dealer.deal(start, window)
-  expect dealer.holder("a") == "ann" and dealer.holder("b") == "bob"
+  expect offered_to(dealer, "a") == "ann" and offered_to(dealer, "b") == "bob"
 }
 
 test "leads that piled up are shared by everyone who is back before the next deal" {
   var dealer = Dealer.new()
-  for id in ["a", "b"] { expect dealer.offer(id, 100) is none }
+  for id in ["a", "b"] { expect offer(edit dealer, id, 100) is none }
   for person in ["ann", "bob"] { _ = dealer.set_weight("north", person, 1) }
   _ = dealer.deal(start, window)
-  expect dealer.holder("a") == "ann" and dealer.holder("b") == "bob"
+  expect offered_to(dealer, "a") == "ann" and offered_to(dealer, "b") == "bob"
 }
 
 test "a day off doesn't bring back a lead that was declined" {
   var dealer = team([("ann", 1)])
-  _ = dealer.offer("a", 100)
+  _ = offer(edit dealer, "a", 100)
   dealer.decline("a", "ann")
   _ = dealer.deal(start, window)
   for is_available in [false, true] { _ = dealer.set_available("ann", is_available) }
@@ -249,7 +208,7 @@ test "a lead from an owned account goes to its owner, and uses nobody's turn" {
   expect dealer.add_lead(new_lead("a", 9000, owner: owner))
     == [:assigned(lead: "a", owner, is_away: false)]
   expect dealer.deal(start, window).is_empty() and dealer.lead("a")?.owner() == owner
-  expect dealer.sell([100, 100]) == ["ann", "bob"]
+  expect sell(edit dealer, [100, 100]) == ["ann", "bob"]
 }
 
 test "an owner who is away still gets the lead, and the notice says so" {
@@ -261,25 +220,25 @@ test "an owner who is away still gets the lead, and the notice says so" {
 
 test "an owner who is found later takes the lead from whoever had the offer" {
   var dealer = pair()
-  expect dealer.offer("a", 100) == "ann"
+  expect offer(edit dealer, "a", 100) == "ann"
   expect dealer.assign("a", "bob")
     == [:withdrawn(lead: "a", person: "ann"), :assigned(lead: "a", owner: "bob", is_away: false)]
   expect dealer.accept("a", "ann", start) fails :already_owned("bob")
   expect dealer.assign("a", "ann") fails :already_owned("bob")
-  expect dealer.sell([100]) == ["ann"]
+  expect sell(edit dealer, [100]) == ["ann"]
 }
 
 test "assigning a lead to the person who has it by turn doesn't give them a free turn" {
   var dealer = pair()
-  expect dealer.offer("a", 100) == "ann"
+  expect offer(edit dealer, "a", 100) == "ann"
   expect dealer.assign("a", "ann") == [:assigned(lead: "a", owner: "ann", is_away: false)]
   expect dealer.assign("a", "ann") fails :already_owned("ann")
-  expect dealer.sell([100]) == ["bob"]
+  expect sell(edit dealer, [100]) == ["bob"]
 }
 
 test "the standings show everyone with a weight or a record" {
   var dealer = team([("cy", 1), ("ann", 3)])
-  expect dealer.sell([1000]) == ["ann"]
+  expect sell(edit dealer, [1000]) == ["ann"]
   _ = dealer.add_lead(new_lead("b", 50, owner: "bob"))
   _ = dealer.set_weight("north", "ann", 0)
   _ = dealer.set_available("cy", false)
@@ -298,16 +257,16 @@ test "the standings show everyone with a weight or a record" {
 
 test "a worthless lead gives its owner their turn back" {
   var dealer = pair()
-  expect dealer.sell([5000, 100]) == ["ann", "bob"]
+  expect sell(edit dealer, [5000, 100]) == ["ann", "bob"]
   expect dealer.disqualify("lead 0") == [:disqualified(lead: "lead 0", person: "ann")]
-  expect dealer.sell([100]) == ["ann"]
+  expect sell(edit dealer, [100]) == ["ann"]
 }
 
 test "a reversal is exact after the team has changed" {
   var dealer = team([("ann", 1), ("bob", 2), ("cy", 4)])
-  _ = dealer.sell([1000])
+  _ = sell(edit dealer, [1000])
   before = dealer.standings("north").map(row => row.totals)
-  _ = dealer.sell([333])
+  _ = sell(edit dealer, [333])
   _ = dealer.set_weight("north", "ann", 9)
   _ = dealer.set_weight("north", "bob", 0)
   _ = dealer.set_available("cy", false)
@@ -322,12 +281,12 @@ test "a lead can be disqualified at any stage, and stays closed" {
   var dealer = pair()
   before = dealer.standings("north")
   match each("queued", "stalled", "offered", "assigned") {
-    "queued" => dealer.report("a", 100)
+    "queued" => report(edit dealer, "a", 100)
     "stalled" => {
-      dealer.report("a", 100, "west")
+      report(edit dealer, "a", 100, "west")
       _ = dealer.deal(start, window)
     }
-    "offered" => _ = dealer.offer("a", 100)
+    "offered" => _ = offer(edit dealer, "a", 100)
     else => _ = dealer.add_lead(new_lead("a", 100, owner: "cy"))
   }
 
@@ -337,15 +296,15 @@ test "a lead can be disqualified at any stage, and stays closed" {
   expect dealer.accept("a", "ann", start) fails :already_disqualified
   expect dealer.assign("a", "ann") fails :already_disqualified
   expect dealer.offer_again("a") fails :already_disqualified
-  expect dealer.report("a", 100) fails :duplicate_lead
+  expect report(edit dealer, "a", 100) fails :duplicate_lead
   expect dealer.disqualify("b") fails :unknown_lead
 }
 
 test "an offer explains itself, and the explanation outlasts later changes" {
   var dealer = team([("ann", 1), ("bob", 1), ("cy", 1), ("dee", 1), ("eve", 1), ("fay", 1)])
-  expect dealer.sell([1000]) == ["ann"]
+  expect sell(edit dealer, [1000]) == ["ann"]
   _ = dealer.set_available("bob", false)
-  expect dealer.offer("a", 600) == "cy"
+  expect offer(edit dealer, "a", 600) == "cy"
   dealer.decline("a", "cy")
   _ = dealer.deal(start, window)
   _ = dealer.set_weight("north", "fay", 0)
@@ -370,8 +329,8 @@ test "an offer explains itself, and the explanation outlasts later changes" {
 test "an explanation shows a difference that decided the offer, however small" {
   // Rounded shares leave Cy two millionths further behind than Ann, who would win a tie.
   var dealer = team([("ann", 5), ("bob", 2), ("cy", 2)])
-  _ = dealer.sell(List.filled(6, 5000))
-  expect dealer.offer("a", 5000) == "cy"
+  _ = sell(edit dealer, List.filled(6, 5000))
+  expect offer(edit dealer, "a", 5000) == "cy"
   expect dealer.explanation("a") == """
     cy was offered this lead, worth 5000, as the eligible person furthest behind.
     - cy (weight 2) was 1666.666667 behind
@@ -382,12 +341,12 @@ test "an explanation shows a difference that decided the offer, however small" {
 
 test "a restored dealer carries on where the saved one was" {
   var dealer = team([("ann", 2), ("bob", 1), ("cy", 1)])
-  _ = dealer.sell([1000, 70])
+  _ = sell(edit dealer, [1000, 70])
   _ = dealer.set_available("cy", false)
-  _ = dealer.offer("declined", 300)
+  _ = offer(edit dealer, "declined", 300)
   dealer.decline("declined", "bob")
-  _ = dealer.offer("open", Int.max_value())
-  dealer.report("queued", 10)
+  _ = offer(edit dealer, "open", Int.max_value())
+  report(edit dealer, "queued", 10)
 
   var restored = Dealer.restore(dealer.save())
   expect restored.standings("north") == dealer.standings("north")
@@ -399,9 +358,9 @@ test "a restored dealer carries on where the saved one was" {
 // Bob has declined lead a and Cy is away, so only Ann is eligible for it.
 fn with_one_eligible() -> Dealer {
   var dealer = team([("ann", 1), ("bob", 1), ("cy", 1)])
-  expect dealer.sell([900]) == ["ann"]
+  expect sell(edit dealer, [900]) == ["ann"]
   _ = dealer.set_available("cy", false)
-  expect dealer.offer("a", 300) == "bob"
+  expect offer(edit dealer, "a", 300) == "bob"
   dealer.decline("a", "bob")
   dealer
 }
@@ -447,16 +406,16 @@ fn Dealer.save_without_checksum(self) -> List<u8> {
 
 test "a snapshot from before there were histories starts the count of misses at 0" {
   var dealer = team([("ann", 1)])
-  _ = dealer.offer("a", 100)
+  _ = offer(edit dealer, "a", 100)
   _ = dealer.deal(start + window, window)
   dealer = Dealer.restore(dealer.save_without_checksum())
-  _ = dealer.offer("b", 100)
+  _ = offer(edit dealer, "b", 100)
   expect dealer.deal(start + window, window)[0] == :expired("b", "ann", 1)
 }
 
 test "a snapshot is refused if an offer's holder has been renamed anywhere in it" {
   var dealer = pair()
-  expect dealer.offer("a", 100) == "ann"
+  expect offer(edit dealer, "a", 100) == "ann"
   saved = dealer.save_without_checksum()
   var refusals = List<BadSnapshot>()
   for at in 0..saved.size {
@@ -479,14 +438,14 @@ test "a snapshot is refused if an offer's holder has been renamed anywhere in it
 // Without a checksum, some damage goes unnoticed. It mustn't break the dealer's rules.
 test "an old snapshot with any one bit changed is refused, or makes a dealer that works" {
   var dealer = team([("ann", 2), ("bob", 1), ("cy", 1)])
-  _ = dealer.sell([1000])
+  _ = sell(edit dealer, [1000])
   _ = dealer.set_available("cy", false)
-  _ = dealer.offer("declined", 300)
+  _ = offer(edit dealer, "declined", 300)
   dealer.decline("declined", "bob")
   _ = dealer.add_lead(new_lead("owned", 50, owner: "cy"))
-  dealer.report("stalled", 10, "west")
+  report(edit dealer, "stalled", 10, "west")
   _ = dealer.deal(start, window)
-  dealer.report("queued", 10)
+  report(edit dealer, "queued", 10)
 
   saved = dealer.save_without_checksum()
   for bit in 0..saved.size * 8 {
@@ -497,7 +456,7 @@ test "an old snapshot with any one bit changed is refused, or makes a dealer tha
     for id, lead in restored.book.leads {
       rows = restored.standings(lead.territory)
       expect rows.sum(row => row.behind) == 0
-      holder = restored.holder(id) else continue
+      holder = offered_to(restored, id) else continue
       expect rows.any(row => row.person == holder and row.weight > 0 and not row.is_away)
       expect restored.explanation(id) is some(text) and text.contains("- {holder} (weight")
     }
@@ -507,7 +466,7 @@ test "an old snapshot with any one bit changed is refused, or makes a dealer tha
 // The checksum is made to match, so that the damage reaches the periods and their events.
 test "a forged history is refused, or makes statements that still reconcile" {
   var dealer = pair()
-  _ = dealer.sell([1000])
+  _ = sell(edit dealer, [1000])
   dealer.close_period("Jan")
   if each(false, true) { dealer.correct_value("lead 0", 400) }
   _ = dealer.disqualify("lead 0")

@@ -1,15 +1,11 @@
 // An account owner's name that's empty or only white space.
 
-import /dealer { Dealer, NewLead }
-import ./helpers { from_hex, offer, pair, report, start, story, window }
-
-fn owned(id: Str, owner: Str) -> NewLead {
-  NewLead { id, territory: "north", value: 900, account_owner: owner }
-}
+import /dealer { Dealer }
+import ./helpers { from_hex, new_lead, offer, offered_to, pair, report, start, story, window }
 
 test "a lead can't be reported with a blank owner, and can then be reported without one" {
   var dealer = pair()
-  expect dealer.add_lead(owned("L1", each("", " \t"))) fails :blank_owner
+  expect dealer.add_lead(new_lead("L1", 900, owner: each("", " \t"))) fails :blank_owner
   expect dealer.lead("L1") is none
 
   report(edit dealer, "L1", 900)
@@ -21,20 +17,20 @@ test "a lead can't be assigned to a blank owner, and its offer stays open" {
   report(edit dealer, "L1", 900)
   _ = dealer.deal(start, window)
   expect dealer.assign("L1", "") fails :blank_owner
-  expect dealer.lead("L1")?.open_offer()?.person == "ann"
+  expect offered_to(dealer, "L1") == "ann"
   expect story(dealer, "L1") == "offered ann"
 }
 
 test "a blank owner comes before any other reason, and changes nothing" {
   var dealer = pair()
-  offer(edit dealer, "on offer", 100)
-  for id in ["owned", "disqualified"] { _ = dealer.add_lead(owned(id, "bob")) }
+  _ = offer(edit dealer, "on offer", 100)
+  for id in ["owned", "disqualified"] { _ = dealer.add_lead(new_lead(id, 900, owner: "bob")) }
   _ = dealer.disqualify("disqualified")
   before = dealer.save()
 
   id = each("unknown", "on offer", "owned", "disqualified")
   name = each("", " ", "\r\n", "\u{a0}", "\u{3000}\u{2003}", "\u{feff}\u{200b}")
-  expect dealer.add_lead(owned(id, name)) fails :blank_owner
+  expect dealer.add_lead(new_lead(id, 900, owner: name)) fails :blank_owner
   expect dealer.assign(id, name) fails :blank_owner
   expect dealer.save() == before
 }
@@ -42,7 +38,7 @@ test "a blank owner comes before any other reason, and changes nothing" {
 test "any other name is an owner, just as it's given" {
   var dealer = pair()
   name = each(" ann", "ann\t", "anne", "-")
-  _ = dealer.add_lead(owned("L1", name))
+  _ = dealer.add_lead(new_lead("L1", 900, owner: name))
   report(edit dealer, "L2", 900)
   _ = dealer.assign("L2", name)
   expect dealer.lead(each("L1", "L2"))?.owner() == name

@@ -1,17 +1,18 @@
 // Correcting a lead's value, as the service sees it.
 
-import /dealer { Dealer, NewLead }
+import /dealer { Dealer }
 import /src/event { Correction, Event }
 import /src/ledger { Totals }
 import /src/statement { Entry, Row, Tallies }
 import ./helpers {
-  from_hex, offer, pair, report, sold_before_periods, start, story, tally, totals, units, window,
+  from_hex, new_lead, offer, offered_to, pair, report, sold_before_periods, start, story, tally,
+  totals, units, window,
 }
 
 // Ann accepts L1.
 fn sold(value: Int) -> Dealer {
   var dealer = pair()
-  offer(edit dealer, "L1", value)
+  _ = offer(edit dealer, "L1", value)
   dealer.accept("L1", "ann", start)
   dealer
 }
@@ -22,12 +23,12 @@ fn fair_shares(dealer: Dealer) -> List<Int> { all_totals(dealer).map(each => Int
 
 test "an open offer is shared again at the weights that it had, and keeps its deadline" {
   var dealer = pair()
-  offer(edit dealer, "L1", 600)
+  _ = offer(edit dealer, "L1", 600)
   _ = dealer.set_weight("north", "bob", 3)
   _ = dealer.set_weight("north", "cy", 1)
   dealer.correct_value("L1", 900)
   expect all_totals(dealer) == [totals(450, 900), totals(450), totals()]
-  expect dealer.lead("L1")?.open_offer()?.person == "ann"
+  expect offered_to(dealer, "L1") == "ann"
   expect dealer.next_deadline() == start + window
 
   dealer.decline("L1", "ann")
@@ -40,7 +41,7 @@ test "an open offer is shared again at the weights that it had, and keeps its de
 test "rounding doesn't build up over corrections, which survive a restart and reverse exactly" {
   var dealer = pair()
   _ = dealer.set_weight("north", "cy", 1)
-  offer(edit dealer, "L1", 0)
+  _ = offer(edit dealer, "L1", 0)
   dealer.accept("L1", "ann", start)
   dealer.correct_value("L1", 100)
   expect fair_shares(dealer) == [33_333_334, 33_333_333, 33_333_333]
@@ -86,7 +87,7 @@ test "the same value, an unknown lead and a disqualified one change nothing" {
 
 test "an explanation stays as it was given, through corrections and a restart" {
   var dealer = pair()
-  offer(edit dealer, "L1", 600)
+  _ = offer(edit dealer, "L1", 600)
   given = dealer.explanation("L1")
   dealer.correct_value("L1", 900)
   dealer.accept("L1", "ann", start)
@@ -100,7 +101,7 @@ test "a correction reaches someone who has gone since the offer, and not someone
   var dealer = pair()
   _ = dealer.set_weight("north", "cy", 1)
   _ = dealer.set_available("cy", false)
-  offer(edit dealer, "L1", 100)
+  _ = offer(edit dealer, "L1", 100)
   _ = dealer.set_available("cy", true)
   if each(true, false) {
     _ = dealer.set_available("bob", false)
@@ -116,9 +117,9 @@ test "a share that falls as the value rises is taken back" {
   // Ann is behind, and her weight is so small that her share is just what's left by rounding.
   var dealer = pair()
   _ = dealer.set_weight("north", "bob", 2)
-  offer(edit dealer, "L0", 300)
+  _ = offer(edit dealer, "L0", 300)
   for person in ["bob", "cy", "dee"] { _ = dealer.set_weight("north", person, 4_000_000_000) }
-  offer(edit dealer, "L1", 3)
+  _ = offer(edit dealer, "L1", 3)
   dealer.close_period("Jan")
 
   dealer.correct_value("L1", 4)
@@ -169,7 +170,7 @@ test "a typo no longer inflates what a rep seems to have been given" {
 
 test "correcting an owned account's lead changes just its owner's account credit" {
   var dealer = pair()
-  _ = dealer.add_lead(NewLead { id: "L1", territory: "north", value: 900, account_owner: "cy" })
+  _ = dealer.add_lead(new_lead("L1", 900, owner: "cy"))
   dealer.correct_value("L1", 400)
   expect dealer.statement("north", none) == [
     Row {
@@ -183,7 +184,7 @@ test "correcting an owned account's lead changes just its owner's account credit
 
 test "a stalled lead stays stalled, and those who let it go are shown its new value" {
   var dealer = pair()
-  offer(edit dealer, "L1", 200)
+  _ = offer(edit dealer, "L1", 200)
   for person in ["ann", "bob"] {
     dealer.decline("L1", person)
     _ = dealer.deal(start, window)

@@ -1,19 +1,19 @@
 // How many offers in a row someone has missed, as the notices of a miss give it.
 
-import /dealer { Dealer, NewLead }
-import ./helpers { from_hex, offer, pair, report, start, window }
+import /dealer { Dealer }
+import ./helpers { from_hex, new_lead, offer, pair, report, start, window }
 
 // Ann has accepted L0, so Bob is behind.
 fn with_bob_behind() -> Dealer {
   var dealer = pair()
-  offer(edit dealer, "L0", 1000)
+  _ = offer(edit dealer, "L0", 1000)
   dealer.accept("L0", "ann", start)
   dealer
 }
 
 // Bob misses a new lead, and Ann accepts it. Returns the notice of the miss, in words.
 fn bob_misses(edit dealer: Dealer, id: Str) -> Text {
-  offer(edit dealer, id, 1000)
+  _ = offer(edit dealer, id, 1000)
   notices = dealer.deal(start + window, window)
   dealer.accept(id, "ann", start + window)
   "{notices[0]}"
@@ -33,7 +33,7 @@ test "the count outlasts a close, time away and a restart, and a decline starts 
   dealer = Dealer.restore(dealer.save())
   expect bob_misses(edit dealer, "L3") == missed("L3", "bob", 3)
 
-  offer(edit dealer, "L4", 1000)
+  _ = offer(edit dealer, "L4", 1000)
   dealer.decline("L4", "bob")
   _ = dealer.deal(start, window)
   dealer.accept("L4", "ann", start)
@@ -47,7 +47,7 @@ test "misses in one deal count in the order of their notices, in all territories
   _ = dealer.deal(start, window)
 
   // The newer leads are due first, but notices go by age.
-  _ = dealer.add_lead(NewLead { id: "L2", territory: "south", value: 100, account_owner: none })
+  _ = dealer.add_lead(new_lead("L2", 100, "south"))
   report(edit dealer, "L3", 100)
   _ = dealer.deal(start, 1m)
   expect dealer.deal(start + window, window)[..3]
@@ -57,14 +57,13 @@ test "misses in one deal count in the order of their notices, in all territories
 test "nothing but an acceptance or a decline of their own starts the count again" {
   var dealer = with_bob_behind()
   _ = bob_misses(edit dealer, "L1")
-  offer(edit dealer, "L2", 10)
+  _ = offer(edit dealer, "L2", 10)
   match each(0..7) {
     0 => _ = dealer.assign("L2", "ann")
     1 => _ = dealer.disqualify("L2")
     2 => dealer.correct_value("L2", 20)
     3 => for weight in [u32(0), 1] { _ = dealer.set_weight("north", "bob", weight) }
-    4 => _ =
-      dealer.add_lead(NewLead { id: "X", territory: "north", value: 1, account_owner: "bob" })
+    4 => _ = dealer.add_lead(new_lead("X", 1, owner: "bob"))
     5 => expect dealer.accept("L2", "bob", start + window) fails :too_late(_)
     else => expect dealer.decline("L1", "bob") fails :already_owned(_)
   }
@@ -76,7 +75,7 @@ test "nothing but an acceptance or a decline of their own starts the count again
 test "an acceptance starts the count again, as does being assigned a lead that's on offer to them" {
   var dealer = with_bob_behind()
   _ = bob_misses(edit dealer, "L1")
-  offer(edit dealer, "L2", 10)
+  _ = offer(edit dealer, "L2", 10)
   if each(true, false) { dealer.accept("L2", "bob", start) } else { _ = dealer.assign("L2", "bob") }
   if each(true, false) { dealer = Dealer.restore(dealer.save()) }
   expect bob_misses(edit dealer, "L3") == missed("L3", "bob", 1)
@@ -98,6 +97,6 @@ test "the misses in an older snapshot count" {
     + "43626f62198403e0e0424c31a1051915d85d949160b0a4cd456e6f727468424c311984036243626f"
     + "62c001d6c0b33e"
   var dealer = from_hex(hex)
-  offer(edit dealer, "L2", 100)
+  _ = offer(edit dealer, "L2", 100)
   expect dealer.deal(start + window, window)[0] == :expired("L2", "bob", 3)
 }

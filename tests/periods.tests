@@ -25,7 +25,7 @@ test "an empty or used name is refused" {
 
 test "closing ends no offer and moves nobody's turn" {
   var dealer = pair()
-  offer(edit dealer, "L1", 600)
+  _ = offer(edit dealer, "L1", 600)
   before = dealer.standings("north")
   dealer.close_period("Jan")
   expect dealer.standings("north") == before and dealer.next_deadline() == start + window
@@ -35,7 +35,7 @@ test "closing ends no offer and moves nobody's turn" {
 // Ann declines L1, and Bob accepts it.
 fn passed_to_bob() -> Dealer {
   var dealer = pair()
-  offer(edit dealer, "L1", 1000)
+  _ = offer(edit dealer, "L1", 1000)
   dealer.decline("L1", "ann")
   _ = dealer.deal(start + 1m, window)
   dealer.accept("L1", "bob", start + 2m)
@@ -61,7 +61,7 @@ test "a history keeps an offer that has ended, with its deadline and its explana
 // Ann's offer is overdue when Jan is closed, and then comes a deal.
 fn overdue_at_the_close() -> Dealer {
   var dealer = pair()
-  offer(edit dealer, "L1", 600)
+  _ = offer(edit dealer, "L1", 600)
   dealer.close_period("Jan")
   _ = dealer.deal(start + window + 5m, window)
   dealer
@@ -77,7 +77,7 @@ test "a missed deadline belongs to the period of the deal that ends the offer" {
 // L1 is offered to Ann, assigned to Cy and disqualified.
 fn assigned_and_disqualified() -> Dealer {
   var dealer = pair()
-  offer(edit dealer, "L1", 900)
+  _ = offer(edit dealer, "L1", 900)
   _ = dealer.assign("L1", "cy")
   _ = dealer.disqualify("L1")
   dealer
@@ -86,7 +86,7 @@ fn assigned_and_disqualified() -> Dealer {
 test "assigning withdraws someone else's offer, and accepts the owner's own" {
   var dealer = assigned_and_disqualified()
   expect story(dealer, "L1") == "offered ann, withdrawn ann, assigned cy, disqualified cy"
-  offer(edit dealer, "L2", 100)
+  _ = offer(edit dealer, "L2", 100)
   _ = dealer.assign("L2", "ann")
   expect story(dealer, "L2") == "offered ann, accepted ann"
 }
@@ -94,7 +94,7 @@ test "assigning withdraws someone else's offer, and accepts the owner's own" {
 // Both decline L1. It's started again and offered to Ann, who goes away.
 fn started_again() -> Dealer {
   var dealer = pair()
-  offer(edit dealer, "L1", 200)
+  _ = offer(edit dealer, "L1", 200)
   for person in ["ann", "bob"] {
     dealer.decline("L1", person)
     _ = dealer.deal(start, window)
@@ -114,7 +114,7 @@ test "starting again on a stalled lead erases nothing" {
 // Ann accepts L1, which is worth 0, and L2 is disqualified before any deal.
 fn nothing_at_stake() -> Dealer {
   var dealer = pair()
-  offer(edit dealer, "L1", 0)
+  _ = offer(edit dealer, "L1", 0)
   dealer.accept("L1", "ann", start)
   report(edit dealer, "L2", 50)
   _ = dealer.disqualify("L2")
@@ -143,7 +143,7 @@ test "a person's entries have their own events, and those that changed their tot
 // Ann accepts L1, and Jan is closed.
 fn sold_in_jan() -> Dealer {
   var dealer = pair()
-  offer(edit dealer, "L1", 1000)
+  _ = offer(edit dealer, "L1", 1000)
   dealer.accept("L1", "ann", start)
   dealer.close_period("Jan")
   dealer
@@ -262,7 +262,7 @@ test "a count is enough for a row, and a weight isn't" {
 test "leads of the largest value add up exactly, and survive a restart" {
   var dealer = pair()
   _ = dealer.set_available("bob", false)
-  for id in ["L1", "L2", "L3"] { offer(edit dealer, id, Int.max_value()) }
+  for id in ["L1", "L2", "L3"] { _ = offer(edit dealer, id, Int.max_value()) }
   rows = dealer.statement("north", none)
   expect rows[0].events.offered == Tally { count: 3, value: units(Int.max_value()) * 3 }
   expect Dealer.restore(dealer.save()).statement("north", none) == rows

@@ -1,15 +1,11 @@
 // Finding the leads that are stuck, and correcting their territories.
 
-import /dealer { Dealer, NewLead }
+import /dealer { Dealer }
 import /src/lead { Lead, Pass }
 import /src/statement { Row, Tallies }
 import ./helpers { offer, pair, report, start, story, tally, totals, window }
 
 fn stalled_ids(dealer: Dealer) -> List<Text> { dealer.stalled_leads().map(lead => lead.id) }
-
-fn report_in(edit dealer: Dealer, territory: Str, id: Str, value: Int) {
-  _ = dealer.add_lead(NewLead { id, territory, value, account_owner: none })
-}
 
 test "leads that everyone missed are listed until they're started again or disqualified" {
   var dealer = pair()
@@ -37,7 +33,7 @@ test "leads that everyone missed are listed until they're started again or disqu
 test "the list goes by age across territories, and not by id or by when a lead stalled" {
   var dealer = Dealer.new()
   for (territory, id) in [("west", "c"), ("east", "a"), ("west", "b")] {
-    report_in(edit dealer, territory, id, 100)
+    report(edit dealer, id, 100, territory)
   }
 
   expect dealer.stalled_leads().is_empty()
@@ -49,8 +45,8 @@ test "the list goes by age across territories, and not by id or by when a lead s
 
 test "leads in a mistyped territory are corrected, and are dealt by their age" {
   var dealer = pair()
-  report_in(edit dealer, "North", "L1", 600)
-  report_in(edit dealer, "North", "L2", 100)
+  report(edit dealer, "L1", 600, "North")
+  report(edit dealer, "L2", 100, "North")
   expect dealer.deal(start, window) == [:stalled("L1"), :stalled("L2")]
   dealer.correct_territory("L1", "North")
   expect stalled_ids(dealer) == ["L1", "L2"]
@@ -73,7 +69,7 @@ test "leads in a mistyped territory are corrected, and are dealt by their age" {
 fn declined_in_the_north() -> Dealer {
   var dealer = pair()
   for person in ["ann", "cy"] { _ = dealer.set_weight("south", person, 1) }
-  offer(edit dealer, "L1", 600)
+  _ = offer(edit dealer, "L1", 600)
   dealer.decline("L1", "ann")
   dealer
 }
@@ -127,7 +123,7 @@ test "a closed period reads the same after a lead has left its territory" {
 
 test "a lead that's corrected to another empty territory stalls again, with a new notice" {
   var dealer = pair()
-  report_in(edit dealer, "North", "L1", 600)
+  report(edit dealer, "L1", 600, "North")
   _ = dealer.deal(start, window)
   dealer.correct_territory("L1", "nrth")
   expect dealer.stalled_leads().is_empty()
