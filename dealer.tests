@@ -1,6 +1,6 @@
-import codec
 import ./tests/helpers { new_lead, offer, offered_to, pair, report, sell, start, team, window }
-import ./tests/old_snapshot
+import ./tests/old_format
+import ./tests/old_snapshots
 
 test "turns follow the weights, even when leads are only counted" {
   var dealer = team([("ann", 3), ("bob", 2), ("cy", 1)])
@@ -136,15 +136,7 @@ test "an offer can last from the first date to the last" {
 }
 
 test "an older snapshot's offer keeps a deadline that was cut short to the last date" {
-  // The version that did that wrote this after L1 was offered to Ann for 18,250 years.
-  hex = "534c4431f018592c84971726a52bbb42f4a108d5131915503b176194911da056d267eec13143a102"
-    + "cc3917611b00e9a43543616e6e456e6f727468c0c1f643616e6e198403e082894b7fb21f00000000"
-    + "00000008585d616e6e20776173206f6666657265642074686973206c6561642c20776f7274682039"
-    + "30302c20617320746865206f6e6c7920656c696769626c6520706572736f6e2e0a2d20616e6e2028"
-    + "77656967687420312920776173206c6576656c424c31822741b1d362456e6f7274686243616e6e01"
-    + "6060a1051915d85d949160b0a4cd456e6f727468424c3119840360c1c1f685fc01894b42561761d7"
-    + "c4a104f155e456176119ce1b00e9a4350043616e6e011f00000000000000086043616e6ee0"
-  var dealer = Dealer.restore(codec.from_hex(hex) else panic("it's hex"))
+  var dealer = Dealer.restore(old_snapshots.with_deadline_cut_short())
   expect dealer.next_deadline()?.micros() == 1 << 59
   dealer.accept("L1", "ann", start)
 }
@@ -384,13 +376,7 @@ test "a snapshot is refused if any of it is overwritten" (changes: List<(u16, u8
 }
 
 test "a snapshot from before there were checksums is restored, and then saved with one" {
-  // That version wrote this after Ann had accepted L1, Cy had gone away and Bob had declined L2.
-  hex = "8226a542f4822741b1d362416e6643616e6e0143626f62014263790161426379a2051915d85d9491"
-    + "60b0a4cd416e424c3119840360c1802a84fc01894b42561761a304f155e456176119ce1b00a3e111"
-    + "0043616e6e011b00a3e1110043626f62011b00a3e11100426379011e0052e2931765066043616e6e"
-    + "416e424c32192c016243626f62c0ef7bc0645a"
-  bare = codec.from_hex(hex) else panic("it's hex")
-
+  bare = old_snapshots.declined_before_checksums()
   var dealer = Dealer.restore(bare)
   saved = dealer.save()
   expect saved == checksum.wrap(saved[checksum.header_size..])
@@ -400,9 +386,7 @@ test "a snapshot from before there were checksums is restored, and then saved wi
 }
 
 // Returns a snapshot as earlier versions wrote it, so that damage reaches the checks on its leads.
-fn Dealer.save_without_checksum(self) -> List<u8> {
-  old_snapshot.body(@roster, @book.leads.values())
-}
+fn Dealer.save_without_checksum(self) -> List<u8> { old_format.body(@roster, @book.leads.values()) }
 
 test "a snapshot from before there were histories starts the count of misses at 0" {
   var dealer = team([("ann", 1)])

@@ -1,4 +1,4 @@
-import /tests/old_snapshot
+import /tests/old_format
 import ./lead { Offer, Pass, Status }
 import ./turn { Amount, Candidate }
 
@@ -27,8 +27,8 @@ fn pair() -> Roster {
 fn saved(take leads: List<Lead>, take roster: Roster = Roster.new()) -> List<u8> {
   match each(0..3) {
     0 => checksum.wrap(bytes.encode(Snapshot { roster, leads }))
-    1 => checksum.wrap(old_snapshot.body(roster, leads))
-    else => old_snapshot.body(roster, leads)
+    1 => checksum.wrap(old_format.body(roster, leads))
+    else => old_format.body(roster, leads)
   }
 }
 

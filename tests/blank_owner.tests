@@ -1,7 +1,8 @@
 // An account owner's name that's empty or only white space.
 
 import /dealer { Dealer }
-import ./helpers { from_hex, new_lead, offer, offered_to, pair, report, start, story, window }
+import ./helpers { new_lead, offer, offered_to, pair, report, start, story, window }
+import ./old_snapshots
 
 test "a lead can't be reported with a blank owner, and can then be reported without one" {
   var dealer = pair()
@@ -45,11 +46,7 @@ test "any other name is an owner, just as it's given" {
 }
 
 test "a blank owner in an older snapshot keeps the lead" {
-  // The version that took blank owners wrote this after L1 was reported with an empty one.
-  hex = "534c44316e484c0f84971726a52bbb42f4a108d5131915503b176194911da056d267eec013ee456e"
-    + "6f727468c05d4e40198403e0e0424c31822741b1d3606060a1051915d85d949160b0a4cd456e6f72"
-    + "7468424c3119840360c15d4e40"
-  var dealer = Dealer.restore(from_hex(hex).save())
+  var dealer = Dealer.restore(Dealer.restore(old_snapshots.with_blank_owner()).save())
   _ = dealer.set_weight("north", "ann", 1)
   expect dealer.deal(start, window).is_empty() and dealer.lead("L1")?.owner() == ""
   expect dealer.assign("L1", "ann") fails :already_owned("")

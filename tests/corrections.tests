@@ -5,9 +5,9 @@ import /src/event { Correction, Event }
 import /src/ledger { Totals }
 import /src/statement { Entry, Row, Tallies }
 import ./helpers {
-  from_hex, new_lead, offer, offered_to, pair, report, sold_before_periods, start, story, tally,
-  totals, units, window,
+  new_lead, offer, offered_to, pair, report, start, story, tally, totals, units, window,
 }
+import ./old_snapshots
 
 // Ann accepts L1.
 fn sold(value: Int) -> Dealer {
@@ -219,18 +219,7 @@ test "a closed period keeps the value that a lead had at the close" {
 }
 
 test "a lead from the version before corrections can be corrected" {
-  // That version wrote this after L1, worth 1,000, was offered to Ann in Jan and accepted after it.
-  hex = "534c44314822f78584971726a52bbb42f4a107d5131915503b1761949156d267eec0f7fc456e6f72"
-    + "7468c0802a43616e6e19e803e0424c31822741b1d362456e6f7274686443616e6e0143626f620160"
-    + "a102df30b692434a616ea107d5131915503b1761949156d267eec13143a202cc3917611b0065cd1d"
-    + "43616e6e1b0065cd1d43626f62456e6f727468c0c1f643616e6e19e80382894b7fb21e0052e29317"
-    + "65065878616e6e20776173206f6666657265642074686973206c6561642c20776f72746820313030"
-    + "302c20696e20612074696520746861742077656e74206279206e616d652e0a2d20616e6e20287765"
-    + "6967687420312920776173206c6576656c0a2d20626f62202877656967687420312920776173206c"
-    + "6576656c424c31a1051915d85d949160b0a4cd456e6f727468424c3119e80360c1802a84fc01894b"
-    + "42561761a204f155e456176119ce1b0065cd1d0043616e6e011b0065cd1d0043626f62011e0052e2"
-    + "931765066043616e6e"
-  var dealer = from_hex(hex)
+  var dealer = Dealer.restore(old_snapshots.sold_before_value_corrections())
   jan = dealer.statement("north", "Jan")
   dealer.correct_value("L1", 400)
 
@@ -243,7 +232,7 @@ test "a lead from the version before corrections can be corrected" {
 }
 
 test "a lead from before there were histories can be corrected, and keeps its explanation" {
-  var dealer = sold_before_periods()
+  var dealer = Dealer.restore(old_snapshots.sold_before_periods())
   dealer.correct_value("L1", 400)
 
   restored = Dealer.restore(dealer.save())

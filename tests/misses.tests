@@ -1,7 +1,8 @@
 // How many offers in a row someone has missed, as the notices of a miss give it.
 
 import /dealer { Dealer }
-import ./helpers { from_hex, new_lead, offer, pair, report, start, window }
+import ./helpers { new_lead, offer, pair, report, start, window }
+import ./old_snapshots
 
 // Ann has accepted L0, so Bob is behind.
 fn with_bob_behind() -> Dealer {
@@ -82,21 +83,7 @@ test "an acceptance starts the count again, as does being assigned a lead that's
 }
 
 test "the misses in an older snapshot count" {
-  // The version before counts wrote this after Bob had missed L1 in Jan, and again after it.
-  hex = "534c4431aa23e6d884971726a52bbb42f4a208d5131915503b176194911da056d267eec13143a102"
-    + "cc3917611b00e9a43543626f62456e6f727468c0c1f643626f62198403e082894b7fb21e00242cff"
-    + "176506585d626f6220776173206f6666657265642074686973206c6561642c20776f727468203930"
-    + "302c20617320746865206f6e6c7920656c696769626c6520706572736f6e2e0a2d20626f62202877"
-    + "656967687420312920776173206c6576656c424c31c13143a102cc3917611b00e9a43543626f6245"
-    + "6e6f727468c017b343626f62198403e0e0424c31822741b1d362456e6f7274686243626f620160a1"
-    + "02df30b692434a616ea208d5131915503b176194911da056d267eec13143a102cc3917611b00e9a4"
-    + "3543626f62456e6f727468c0c1f643626f62198403e082894b7fb21e0052e293176506585d626f62"
-    + "20776173206f6666657265642074686973206c6561642c20776f727468203930302c206173207468"
-    + "65206f6e6c7920656c696769626c6520706572736f6e2e0a2d20626f622028776569676874203129"
-    + "20776173206c6576656c424c31c13143a102cc3917611b00e9a43543626f62456e6f727468c017b3"
-    + "43626f62198403e0e0424c31a1051915d85d949160b0a4cd456e6f727468424c311984036243626f"
-    + "62c001d6c0b33e"
-  var dealer = from_hex(hex)
+  var dealer = Dealer.restore(old_snapshots.with_uncounted_misses())
   _ = offer(edit dealer, "L2", 100)
   expect dealer.deal(start + window, window)[0] == :expired("L2", "bob", 3)
 }

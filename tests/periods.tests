@@ -3,9 +3,8 @@
 import /dealer { Dealer }
 import /src/event { Event, Terms }
 import /src/statement { Entry, Row, Tallies, Tally }
-import ./helpers {
-  from_hex, offer, pair, report, sold_before_periods, start, story, tally, totals, units, window,
-}
+import ./helpers { offer, pair, report, start, story, tally, totals, units, window }
+import ./old_snapshots
 
 test "closed periods are listed oldest first, and survive a restart" {
   var dealer = pair()
@@ -269,7 +268,7 @@ test "leads of the largest value add up exactly, and survive a restart" {
 }
 
 test "an earlier version's totals are the starting figures, and later events are recorded" {
-  var dealer = sold_before_periods()
+  var dealer = Dealer.restore(old_snapshots.sold_before_periods())
   expect dealer.closed_periods().is_empty() and dealer.history("L1") is some([])
   expect dealer.statement("north", none) == [
     Row { person: "ann", behind_at_start: units(-500), behind_at_end: units(-500) },
@@ -298,12 +297,7 @@ test "an earlier version's totals are the starting figures, and later events are
 }
 
 test "an offer and an account credit from an earlier version are taken back as they were given" {
-  // L1, worth 600, is on offer to Ann, and L2, worth 70, is Cy's.
-  hex = "534c44310c3a2ef38226a542f4822741b1d362456e6f7274686443616e6e0143626f620160a20519"
-    + "15d85d949160b0a4cd456e6f727468424c3119580260c1c1f684fc01894b42561761a204f155e456"
-    + "176119ce1b00a3e1110043616e6e011b00a3e1110043626f62011e0052e2931765066043616e6e45"
-    + "6e6f727468424c32184660c15d4e426379"
-  var dealer = from_hex(hex)
+  var dealer = Dealer.restore(old_snapshots.on_offer_before_periods())
 
   // Cy is level, and nothing has happened to Cy in this period.
   expect dealer.statement("north", none).map(row => row.person) == ["ann", "bob"]

@@ -1,4 +1,4 @@
-// Writes snapshots as earlier versions did.
+// Writes any roster and leads in the format that snapshots had before there were periods.
 
 import bytes { Bytes }
 import /src/lead { Exclusion, Lead, Offer, Pass }
