@@ -1,6 +1,7 @@
+// Dealing, answering, assigning and disqualifying. The dealer's other jobs each have a file in
+// tests/.
+
 import ./tests/helpers { new_lead, offer, offered_to, pair, report, sell, start, team, window }
-import ./tests/old_format
-import ./tests/old_snapshots
 
 test "turns follow the weights, even when leads are only counted" {
   var dealer = team([("ann", 3), ("bob", 2), ("cy", 1)])
@@ -133,12 +134,6 @@ test "an offer can last from the first date to the last" {
   report(edit dealer, "a", 100)
   _ = dealer.deal(first, 1us * (1 << 60))
   expect dealer.next_deadline()?.micros() == 1 << 59
-}
-
-test "an older snapshot's offer keeps a deadline that was cut short to the last date" {
-  var dealer = Dealer.restore(old_snapshots.with_deadline_cut_short())
-  expect dealer.next_deadline()?.micros() == 1 << 59
-  dealer.accept("L1", "ann", start)
 }
 
 test "a lead that everyone let go waits until it's offered again" {
@@ -329,140 +324,4 @@ test "an explanation shows a difference that decided the offer, however small" {
     - ann (weight 5) was 1666.666665 behind
     - bob (weight 2) was 3333.333332 ahead
     """
-}
-
-test "a restored dealer carries on where the saved one was" {
-  var dealer = team([("ann", 2), ("bob", 1), ("cy", 1)])
-  _ = sell(edit dealer, [1000, 70])
-  _ = dealer.set_available("cy", false)
-  _ = offer(edit dealer, "declined", 300)
-  dealer.decline("declined", "bob")
-  _ = offer(edit dealer, "open", Int.max_value())
-  report(edit dealer, "queued", 10)
-
-  var restored = Dealer.restore(dealer.save())
-  expect restored.standings("north") == dealer.standings("north")
-  expect restored.deal(start + window, window) == dealer.deal(start + window, window)
-  expect restored.disqualify("lead 0") == dealer.disqualify("lead 0")
-  expect restored.standings("north") == dealer.standings("north")
-}
-
-// Bob has declined lead a and Cy is away, so only Ann is eligible for it.
-fn with_one_eligible() -> Dealer {
-  var dealer = team([("ann", 1), ("bob", 1), ("cy", 1)])
-  expect sell(edit dealer, [900]) == ["ann"]
-  _ = dealer.set_available("cy", false)
-  expect offer(edit dealer, "a", 300) == "bob"
-  dealer.decline("a", "bob")
-  dealer
-}
-
-test "a damaged name in a snapshot can't send a lead to someone who isn't eligible" {
-  saved = with_one_eligible().save()
-  name = each("ann", "bob", "cy")
-  for at in 0..saved.size {
-    if not saved[at..].starts_with(name) { continue }
-    var altered = copy saved
-    altered[at + 1] ^= 1
-    expect Dealer.restore(altered) fails :unreadable
-  }
-}
-
-test "a snapshot is refused if any of it is overwritten" (changes: List<(u16, u8)>) {
-  saved = with_one_eligible().save()
-  var altered = copy saved
-  for (at, byte) in changes { altered[at % saved.size] = byte }
-  if altered != saved { expect Dealer.restore(altered) fails }
-}
-
-test "a snapshot from before there were checksums is restored, and then saved with one" {
-  bare = old_snapshots.declined_before_checksums()
-  var dealer = Dealer.restore(bare)
-  saved = dealer.save()
-  expect saved == checksum.wrap(saved[checksum.header_size..])
-  expect Dealer.restore(saved).save_without_checksum() == bare
-  expect dealer.standings("n").map(row => row.behind / 1_000_000) == [-600, 300, 300]
-  expect dealer.deal(start, window) is [:offered(lead: "L2", person: "ann", ..)]
-}
-
-// Returns a snapshot as earlier versions wrote it, so that damage reaches the checks on its leads.
-fn Dealer.save_without_checksum(self) -> List<u8> { old_format.body(@roster, @book.leads.values()) }
-
-test "a snapshot from before there were histories starts the count of misses at 0" {
-  var dealer = team([("ann", 1)])
-  _ = offer(edit dealer, "a", 100)
-  _ = dealer.deal(start + window, window)
-  dealer = Dealer.restore(dealer.save_without_checksum())
-  _ = offer(edit dealer, "b", 100)
-  expect dealer.deal(start + window, window)[0] == :expired("b", "ann", 1)
-}
-
-test "a snapshot is refused if an offer's holder has been renamed anywhere in it" {
-  var dealer = pair()
-  expect offer(edit dealer, "a", 100) == "ann"
-  saved = dealer.save_without_checksum()
-  var refusals = List<BadSnapshot>()
-  for at in 0..saved.size {
-    if not saved[at..].starts_with("ann") { continue }
-    var altered = copy saved
-    altered[at + 2] = 'm'
-    _ = Dealer.restore(altered) catch e {
-      refusals.push(e)
-      continue
-    }
-
-    panic("the change at byte {at} wasn't noticed")
-  }
-
-  // The name is in the roster, in the offer's line and on the offer itself.
-  expect refusals.size == 3 and refusals.has(:at_odds_with_roster("a"))
-  expect refusals.count(refusal => refusal == :impossible_offer("a")) == 2
-}
-
-// Without a checksum, some damage goes unnoticed. It mustn't break the dealer's rules.
-test "an old snapshot with any one bit changed is refused, or makes a dealer that works" {
-  var dealer = team([("ann", 2), ("bob", 1), ("cy", 1)])
-  _ = sell(edit dealer, [1000])
-  _ = dealer.set_available("cy", false)
-  _ = offer(edit dealer, "declined", 300)
-  dealer.decline("declined", "bob")
-  _ = dealer.add_lead(new_lead("owned", 50, owner: "cy"))
-  report(edit dealer, "stalled", 10, "west")
-  _ = dealer.deal(start, window)
-  report(edit dealer, "queued", 10)
-
-  saved = dealer.save_without_checksum()
-  for bit in 0..saved.size * 8 {
-    var altered = copy saved
-    altered[bit / 8] ^= u8(1) << (bit % 8)
-    var restored = Dealer.restore(altered) catch _ { continue }
-    _ = restored.deal(start + window, window)
-    for id, lead in restored.book.leads {
-      rows = restored.standings(lead.territory)
-      expect rows.sum(row => row.behind) == 0
-      holder = offered_to(restored, id) else continue
-      expect rows.any(row => row.person == holder and row.weight > 0 and not row.is_away)
-      expect restored.explanation(id) is some(text) and text.contains("- {holder} (weight")
-    }
-  }
-}
-
-// The checksum is made to match, so that the damage reaches the periods and their events.
-test "a forged history is refused, or makes statements that still reconcile" {
-  var dealer = pair()
-  _ = sell(edit dealer, [1000])
-  dealer.close_period("Jan")
-  if each(false, true) { dealer.correct_value("lead 0", 400) }
-  _ = dealer.disqualify("lead 0")
-
-  body = copy dealer.save()[checksum.header_size..]
-  for bit in 0..body.size * 8 {
-    var altered = copy body
-    altered[bit / 8] ^= u8(1) << (bit % 8)
-    restored = Dealer.restore(checksum.wrap(altered)) catch _ { continue }
-    for row in restored.statement("north", none) {
-      expect row.behind_at_end == restored.book.ledger.totals_of("north", row.person).behind()
-      expect row.added.fair_share >= 0 and row.taken_back.fair_share >= 0
-    }
-  }
 }

@@ -1,8 +1,10 @@
 // Writes any roster and leads in the format that snapshots had before there were periods.
 
 import bytes { Bytes }
+import /dealer { Dealer }
 import /src/lead { Exclusion, Lead, Offer, Pass }
 import /src/roster { Roster }
+import /src/snapshot
 import /src/turn { Candidate, Value }
 
 data Body is Bytes { roster: Roster, leads: List<OldLead> }
@@ -35,6 +37,11 @@ data OldOffer {
 // were periods.
 pub fn body(roster: Roster, leads: List<Lead>) -> List<u8> {
   bytes.encode(Body { roster, leads: leads.map(old_lead) })
+}
+
+pub fn save_without_checksum(dealer: Dealer) -> List<u8> {
+  (roster, book, _) = snapshot.parse(dealer.save())
+  body(roster, book.leads.values())
 }
 
 fn old_lead(lead: Lead) -> OldLead {
