@@ -128,6 +128,23 @@ test "after a long outage, the next person still gets their whole time to answer
   expect offered_to(dealer, "a") == "bob" and dealer.next_deadline() == start + 1000h + window
 }
 
+test "a deal with the clock far ahead leaves a far deadline, until its holder goes away" {
+  var dealer = pair()
+  expect offer(edit dealer, "L1", 100) == "ann"
+  far = start + 24h * 365
+  expect dealer.deal(far, window) is [:expired("L1", "ann", 1), :offered("L1", "bob", until, _)]
+    and until == far + window
+
+  expect dealer.accept("L1", "ann", start + 10m) fails :no_open_offer
+  expect dealer.deal(start + 1h, window).is_empty()
+
+  expect dealer.set_available("bob", false) == [:withdrawn(lead: "L1", person: "bob")]
+  expect dealer.set_available("bob", true).is_empty()
+  expect dealer.deal(start + 1h, window) is [:offered("L1", "bob", deadline, explanation)]
+    and deadline == start + 1h + window
+    and explanation.contains("as the only eligible person")
+}
+
 test "an offer can last from the first date to the last" {
   var dealer = pair()
   first = Moment.checked_from_micros(-(1 << 59)) else panic("it's the first date")
@@ -159,6 +176,14 @@ test "going away withdraws an open offer, which doesn't count as letting it go" 
 
   _ = dealer.set_available("ann", true)
   expect dealer.deal(start, window) is [:offered(lead: "a", person: "ann", ..)]
+}
+
+test "reporting a misspelled name away succeeds, and takes nobody out of the turns" {
+  var dealer = pair()
+  expect dealer.set_available("Ann", false).is_empty()
+  expect offer(edit dealer, "L1", 100) == "ann"
+  expect dealer.standings("north").map(row => (row.person, row.is_away))
+    == [("ann", false), ("bob", false)]
 }
 
 test "leaving a territory only withdraws the offers there, and a new weight withdraws none" {

@@ -1,7 +1,7 @@
 // An account owner's name that's empty or only white space.
 
 import /dealer { Dealer }
-import ./helpers { new_lead, offer, offered_to, pair, report, start, story, window }
+import ./helpers { new_lead, offer, offered_to, pair, report, start, story, units, window }
 import ./old_snapshots
 
 test "a lead can't be reported with a blank owner, and can then be reported without one" {
@@ -43,6 +43,16 @@ test "any other name is an owner, just as it's given" {
   report(edit dealer, "L2", 900)
   _ = dealer.assign("L2", name)
   expect dealer.lead(each("L1", "L2"))?.owner() == name
+}
+
+test "a rep with a blank name can accept a lead, though it can't be assigned to them" {
+  var dealer = pair()
+  _ = dealer.set_weight("north", "", 1)
+  expect offer(edit dealer, "L1", 300) == ""
+  expect dealer.assign("L1", "") fails :blank_owner
+  dealer.accept("L1", "", start)
+  expect dealer.standings("north").map(row => (row.person, row.behind))
+    == [("", units(-200)), ("ann", units(100)), ("bob", units(100))]
 }
 
 test "a blank owner in an older snapshot keeps the lead" {

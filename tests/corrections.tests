@@ -137,6 +137,19 @@ test "a lead can be corrected to the largest value and back" {
   expect ann.added.credit == units(Int.max_value()) * 2 and ann.taken_back == ann.added
 }
 
+test "a late retry of a value's correction undoes a newer one" {
+  var dealer = sold(1000)
+  for value in [120_000, 12_000, 120_000] { dealer.correct_value("L1", value) }
+  expect (dealer.history("L1") else []).filter_map(event => event.correction?.new_value)
+    == [120_000, 12_000, 120_000]
+  expect dealer.standings("north").map(row => row.behind) == [units(-60_000), units(60_000)]
+
+  ann = dealer.statement("north", none)[0]
+  expect ann.added.credit == units(228_000) and ann.taken_back.credit == units(108_000)
+  once = tally(1, 120_000)
+  expect ann.events == Tallies { offered: once, accepted: once, corrected: tally(3, 360_000) }
+}
+
 test "a typo no longer inflates what a rep seems to have been given" {
   var dealer = sold(100_000)
   dealer.correct_value("L1", 1000)

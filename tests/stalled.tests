@@ -3,7 +3,7 @@
 import /dealer { Dealer }
 import /src/lead { Lead, Pass }
 import /src/statement { Row, Tallies }
-import ./helpers { offer, pair, report, start, story, tally, totals, window }
+import ./helpers { offer, pair, report, start, story, tally, totals, units, window }
 
 fn stalled_ids(dealer: Dealer) -> List<Text> { dealer.stalled_leads().map(lead => lead.id) }
 
@@ -129,4 +129,47 @@ test "a lead that's corrected to another empty territory stalls again, with a ne
   expect dealer.stalled_leads().is_empty()
   expect dealer.deal(start, window) == [:stalled("L1")]
   expect dealer.stalled_leads().map(lead => lead.territory) == ["nrth"]
+}
+
+test "a lead that's moved to another territory and straight back is queued, and stalls again" {
+  var dealer = pair()
+  _ = offer(edit dealer, "L1", 200)
+  for person in ["ann", "bob"] {
+    dealer.decline("L1", person)
+    _ = dealer.deal(start, window)
+  }
+
+  expect stalled_ids(dealer) == ["L1"]
+  for territory in ["south", "north"] { dealer.correct_territory("L1", territory) }
+  expect dealer.stalled_leads().is_empty()
+  expect dealer.offer_again("L1") fails :not_stalled
+
+  expect dealer.deal(start, window) == [:stalled("L1")]
+  passes = Map<Text, Pass>.of_pairs([("ann", :declined), ("bob", :declined)])
+  expect dealer.stalled_leads()
+    == [Lead { id: "L1", territory: "north", value: 200, status: :stalled, passes }]
+  expect story(dealer, "L1") == "offered ann, declined ann, offered bob, declined bob"
+}
+
+test "a lead with a corrected territory and value is reversed just where it was credited" {
+  var dealer = pair()
+  _ = dealer.set_weight("south", "cy", 2)
+  _ = dealer.set_weight("south", "dee", 1)
+  _ = offer(edit dealer, "L1", 600)
+  dealer.decline("L1", "ann")
+  dealer.close_period("Jan")
+
+  dealer.correct_territory("L1", "south")
+  expect dealer.deal(start, window) is [:offered("L1", "cy", ..)]
+  dealer.accept("L1", "cy", start)
+  dealer.correct_value("L1", 900)
+  expect dealer.standings("south").map(row => row.behind) == [units(-300), units(300)]
+
+  _ = dealer.disqualify("L1")
+  expect dealer.standings(each("north", "south")).map(row => row.totals) == [totals(), totals()]
+  expect dealer.statement("north", "Jan")[0].events
+    == Tallies { offered: tally(1, 600), declined: tally(1, 600) }
+  expect dealer.statement("north", none).is_empty()
+  expect dealer.statement("south", none)[1]
+    == Row { person: "dee", added: totals(300), taken_back: totals(300) }
 }
