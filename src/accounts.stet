@@ -1,20 +1,22 @@
 // What a statement and a person's entries have to say of a period. None of this runs.
 
 import ./book { Book }
-import ./event { EventKind, Record, net }
+import ./event { EventKind }
 import ./journal { Journal }
 import ./ledger { Column, Ledger }
 import ./period { Period }
+import ./record { Record }
 import ./rules { behind, has_same_events, has_same_openings, is_same_book }
+import ./spec/record_rules { net, recorded_change }
 import ./statement { Entry, Row, Tallies, Tally }
 
 // What's added is a change above zero, and what's taken back is one below.
 pub spec fn added(records: [Record], territory: Str, person: Str, column: Column) -> Int {
-  records.sum(record => max(record.change_to(territory, person, column), 0))
+  records.sum(record => max(recorded_change(record, territory, person, column), 0))
 }
 
 pub spec fn taken_back(records: [Record], territory: Str, person: Str, column: Column) -> Int {
-  records.sum(record => max(-record.change_to(territory, person, column), 0))
+  records.sum(record => max(-recorded_change(record, territory, person, column), 0))
 }
 
 pub spec fn is_own(record: Record, territory: Str, person: Str, kind: EventKind) -> Bool {
@@ -131,9 +133,9 @@ pub proof fn leave_out_zeros(people: [Text], all: [Row], period: Period, territo
 // The event was this person's, or changed their totals.
 pub spec fn concerns(record: Record, territory: Str, person: Str) -> Bool {
   record.territory == territory and record.person == person
-    or record.change_to(territory, person, :fair_share) != 0
-    or record.change_to(territory, person, :credit) != 0
-    or record.change_to(territory, person, :account_credit) != 0
+    or recorded_change(record, territory, person, :fair_share) != 0
+    or recorded_change(record, territory, person, :credit) != 0
+    or recorded_change(record, territory, person, :account_credit) != 0
 }
 
 pub spec fn is_entry_for(
@@ -146,7 +148,7 @@ pub spec fn is_entry_for(
   (entry.lead, entry.kind, entry.person) == (record.lead, record.kind, record.person)
     and entry.value == worth(record, period)
     and every column: Column {
-      entry.change.amount(column) == record.change_to(territory, person, column)
+      entry.change.amount(column) == recorded_change(record, territory, person, column)
     }
 }
 

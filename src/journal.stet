@@ -1,10 +1,12 @@
 // What has happened, period by period. Only the open period is ever changed.
 
-import ./event { Event, EventKind, Record, Terms, due_change, due_difference, net }
+import ./event { Event, EventKind, Terms }
 import ./lead { Lead }
 import ./ledger { Column, Ledger }
 import ./notice { Refusal }
 import ./period { Period }
+import ./record { Record }
+import ./spec/record_rules { due_change, due_difference, net }
 import ./truth { correction, fact, misses_in_a_row, story }
 
 must only panic explicitly

@@ -1,7 +1,9 @@
 // How things stood when a period opened, and what happened in it.
 
-import ./event { Correction, Event, Record, is_moved }
+import ./event { Correction, Event }
 import ./ledger { Ledger }
+import ./record { Record }
+import ./spec/record_rules { is_moved }
 
 must only panic explicitly
 

@@ -5,12 +5,13 @@ import bytes { Bytes }
 import ./book { Book }
 import ./checksum
 import ./dealing { agrees_with_roster }
-import ./event { Record, net, post_all }
 import ./journal { Journal }
 import ./lead { Lead }
 import ./ledger { Column, Ledger }
+import ./record { Record, post_all }
 import ./roster { Roster }
 import ./rules { has_same_events, is_current, is_same_book, is_same_roster }
+import ./spec/record_rules { net }
 
 must only panic explicitly
 

@@ -1,9 +1,11 @@
 // Reads a period's records as an account of one territory.
 
 import ./accounts
-import ./event { EventKind, Record, describe }
+import ./event { EventKind, describe }
 import ./ledger { Column, Ledger, Totals, add }
 import ./period { Period }
+import ./record { Record }
+import ./spec/record_rules { recorded_change }
 import ./turn { Amount, Value, amount_of }
 
 must only panic explicitly
@@ -141,7 +143,7 @@ fn add_up(period: Period, territory: Str) -> Sums {
 // when the others rise.
 fn post_correction(record: Record, edit added: Ledger, edit taken_back: Ledger) {
   claim every person: Text, column: Column {
-    change = record.change_to(record.territory, person, column)
+    change = recorded_change(record, record.territory, person, column)
     added.amount(record.territory, person, column)
         == (old added).amount(record.territory, person, column) + max(change, 0)
       and taken_back.amount(record.territory, person, column)

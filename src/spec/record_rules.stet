@@ -1,0 +1,94 @@
+// The change to the totals that a record holds, and the one that it has to hold. None of this runs.
+
+import ../event { EventKind }
+import ../lead { Lead }
+import ../ledger { Column, Ledger }
+import ../record { Record, Share, Stake }
+import ../turn { Value }
+
+// How much of one of a person's totals the event had at stake. A correction's may be negative.
+pub spec fn stake_in(record: Record, territory: Str, person: Str, column: Column) -> Int {
+  claim if record.replaced is none { result >= 0 }
+
+  part = part_in(record, record.stake, record.value, territory, person, column)
+  was = record.replaced else return part
+  part - part_in(record, was.stake, was.value, territory, person, column)
+}
+
+pub spec fn part_in(
+  record: Record,
+  stake: Stake,
+  value: Value,
+  territory: Str,
+  person: Str,
+  column: Column,
+) -> Int {
+  claim result >= 0
+
+  if record.territory != territory { return 0 }
+  own = if record.person == person { value * 1_000_000 } else { 0 }
+  match (stake, column) {
+    (:turn(shares), :fair_share) => shares_of(shares, person)
+    (:turn(_), :credit) | (:account, :account_credit) => own
+    else => 0
+  }
+}
+
+pub spec fn shares_of(shares: [Share], person: Str) -> Int {
+  shares.sum(share => if share.person == person { share.amount } else { 0 })
+}
+
+// The signed change that the event made to that total.
+pub spec fn recorded_change(record: Record, territory: Str, person: Str, column: Column) -> Int {
+  stake = stake_in(record, territory, person, column)
+  if record.kind is :declined | :missed | :withdrawn | :disqualified { -stake } else { stake }
+}
+
+pub spec fn net(records: [Record], territory: Str, person: Str, column: Column) -> Int {
+  opaque
+
+  records.sum(record => recorded_change(record, territory, person, column))
+}
+
+// The change that an event of this kind has to record. It's what the lead adds to the total, if the
+// event gives someone the lead, and the opposite if it takes the lead away.
+pub spec fn due_change(
+  kind: EventKind,
+  lead: Lead,
+  territory: Str,
+  person: Str,
+  column: Column,
+) -> Int {
+  part = match column {
+    :fair_share => lead.share_for(territory, person)
+    :credit => lead.credit_for(territory, person)
+    :account_credit => lead.account_credit_for(territory, person)
+  }
+
+  match kind {
+    :offered | :assigned | :corrected => part
+    :accepted => 0
+    :declined | :missed | :withdrawn | :disqualified => -part
+  }
+}
+
+// The change that a correction has to record: what the lead now adds, less what it added before.
+pub spec fn due_difference(
+  was: Lead,
+  now: Lead,
+  territory: Str,
+  person: Str,
+  column: Column,
+) -> Int {
+  due_change(:corrected, now, territory, person, column)
+    - due_change(:corrected, was, territory, person, column)
+}
+
+// The totals have changed by just what these events changed, or with -1 by the opposite.
+pub spec fn is_moved(before: Ledger, after: Ledger, records: [Record], sign: Int) -> Bool {
+  every territory: Text, person: Text, column: Column {
+    change = net(records, territory, person, column)
+    after.amount(territory, person, column)
+      == before.amount(territory, person, column) + if sign == 1 { change } else { -change }
+  }
+}
