@@ -1,25 +1,13 @@
 // How an event is kept, and what it does to the totals.
 
 import ./event { Correction, Event, EventKind, Terms }
-import ./lead { Lead, share_in }
-import ./ledger { Column, Ledger, Sign, Totals, add }
-import ./spec/record_rules {
-  due_change, due_difference, is_moved, part_in, recorded_change, shares_of, stake_in,
-}
-import ./turn { Amount, Value, amount_of }
+import ./lead { Lead }
+import ./ledger { Column, Ledger, Sign, Totals }
+import ./spec/record_rules { due_change, due_difference, is_moved, recorded_change }
+import ./stake { Stake, stake_of }
+import ./turn { Value }
 
 must only panic explicitly
-
-// No share is more than the largest lead, so a snapshot can't make a total overflow.
-pub data Share { person: Text, amount: Amount } where 0 <= amount <= amount_of(Int.max_value())
-
-// What an event adds to the totals, or takes back from them.
-pub type Stake =
-  | nothing
-  // These fair shares, and the lead's value as the credit of the event's person.
-  | turn(shares: List<Share>)
-  // The lead's value, as the account credit of the event's person.
-  | account
 
 // A lead's value and stake just before a correction.
 pub data Replaced { value: Value, stake: Stake }
@@ -70,23 +58,11 @@ pub fn Record.of_correction(was: Lead, now: Lead) -> Record {
   Record { ..Record.new(:corrected, now, none), replaced }
 }
 
-fn stake_of(lead: Lead) -> Stake {
-  proved require lead.is_balanced()
-  claim if lead.credited_offer() is some(offer) {
-    result is :turn(shares)
-      and every person: Text { shares_of(shares, person) == share_in(offer.line, person) }
-  }
-
-  if lead.status is :assigned(_) { return :account }
-  offer = lead.credited_offer() else return :nothing
-  :turn(offer.line.map(candidate => Share { person: candidate.person, amount: candidate.share }))
-}
-
-// 1 if the event adds its stake, and -1 if it takes that back.
-pub fn Record.sign(self) -> Sign {
+// Whether the event takes its stake back, instead of adding it.
+pub fn Record.is_reversal(self) -> Bool {
   match @kind {
-    :offered | :accepted | :assigned | :corrected => 1
-    :declined | :missed | :withdrawn | :disqualified => -1
+    :offered | :accepted | :assigned | :corrected => false
+    :declined | :missed | :withdrawn | :disqualified => true
   }
 }
 
@@ -96,70 +72,26 @@ pub fn Record.change_for(self, person: Str) -> Totals {
     result.amount(column) == recorded_change(self, @territory, person, column)
   }
 
-  change = @part_for(@stake, @value, person)
-  was = @replaced else return change
-  change.less(@part_for(was.stake, was.value, person))
-}
-
-fn Record.part_for(self, stake: Stake, value: Value, person: Str) -> Totals {
-  claim every column: Column {
-    result.amount(column) == @sign() * part_in(self, stake, value, @territory, person, column)
+  var change = @stake.totals_of(@value, @person, person)
+  if @replaced is some(was) {
+    change = change.less(was.stake.totals_of(was.value, @person, person))
   }
 
-  own = if @person == person { amount_of(value) * @sign() } else { 0 }
-  match stake {
-    :nothing => Totals {}
-    :turn(shares) => {
-      var due: Amount = 0
-      for share in shares {
-        if share.person == person { due = add(due, share.amount, @sign()) }
-      }
-
-      Totals { fair_share: due, credit: own }
-    }
-    :account => Totals { account_credit: own }
-  }
+  if @is_reversal() { Totals {}.less(change) } else { change }
 }
 
-// Adds the event's stake to a ledger, or with -1 subtracts it.
-pub fn Record.post_stake(self, edit ledger: Ledger, sign: Sign) {
+// Makes the change that the event made to everyone's totals, or with -1 the opposite.
+pub fn Record.post(self, edit ledger: Ledger, sign: Sign) {
   claim every territory: Text, person: Text, column: Column {
     ledger.amount(territory, person, column)
       == (old ledger).amount(territory, person, column)
-        + sign * stake_in(self, territory, person, column)
+        + sign * recorded_change(self, territory, person, column)
   }
 
-  @post_part(@stake, @value, edit ledger, sign)
-  if @replaced is some(was) { @post_part(was.stake, was.value, edit ledger, -sign) }
-}
-
-fn Record.post_part(self, stake: Stake, value: Value, edit ledger: Ledger, sign: Sign) {
-  claim every territory: Text, person: Text, column: Column {
-    ledger.amount(territory, person, column)
-      == (old ledger).amount(territory, person, column)
-        + sign * part_in(self, stake, value, territory, person, column)
-  }
-
-  if @person is some(person) {
-    own = amount_of(value)
-    match stake {
-      :nothing => {}
-      :turn(_) => ledger.change(@territory, person, Totals { credit: own }, sign)
-      :account => ledger.change(@territory, person, Totals { account_credit: own }, sign)
-    }
-  }
-
-  :turn(shares) = stake else return
-  spec credited = ledger
-  for at, share in shares {
-    invariant every territory: Text, person: Text, column: Column {
-      is_shared = territory == @territory and column is :fair_share
-      posted = if is_shared { shares_of(shares[..at], person) } else { 0 }
-      ledger.amount(territory, person, column)
-        == credited.amount(territory, person, column) + sign * posted
-    }
-
-    ledger.change(@territory, share.person, Totals { fair_share: share.amount }, sign)
+  direction = if @is_reversal() { -sign } else { sign }
+  @stake.post(@value, @person, @territory, edit ledger, direction)
+  if @replaced is some(was) {
+    was.stake.post(was.value, @person, @territory, edit ledger, -direction)
   }
 }
 
@@ -170,7 +102,7 @@ pub fn post_all(records: [Record], edit ledger: Ledger, sign: Sign) {
   for at, record in records {
     invariant is_moved(old ledger, ledger, records[..at], sign)
 
-    record.post_stake(edit ledger, record.sign() * sign)
+    record.post(edit ledger, sign)
   }
 }
 

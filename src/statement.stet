@@ -123,11 +123,15 @@ fn add_up(period: Period, territory: Str) -> Sums {
     invariant sums.are_of(period.records[..at], period, territory)
 
     if record.territory != territory { continue }
-    if record.replaced is none {
-      edit side = if record.sign() == 1 { sums.added } else { sums.taken_back }
-      record.post_stake(edit side, 1)
+
+    // `post_by_sign` would be right for any record, but it builds a ledger each time. So it's kept
+    // for a corrected value, the only event that can move some totals up and others down.
+    if record.replaced is not none {
+      post_by_sign(record, edit sums.added, edit sums.taken_back)
+    } else if record.is_reversal() {
+      record.post(edit sums.taken_back, -1)
     } else {
-      post_correction(record, edit sums.added, edit sums.taken_back)
+      record.post(edit sums.added, 1)
     }
 
     if record.person is some(person) {
@@ -139,9 +143,9 @@ fn add_up(period: Period, territory: Str) -> Sums {
   sums
 }
 
-// Each total goes by its own sign. The holder's share has what's left by rounding, so it can fall
-// when the others rise.
-fn post_correction(record: Record, edit added: Ledger, edit taken_back: Ledger) {
+// Posts each total's rise as added, and each fall as taken back. The holder's share has what's left
+// by rounding, so it can fall when the others rise.
+fn post_by_sign(record: Record, edit added: Ledger, edit taken_back: Ledger) {
   claim every person: Text, column: Column {
     change = recorded_change(record, record.territory, person, column)
     added.amount(record.territory, person, column)
@@ -151,7 +155,7 @@ fn post_correction(record: Record, edit added: Ledger, edit taken_back: Ledger) 
   }
 
   var changes = Ledger.new()
-  record.post_stake(edit changes, record.sign())
+  record.post(edit changes, 1)
   people = changes.people(record.territory)
   for at, person in people {
     invariant every other: Text, column: Column {

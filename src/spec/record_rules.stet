@@ -3,30 +3,21 @@
 import ../event { EventKind }
 import ../lead { Lead }
 import ../ledger { Column, Ledger }
-import ../record { Record, Share, Stake }
+import ../record { Record }
+import ../stake { Share, Stake }
 import ../turn { Value }
 
-// How much of one of a person's totals the event had at stake. A correction's may be negative.
-pub spec fn stake_in(record: Record, territory: Str, person: Str, column: Column) -> Int {
-  claim if record.replaced is none { result >= 0 }
-
-  part = part_in(record, record.stake, record.value, territory, person, column)
-  was = record.replaced else return part
-  part - part_in(record, was.stake, was.value, territory, person, column)
-}
-
-pub spec fn part_in(
-  record: Record,
+// What a stake adds to one of a person's totals, given its lead's value and holder.
+pub spec fn amount_at_stake(
   stake: Stake,
   value: Value,
-  territory: Str,
+  holder: Str?,
   person: Str,
   column: Column,
 ) -> Int {
   claim result >= 0
 
-  if record.territory != territory { return 0 }
-  own = if record.person == person { value * 1_000_000 } else { 0 }
+  own = if holder == person { value * 1_000_000 } else { 0 }
   match (stake, column) {
     (:turn(shares), :fair_share) => shares_of(shares, person)
     (:turn(_), :credit) | (:account, :account_credit) => own
@@ -38,10 +29,26 @@ pub spec fn shares_of(shares: [Share], person: Str) -> Int {
   shares.sum(share => if share.person == person { share.amount } else { 0 })
 }
 
-// The signed change that the event made to that total.
+// The signed change that an event made to one of a person's totals.
 pub spec fn recorded_change(record: Record, territory: Str, person: Str, column: Column) -> Int {
-  stake = stake_in(record, territory, person, column)
-  if record.kind is :declined | :missed | :withdrawn | :disqualified { -stake } else { stake }
+  // Unless it corrects a value, an event moves every total the same way.
+  claim if record.replaced is none {
+    if takes_back(record.kind) { result <= 0 } else { result >= 0 }
+  }
+
+  if record.territory != territory { return 0 }
+  replaced = if record.replaced is some(was) {
+    amount_at_stake(was.stake, was.value, record.person, person, column)
+  } else {
+    0
+  }
+
+  amount = amount_at_stake(record.stake, record.value, record.person, person, column) - replaced
+  if takes_back(record.kind) { -amount } else { amount }
+}
+
+spec fn takes_back(kind: EventKind) -> Bool {
+  kind is :declined | :missed | :withdrawn | :disqualified
 }
 
 pub spec fn net(records: [Record], territory: Str, person: Str, column: Column) -> Int {
@@ -59,16 +66,16 @@ pub spec fn due_change(
   person: Str,
   column: Column,
 ) -> Int {
-  part = match column {
+  amount = match column {
     :fair_share => lead.share_for(territory, person)
     :credit => lead.credit_for(territory, person)
     :account_credit => lead.account_credit_for(territory, person)
   }
 
   match kind {
-    :offered | :assigned | :corrected => part
+    :offered | :assigned | :corrected => amount
     :accepted => 0
-    :declined | :missed | :withdrawn | :disqualified => -part
+    :declined | :missed | :withdrawn | :disqualified => -amount
   }
 }
 
