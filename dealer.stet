@@ -1,13 +1,13 @@
 // Offers sales leads by territory and weighted turn, and keeps the record of who is owed what.
 //
 // Report what has happened, and then call `deal`, which is the only call that makes offers.
+//
+// The claims are stated in terms from src/spec/, which has a file for each subject. Those terms are
+// kept apart from the code that they judge, so that one slip can't change both. A term that just
+// describes one type, such as `Book.is_after_put`, is beside that type.
 
-import ./src/absence
-import ./src/accounts
-import ./src/balance
 import ./src/book { Book }
 import ./src/checksum
-import ./src/correction
 import ./src/dealing
 import ./src/event { Event, EventKind }
 import ./src/explanation { explain }
@@ -16,10 +16,14 @@ import ./src/lead { Lead, Offer, Status }
 import ./src/ledger { Ledger, Totals }
 import ./src/notice { Notice, Refusal }
 import ./src/roster { Roster, Weight }
-import ./src/rules
 import ./src/snapshot { BadSnapshot }
+import ./src/spec/absence_rules
+import ./src/spec/deal_rules
+import ./src/spec/history_rules
+import ./src/spec/standings_rules
+import ./src/spec/statement_rules
+import ./src/spec/value_correction_rules
 import ./src/statement { Entry, Row }
-import ./src/truth
 import ./src/turn { Amount, Value }
 
 must only panic explicitly
@@ -27,11 +31,11 @@ must only panic explicitly
 // A sales team's roster, its leads, its fairness record and its history.
 pub type Dealer { roster: Roster, book: Book, journal: Journal }
   // No lead is left with someone who can't take it, or stalled while someone can.
-  claim every _, lead in @book.leads { rules.is_current(@roster, lead) }
+  claim every _, lead in @book.leads { deal_rules.is_current(@roster, lead) }
   // An owned lead never changes hands, and a disqualified one never comes back. `correct_value` has
   // its own claim.
   claim every pub method except [disqualify, correct_value] {
-    rules.keeps_settled_leads(old @book, @book)
+    deal_rules.keeps_settled_leads(old @book, @book)
   }
   // No call gives a lead to a blank account owner, though an older snapshot may have one.
   claim every pub method {
@@ -67,7 +71,7 @@ pub type Dealer { roster: Roster, book: Book, journal: Journal }
   claim every pub method except [correct_value] {
     every territory: Text, person: Text {
       if @roster.is_away(person) or (old @roster).is_away(person) {
-        absence.only_has_reversals(old @book, @book, territory, person)
+        absence_rules.only_has_reversals(old @book, @book, territory, person)
           and @book.ledger.totals_of(territory, person).fair_share
             <= (old @book.ledger).totals_of(territory, person).fair_share
       }
@@ -81,7 +85,8 @@ pub type Dealer { roster: Roster, book: Book, journal: Journal }
   }
   // A history only grows, by just what happened, and in the period that's open.
   claim every pub method except [close_period] {
-    @journal.has_grown_from(old @journal) and truth.tells(old @journal, @journal, old @book, @book)
+    @journal.has_grown_from(old @journal)
+      and history_rules.tells(old @journal, @journal, old @book, @book)
   }
 
 export fn Dealer.new() -> Dealer {
@@ -107,19 +112,19 @@ export fn Dealer.restore(saved: [u8]) -> Dealer fails BadSnapshot {
   claim every original: Dealer {
     if snapshot.is_of(saved, original.roster, original.book, original.journal) {
       succeeds
-        and rules.is_same_roster(result.roster, original.roster)
-        and rules.is_same_book(result.book, original.book)
-        and rules.has_same_events(result.journal, original.journal)
+        and deal_rules.is_same_roster(result.roster, original.roster)
+        and deal_rules.is_same_book(result.book, original.book)
+        and deal_rules.has_same_events(result.journal, original.journal)
     }
   }
 
   // The totals that each period opened with aren't saved, but they come out the same.
   claim every original: Dealer {
     if succeeds and snapshot.is_of(saved, original.roster, original.book, original.journal) {
-      rules.has_same_openings(result.journal, original.journal)
+      deal_rules.has_same_openings(result.journal, original.journal)
     }
   } by {
-    accounts.same_openings(result.journal, original.journal, result.book, original.book)
+    statement_rules.same_openings(result.journal, original.journal, result.book, original.book)
   }
 
   // A change to any one byte of what a dealer saved is noticed.
@@ -150,7 +155,7 @@ export fn Dealer.set_weight(
   }
 
   claim every other: Text { @roster.is_away(other) == (old @roster).is_away(other) }
-  claim rules.follows_roster(@roster, old @book, @book, person)
+  claim deal_rules.follows_roster(@roster, old @book, @book, person)
 
   @roster.set_weight(territory, person, weight)
   dealing.wake_stalled(@roster, edit @book, person)
@@ -169,7 +174,7 @@ export fn Dealer.set_available(edit self, person: Str, is_available: Bool) -> Li
     @roster.weight(place, other) == (old @roster).weight(place, other)
   }
 
-  claim rules.follows_roster(@roster, old @book, @book, person)
+  claim deal_rules.follows_roster(@roster, old @book, @book, person)
 
   @roster.set_available(person, is_available)
   dealing.wake_stalled(@roster, edit @book, person)
@@ -215,7 +220,7 @@ export fn Dealer.assign(edit self, lead: Str, owner: Str) -> List<Notice> fails 
   claim succeeds
     == (not owner.is_blank()
       and (old @book).leads.get(lead) is some(was)
-      and not rules.is_settled(was))
+      and not deal_rules.is_settled(was))
   claim if fails { identical(self, old self) }
   claim if succeeds and (old @book).leads.get(lead) is some(was) {
     if was.status is :offered(open) and open.person == owner {
@@ -256,19 +261,19 @@ export fn Dealer.deal(edit self, now: Moment, time_to_answer: Duration) -> List<
   claim every id, was in (old @book).leads {
     @book.leads.get(id) is some(lead)
       and if was.status is :queued {
-        rules.is_dealt(@roster, was, lead, now + time_to_answer)
-      } else if rules.is_overdue(was, now) {
+        deal_rules.is_dealt(@roster, was, lead, now + time_to_answer)
+      } else if deal_rules.is_overdue(was, now) {
         queued = Lead { ..lead, status: :queued }
-        rules.is_passed_on(was, queued, :missed_deadline)
-          and rules.is_dealt(@roster, queued, lead, now + time_to_answer)
+        deal_rules.is_passed_on(was, queued, :missed_deadline)
+          and deal_rules.is_dealt(@roster, queued, lead, now + time_to_answer)
       } else {
         identical(lead, was)
       }
   }
 
   // They're dealt oldest first, each to the eligible person who is then furthest behind.
-  spec ids = rules.up_for_deal(old @book, now)
-  claim rules.is_dealt_in_turn(@roster, @book, ids)
+  spec ids = deal_rules.up_for_deal(old @book, now)
+  claim deal_rules.is_dealt_in_turn(@roster, @book, ids)
 
   // A new offer lasts for just the time to answer, by exact arithmetic.
   claim every id, lead in @book.leads {
@@ -279,25 +284,26 @@ export fn Dealer.deal(edit self, now: Moment, time_to_answer: Duration) -> List<
 
   // After the notices of expiry, the service is told of just the offers and stalls that happened.
   spec first = result.size - ids.size
-  claim first >= 0 and rules.announces_all(result[first..], @book, ids)
+  claim first >= 0 and deal_rules.announces_all(result[first..], @book, ids)
 
   // Each overdue offer has one notice of expiry, which says how many its person has missed in a
   // row.
   claim first >= 0
-    and truth.counts_misses(
+    and history_rules.counts_misses(
       result[..first],
-      rules.overdue_ids(old @book, now),
+      deal_rules.overdue_ids(old @book, now),
       old @book,
       old @journal,
     )
 
   // Each offer is recorded with the deadline and the explanation that its notice has.
-  claim every notice in result { truth.has_terms_of(@journal, notice) }
+  claim every notice in result { history_rules.has_terms_of(@journal, notice) }
 
   expired = dealing.expire_overdue(edit @book, edit @journal, now)
-  prove @book.leads.keys().filter(id => @book.queued.has(id)) == rules.up_for_deal(old @book, now)
+  prove @book.leads.keys().filter(id => @book.queued.has(id))
+    == deal_rules.up_for_deal(old @book, now)
   dealt = dealing.deal_queued(@roster, edit @book, edit @journal, now + time_to_answer)
-  proof absence.new_offers_skip_absent(@roster, old @book, @book)
+  proof absence_rules.new_offers_skip_absent(@roster, old @book, @book)
   expired + dealt
 }
 
@@ -320,8 +326,8 @@ export fn Dealer.accept(edit self, lead: Str, person: Str, now: Moment) fails Re
   spec was = (old @book).leads.get(lead)
   claim succeeds
     == (was is some(found)
-      and rules.is_on_offer_to(found, person)
-      and not rules.is_overdue(found, now))
+      and deal_rules.is_on_offer_to(found, person)
+      and not deal_rules.is_overdue(found, now))
   claim if fails { identical(self, old self) }
   claim if succeeds and was is some(found) and found.status is :offered(open) {
     @book.is_after_put(old @book, Lead { ..found, status: :accepted(open) })
@@ -336,10 +342,10 @@ export fn Dealer.accept(edit self, lead: Str, person: Str, now: Moment) fails Re
 // Ends a person's offer and reverses its credit. The next deal offers the lead to someone else.
 export fn Dealer.decline(edit self, lead: Str, person: Str) fails Refusal {
   spec was = (old @book).leads.get(lead)
-  claim succeeds == (was is some(found) and rules.is_on_offer_to(found, person))
+  claim succeeds == (was is some(found) and deal_rules.is_on_offer_to(found, person))
   claim if fails { identical(self, old self) }
   claim if succeeds and was is some(found) {
-    rules.is_passed_on(found, @book.leads[lead], :declined)
+    deal_rules.is_passed_on(found, @book.leads[lead], :declined)
       and @book.is_after_put(old @book, @book.leads[lead])
   }
 
@@ -386,17 +392,22 @@ export fn Dealer.correct_value(edit self, lead: Str, value: Value) fails Refusal
   claim succeeds == (was is some(found) and found.status is not :disqualified)
   claim if fails or was?.value == value { identical(self, old self) }
   claim if succeeds and was is some(found) {
-    correction.is_corrected(found, @book.leads[lead], value)
+    value_correction_rules.is_corrected(found, @book.leads[lead], value)
       and @book.is_after_put(old @book, @book.leads[lead])
   }
 
   // The lead adds just what the same offer or assignment would have added at this value.
   claim every fresh: Lead {
-    if succeeds and was is some(found) and correction.is_same_at(found, fresh, value) {
-      correction.adds_the_same(@book.leads[lead], fresh)
+    if succeeds and was is some(found) and value_correction_rules.is_same_at(found, fresh, value) {
+      value_correction_rules.adds_the_same(@book.leads[lead], fresh)
     }
   } by {
-    correction.shares_are_settled((old @book).leads[lead], @book.leads[lead], fresh, value)
+    value_correction_rules.shares_are_settled(
+      (old @book).leads[lead],
+      @book.leads[lead],
+      fresh,
+      value,
+    )
   }
 
   // Nobody gains or loses a lead.
@@ -408,14 +419,14 @@ export fn Dealer.correct_value(edit self, lead: Str, value: Value) fails Refusal
 
   // It can't move the turn of someone who had no part in the offer, such as by being away for it.
   claim every territory: Text, person: Text {
-    if not (was is some(found) and correction.has_part_in(found, territory, person)) {
+    if not (was is some(found) and value_correction_rules.has_part_in(found, territory, person)) {
       before = (old @book.ledger).totals_of(territory, person)
       after = @book.ledger.totals_of(territory, person)
       (after.fair_share, after.credit) == (before.fair_share, before.credit)
     }
   } by {
     if succeeds and was is some(found) {
-      correction.others_have_nothing(found, @book.leads[lead], territory, person)
+      value_correction_rules.others_have_nothing(found, @book.leads[lead], territory, person)
     }
   }
 
@@ -516,7 +527,7 @@ pub data Standing {
 export fn Dealer.standings(self, territory: Str) -> List<Standing> {
   claim every row in result {
     row.totals == @book.ledger.totals_of(territory, row.person)
-      and row.behind == rules.behind(@book.ledger, territory, row.person)
+      and row.behind == deal_rules.behind(@book.ledger, territory, row.person)
       and row.weight == @roster.weight(territory, row.person)
       and row.is_away == @roster.is_away(row.person)
   }
@@ -534,7 +545,7 @@ export fn Dealer.standings(self, territory: Str) -> List<Standing> {
   claim result.sum(row => row.behind) == 0
 
   people = Set.of(@roster.members(territory) + @book.ledger.people(territory)).keys().sorted()
-  proof balance.books_balance(@book, territory, people)
+  proof standings_rules.books_balance(@book, territory, people)
   rows = people.map(person => {
     totals = @book.ledger.totals_of(territory, person)
     Standing {
@@ -549,7 +560,7 @@ export fn Dealer.standings(self, territory: Str) -> List<Standing> {
   prove rows.map(row => row.person) == people
   prove every person: Text { rows.any(row => row.person == person) == people.has(person) }
   prove rows.map(row => row.behind)
-    == people.map(person => rules.behind(@book.ledger, territory, person))
+    == people.map(person => deal_rules.behind(@book.ledger, territory, person))
   rows
 }
 
@@ -585,14 +596,15 @@ export fn Dealer.history(self, lead: Str) -> List<Event>? {
 export fn Dealer.statement(self, territory: Str, period: Str?) -> List<Row> fails Refusal {
   claim fails == (period is some(name) and not @journal.closed.has(name))
   claim if succeeds and @journal.named(period) is some(found) {
-    accounts.is_statement(result, found, territory)
+    statement_rules.is_statement(result, found, territory)
   }
 
   // Everyone ends where the next period starts, or at today's standing if the period is open.
   spec end = @journal.next_opening(period) else @book.ledger
   claim if succeeds {
     every person: Text {
-      accounts.row_of(result, person).behind_at_end == rules.behind(end, territory, person)
+      statement_rules.row_of(result, person).behind_at_end
+        == deal_rules.behind(end, territory, person)
     }
   }
 
@@ -600,9 +612,9 @@ export fn Dealer.statement(self, territory: Str, period: Str?) -> List<Row> fail
   rows = statement.rows(found, territory)
   prove found.ends_at(end)
   prove every person: Text {
-    accounts.row_of(rows, person).behind_at_end == rules.behind(end, territory, person)
+    statement_rules.row_of(rows, person).behind_at_end == deal_rules.behind(end, territory, person)
   } by {
-    accounts.row_ends_at(accounts.row_of(rows, person), found, territory, end)
+    statement_rules.row_ends_at(statement_rules.row_of(rows, person), found, territory, end)
   }
 
   rows
@@ -614,26 +626,26 @@ export fn Dealer.entries(self, territory: Str, period: Str?, person: Str) -> Lis
     fails Refusal {
   claim fails == (period is some(name) and not @journal.closed.has(name))
   claim if succeeds and @journal.named(period) is some(found) {
-    accounts.are_entries(result, found.records, found, territory, person)
+    statement_rules.are_entries(result, found.records, found, territory, person)
   }
 
   // They add up to the person's row in the statement.
   claim every rows: List<Row> {
     if succeeds
         and @journal.named(period) is some(found)
-        and accounts.is_statement(rows, found, territory) {
-      accounts.add_up_to(result, accounts.row_of(rows, person))
+        and statement_rules.is_statement(rows, found, territory) {
+      statement_rules.add_up_to(result, statement_rules.row_of(rows, person))
     }
   }
 
   found = @journal.period(period)
   entries = statement.entries(found, territory, person)
   prove every rows: List<Row> {
-    if accounts.is_statement(rows, found, territory) {
-      accounts.add_up_to(entries, accounts.row_of(rows, person))
+    if statement_rules.is_statement(rows, found, territory) {
+      statement_rules.add_up_to(entries, statement_rules.row_of(rows, person))
     }
   } by {
-    accounts.entries_add_up(entries, accounts.row_of(rows, person), found, territory)
+    statement_rules.entries_add_up(entries, statement_rules.row_of(rows, person), found, territory)
   }
 
   entries

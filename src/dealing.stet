@@ -10,13 +10,13 @@ import ./lead { Exclusion, Lead, Offer }
 import ./ledger { Ledger }
 import ./notice { Notice }
 import ./roster { Roster }
-import ./rules {
+import ./spec/deal_rules {
   announces, announces_all, behind, behind_without, effect_on, had_its_turn, has_true_exclusions,
   has_true_figures, is_among_eligible, is_current, is_dealt, is_dealt_in_turn, is_furthest_behind,
   is_on_offer_to, is_overdue, is_passed_on, is_requeued, is_true_of, may_take, nobody_may_take,
   overdue_ids,
 }
-import ./truth { counts_misses, has_terms_of, keeps_up, misses_in }
+import ./spec/history_rules { counts_misses, has_terms_of, keeps_up, misses_in }
 import ./turn { Candidate, adds_up, is_in_turn_order, is_shared_by_weight, line_up }
 
 must only panic explicitly

@@ -6,8 +6,8 @@ import ./ledger { Column, Ledger }
 import ./notice { Refusal }
 import ./period { Period }
 import ./record { Record }
+import ./spec/history_rules { correction, fact, misses_in_a_row, story }
 import ./spec/record_rules { due_change, due_difference, net }
-import ./truth { correction, fact, misses_in_a_row, story }
 
 must only panic explicitly
 

@@ -1,6 +1,6 @@
 // A lead, and where it stands.
 
-import ./correction { is_corrected }
+import ./spec/value_correction_rules { is_corrected }
 import ./turn { Candidate, Value, adds_up, amount_of, is_lined_up, is_valid_line, share_out }
 
 must only panic explicitly

@@ -10,7 +10,7 @@ import ./lead { Lead }
 import ./ledger { Column, Ledger }
 import ./record { Record, post_all }
 import ./roster { Roster }
-import ./rules { has_same_events, is_current, is_same_book, is_same_roster }
+import ./spec/deal_rules { has_same_events, is_current, is_same_book, is_same_roster }
 import ./spec/record_rules { net }
 
 must only panic explicitly

@@ -1,11 +1,11 @@
 // Reads a period's records as an account of one territory.
 
-import ./accounts
 import ./event { EventKind, describe }
 import ./ledger { Column, Ledger, Totals, add }
 import ./period { Period }
 import ./record { Record }
 import ./spec/record_rules { recorded_change }
+import ./spec/statement_rules
 import ./turn { Amount, Value, amount_of }
 
 must only panic explicitly
@@ -51,7 +51,7 @@ pub data Row {
 }
 
 pub fn rows(period: Period, territory: Str) -> List<Row> {
-  claim accounts.is_statement(result, period, territory)
+  claim statement_rules.is_statement(result, period, territory)
 
   sums = add_up(period, territory)
   named = period.opening.people(territory)
@@ -60,14 +60,16 @@ pub fn rows(period: Period, territory: Str) -> List<Row> {
     + sums.events.keys()
   people = Set.of(named).keys().sorted()
   all = people.map(person => row_for(person, period, territory, sums))
-  prove people.strictly_sorted((a, b) => a < b) by { accounts.sorted_once_each(people) }
+  prove people.strictly_sorted((a, b) => a < b) by { statement_rules.sorted_once_each(people) }
   prove every person: Text {
-    if not people.has(person) { accounts.is_true_row(Row { person }, period, territory) }
+    if not people.has(person) {
+      statement_rules.is_true_row(Row { person }, period, territory)
+    }
   } by {
     zeros_are_true(person, period, territory, sums)
   }
 
-  proof accounts.leave_out_zeros(people, all, period, territory)
+  proof statement_rules.leave_out_zeros(people, all, period, territory)
   all.filter(row => row != Row { person: row.person })
 }
 
@@ -76,7 +78,7 @@ proof fn zeros_are_true(person: Text, period: Period, territory: Str, sums: Sums
   require period.opening.totals_of(territory, person) == Totals {}
   require sums.added.totals_of(territory, person) == Totals {}
   require sums.taken_back.totals_of(territory, person) == Totals {}
-  claim accounts.is_true_row(Row { person }, period, territory)
+  claim statement_rules.is_true_row(Row { person }, period, territory)
 }
 
 // What a territory's events come to, by person.
@@ -84,12 +86,13 @@ type Sums { added: Ledger, taken_back: Ledger, events: Map<Text, Tallies> }
 
 spec fn Sums.are_of(self, records: [Record], period: Period, territory: Str) -> Bool {
   every person: Text, column: Column {
-    @added.amount(territory, person, column) == accounts.added(records, territory, person, column)
+    @added.amount(territory, person, column)
+        == statement_rules.added(records, territory, person, column)
       and @taken_back.amount(territory, person, column)
-        == accounts.taken_back(records, territory, person, column)
+        == statement_rules.taken_back(records, territory, person, column)
   }
     and every person: Text {
-      accounts.has_true_tallies(
+      statement_rules.has_true_tallies(
         @events.get(person) else Tallies {},
         records,
         period,
@@ -103,7 +106,7 @@ spec fn Sums.are_of(self, records: [Record], period: Period, territory: Str) -> 
 // don't count, since a closed period never changes.
 fn corrected_values(period: Period) -> Map<Text, Value> {
   claim every record: Record {
-    (result.get(record.lead) else record.value) == accounts.worth(record, period)
+    (result.get(record.lead) else record.value) == statement_rules.worth(record, period)
   }
 
   var values = Map<Text, Value>()
@@ -185,7 +188,7 @@ fn post_by_sign(record: Record, edit added: Ledger, edit taken_back: Ledger) {
 
 fn Tallies.count(edit self, counted: EventKind, value: Value) {
   claim every kind: EventKind {
-    (was, now) = (accounts.tally_in(old self, kind), accounts.tally_in(self, kind))
+    (was, now) = (statement_rules.tally_in(old self, kind), statement_rules.tally_in(self, kind))
     if kind == counted {
       now.count == was.count + 1 and now.value == was.value + value * 1_000_000
     } else {
@@ -200,7 +203,7 @@ fn Tallies.count(edit self, counted: EventKind, value: Value) {
 
 fn row_for(person: Str, period: Period, territory: Str, sums: Sums) -> Row {
   proved require sums.are_of(period.records, period, territory)
-  claim result.person == person and accounts.is_true_row(result, period, territory)
+  claim result.person == person and statement_rules.is_true_row(result, period, territory)
 
   start = period.opening.totals_of(territory, person).behind()
   added = sums.added.totals_of(territory, person)
@@ -232,7 +235,7 @@ Entry is Shown {
 }
 
 pub fn entries(period: Period, territory: Str, person: Str) -> List<Entry> {
-  claim accounts.are_entries(result, period.records, period, territory, person)
+  claim statement_rules.are_entries(result, period.records, period, territory, person)
 
   corrected = corrected_values(period)
   var found = List<Entry>()

@@ -1,13 +1,12 @@
-// The terms that the dealer's claims are stated in. None of this runs, and it's kept apart from the
-// code that it judges, so that one slip can't change both.
+// Which leads a deal has to offer, to whom, and with what figures. None of this runs.
 
-import ./book { Book }
-import ./journal { Journal }
-import ./lead { Exclusion, Lead, Offer, Pass }
-import ./ledger { Ledger }
-import ./notice { Notice }
-import ./roster { Roster }
-import ./turn { is_in_turn_order, is_shared_by_weight }
+import ../book { Book }
+import ../journal { Journal }
+import ../lead { Exclusion, Lead, Offer, Pass }
+import ../ledger { Ledger }
+import ../notice { Notice }
+import ../roster { Roster }
+import ../turn { is_in_turn_order, is_shared_by_weight }
 
 pub spec fn may_take(roster: Roster, lead: Lead, person: Str) -> Bool {
   roster.weight(lead.territory, person) > 0

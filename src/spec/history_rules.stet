@@ -1,13 +1,13 @@
 // What a lead's history has to say about what happened to it. None of this runs.
 
-import ./book { Book }
-import ./event { EventKind }
-import ./journal { Journal }
-import ./lead { Lead }
-import ./ledger { Column }
-import ./notice { Notice }
-import ./record { Record }
-import ./spec/record_rules { net }
+import ../book { Book }
+import ../event { EventKind }
+import ../journal { Journal }
+import ../lead { Lead }
+import ../ledger { Column }
+import ../notice { Notice }
+import ../record { Record }
+import ./record_rules { net }
 
 // What a record says happened.
 pub spec data Fact {

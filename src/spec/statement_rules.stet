@@ -1,14 +1,14 @@
 // What a statement and a person's entries have to say of a period. None of this runs.
 
-import ./book { Book }
-import ./event { EventKind }
-import ./journal { Journal }
-import ./ledger { Column, Ledger }
-import ./period { Period }
-import ./record { Record }
-import ./rules { behind, has_same_events, has_same_openings, is_same_book }
-import ./spec/record_rules { net, recorded_change }
-import ./statement { Entry, Row, Tallies, Tally }
+import ../book { Book }
+import ../event { EventKind }
+import ../journal { Journal }
+import ../ledger { Column, Ledger }
+import ../period { Period }
+import ../record { Record }
+import ../statement { Entry, Row, Tallies, Tally }
+import ./deal_rules { behind, has_same_events, has_same_openings, is_same_book }
+import ./record_rules { net, recorded_change }
 
 // What's added is a change above zero, and what's taken back is one below.
 pub spec fn added(records: [Record], territory: Str, person: Str, column: Column) -> Int {

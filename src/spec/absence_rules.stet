@@ -1,9 +1,9 @@
 // What a call may do to the totals of someone who is away, and the lemmas that prove it. None of
 // this runs.
 
-import ./book { Book }
-import ./lead { Lead }
-import ./roster { Roster }
+import ../book { Book }
+import ../lead { Lead }
+import ../roster { Roster }
 
 // The lead is no longer credited by the offer that it was.
 spec fn is_taken_back(was: Lead, after: Book) -> Bool {

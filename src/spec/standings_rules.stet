@@ -1,11 +1,11 @@
 // Proves that the books balance: in a territory, what people were credited with is what people were
 // due. None of this runs.
 
-import ./book { Book }
-import ./lead { Lead, share_in }
-import ./ledger { Totals }
-import ./rules { behind }
-import ./turn { Candidate }
+import ../book { Book }
+import ../lead { Lead, share_in }
+import ../ledger { Totals }
+import ../turn { Candidate }
+import ./deal_rules { behind }
 
 // This holds of any list that has everyone with a record in the territory, once each.
 pub proof fn books_balance(book: Book, territory: Str, people: [Text]) {

@@ -1,7 +1,7 @@
 // What a correction has to do to a lead, and the lemmas that prove it. None of this runs.
 
-import ./lead { Lead, Offer }
-import ./turn { Value, adds_up, is_same, is_shared_by_weight }
+import ../lead { Lead, Offer }
+import ../turn { Value, adds_up, is_same, is_shared_by_weight }
 
 // It's the same lead at this value, in the same state and with the same person.
 pub spec fn is_same_at(lead: Lead, other: Lead, value: Value) -> Bool {
