@@ -20,8 +20,11 @@ import ./src/snapshot { BadSnapshot }
 import ./src/spec/absence_rules
 import ./src/spec/deal_rules
 import ./src/spec/history_rules
+import ./src/spec/notice_rules
+import ./src/spec/restore_rules
 import ./src/spec/standings_rules
 import ./src/spec/statement_rules
+import ./src/spec/status_rules
 import ./src/spec/value_correction_rules
 import ./src/statement { Entry, Row }
 import ./src/turn { Amount, Value }
@@ -31,11 +34,11 @@ must only panic explicitly
 // A sales team's roster, its leads, its fairness record and its history.
 pub type Dealer { roster: Roster, book: Book, journal: Journal }
   // No lead is left with someone who can't take it, or stalled while someone can.
-  claim every _, lead in @book.leads { deal_rules.is_current(@roster, lead) }
+  claim every _, lead in @book.leads { status_rules.is_current(@roster, lead) }
   // An owned lead never changes hands, and a disqualified one never comes back. `correct_value` has
   // its own claim.
   claim every pub method except [disqualify, correct_value] {
-    deal_rules.keeps_settled_leads(old @book, @book)
+    status_rules.keeps_settled_leads(old @book, @book)
   }
   // No call gives a lead to a blank account owner, though an older snapshot may have one.
   claim every pub method {
@@ -112,19 +115,19 @@ export fn Dealer.restore(saved: [u8]) -> Dealer fails BadSnapshot {
   claim every original: Dealer {
     if snapshot.is_of(saved, original.roster, original.book, original.journal) {
       succeeds
-        and deal_rules.is_same_roster(result.roster, original.roster)
-        and deal_rules.is_same_book(result.book, original.book)
-        and deal_rules.has_same_events(result.journal, original.journal)
+        and restore_rules.is_same_roster(result.roster, original.roster)
+        and restore_rules.is_same_book(result.book, original.book)
+        and restore_rules.has_same_events(result.journal, original.journal)
     }
   }
 
   // The totals that each period opened with aren't saved, but they come out the same.
   claim every original: Dealer {
     if succeeds and snapshot.is_of(saved, original.roster, original.book, original.journal) {
-      deal_rules.has_same_openings(result.journal, original.journal)
+      restore_rules.has_same_openings(result.journal, original.journal)
     }
   } by {
-    statement_rules.same_openings(result.journal, original.journal, result.book, original.book)
+    restore_rules.same_openings(result.journal, original.journal, result.book, original.book)
   }
 
   // A change to any one byte of what a dealer saved is noticed.
@@ -155,7 +158,7 @@ export fn Dealer.set_weight(
   }
 
   claim every other: Text { @roster.is_away(other) == (old @roster).is_away(other) }
-  claim deal_rules.follows_roster(@roster, old @book, @book, person)
+  claim status_rules.follows_roster(@roster, old @book, @book, person)
 
   @roster.set_weight(territory, person, weight)
   dealing.wake_stalled(@roster, edit @book, person)
@@ -174,7 +177,7 @@ export fn Dealer.set_available(edit self, person: Str, is_available: Bool) -> Li
     @roster.weight(place, other) == (old @roster).weight(place, other)
   }
 
-  claim deal_rules.follows_roster(@roster, old @book, @book, person)
+  claim status_rules.follows_roster(@roster, old @book, @book, person)
 
   @roster.set_available(person, is_available)
   dealing.wake_stalled(@roster, edit @book, person)
@@ -220,7 +223,7 @@ export fn Dealer.assign(edit self, lead: Str, owner: Str) -> List<Notice> fails 
   claim succeeds
     == (not owner.is_blank()
       and (old @book).leads.get(lead) is some(was)
-      and not deal_rules.is_settled(was))
+      and not status_rules.is_settled(was))
   claim if fails { identical(self, old self) }
   claim if succeeds and (old @book).leads.get(lead) is some(was) {
     if was.status is :offered(open) and open.person == owner {
@@ -262,9 +265,9 @@ export fn Dealer.deal(edit self, now: Moment, time_to_answer: Duration) -> List<
     @book.leads.get(id) is some(lead)
       and if was.status is :queued {
         deal_rules.is_dealt(@roster, was, lead, now + time_to_answer)
-      } else if deal_rules.is_overdue(was, now) {
+      } else if status_rules.is_overdue(was, now) {
         queued = Lead { ..lead, status: :queued }
-        deal_rules.is_passed_on(was, queued, :missed_deadline)
+        status_rules.is_passed_on(was, queued, :missed_deadline)
           and deal_rules.is_dealt(@roster, queued, lead, now + time_to_answer)
       } else {
         identical(lead, was)
@@ -284,12 +287,12 @@ export fn Dealer.deal(edit self, now: Moment, time_to_answer: Duration) -> List<
 
   // After the notices of expiry, the service is told of just the offers and stalls that happened.
   spec first = result.size - ids.size
-  claim first >= 0 and deal_rules.announces_all(result[first..], @book, ids)
+  claim first >= 0 and notice_rules.announces_all(result[first..], @book, ids)
 
   // Each overdue offer has one notice of expiry, which says how many its person has missed in a
   // row.
   claim first >= 0
-    and history_rules.counts_misses(
+    and notice_rules.counts_misses(
       result[..first],
       deal_rules.overdue_ids(old @book, now),
       old @book,
@@ -297,7 +300,7 @@ export fn Dealer.deal(edit self, now: Moment, time_to_answer: Duration) -> List<
     )
 
   // Each offer is recorded with the deadline and the explanation that its notice has.
-  claim every notice in result { history_rules.has_terms_of(@journal, notice) }
+  claim every notice in result { notice_rules.has_terms_of(@journal, notice) }
 
   expired = dealing.expire_overdue(edit @book, edit @journal, now)
   prove @book.leads.keys().filter(id => @book.queued.has(id))
@@ -326,8 +329,8 @@ export fn Dealer.accept(edit self, lead: Str, person: Str, now: Moment) fails Re
   spec was = (old @book).leads.get(lead)
   claim succeeds
     == (was is some(found)
-      and deal_rules.is_on_offer_to(found, person)
-      and not deal_rules.is_overdue(found, now))
+      and status_rules.is_on_offer_to(found, person)
+      and not status_rules.is_overdue(found, now))
   claim if fails { identical(self, old self) }
   claim if succeeds and was is some(found) and found.status is :offered(open) {
     @book.is_after_put(old @book, Lead { ..found, status: :accepted(open) })
@@ -342,10 +345,10 @@ export fn Dealer.accept(edit self, lead: Str, person: Str, now: Moment) fails Re
 // Ends a person's offer and reverses its credit. The next deal offers the lead to someone else.
 export fn Dealer.decline(edit self, lead: Str, person: Str) fails Refusal {
   spec was = (old @book).leads.get(lead)
-  claim succeeds == (was is some(found) and deal_rules.is_on_offer_to(found, person))
+  claim succeeds == (was is some(found) and status_rules.is_on_offer_to(found, person))
   claim if fails { identical(self, old self) }
   claim if succeeds and was is some(found) {
-    deal_rules.is_passed_on(found, @book.leads[lead], :declined)
+    status_rules.is_passed_on(found, @book.leads[lead], :declined)
       and @book.is_after_put(old @book, @book.leads[lead])
   }
 

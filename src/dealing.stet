@@ -11,12 +11,14 @@ import ./ledger { Ledger }
 import ./notice { Notice }
 import ./roster { Roster }
 import ./spec/deal_rules {
-  announces, announces_all, behind, behind_without, effect_on, had_its_turn, has_true_exclusions,
-  has_true_figures, is_among_eligible, is_current, is_dealt, is_dealt_in_turn, is_furthest_behind,
-  is_on_offer_to, is_overdue, is_passed_on, is_requeued, is_true_of, may_take, nobody_may_take,
-  overdue_ids,
+  behind, behind_without, effect_on, had_its_turn, has_true_exclusions, has_true_figures,
+  is_among_eligible, is_dealt, is_dealt_in_turn, is_furthest_behind, is_true_of, overdue_ids,
 }
-import ./spec/history_rules { counts_misses, has_terms_of, keeps_up, misses_in }
+import ./spec/history_rules { keeps_up }
+import ./spec/notice_rules { announces, announces_all, counts_misses, has_terms_of, misses_in }
+import ./spec/status_rules {
+  is_current, is_on_offer_to, is_overdue, is_passed_on, is_requeued, may_take, nobody_may_take,
+}
 import ./turn { Candidate, adds_up, is_in_turn_order, is_shared_by_weight, line_up }
 
 must only panic explicitly

@@ -6,7 +6,8 @@ import ./ledger { Column, Ledger }
 import ./notice { Refusal }
 import ./period { Period }
 import ./record { Record }
-import ./spec/history_rules { correction, fact, misses_in_a_row, story }
+import ./spec/history_rules { correction, fact, story }
+import ./spec/notice_rules { misses_in_a_row }
 import ./spec/record_rules { due_change, due_difference, net }
 
 must only panic explicitly

@@ -10,8 +10,9 @@ import ./lead { Lead }
 import ./ledger { Column, Ledger }
 import ./record { Record, post_all }
 import ./roster { Roster }
-import ./spec/deal_rules { has_same_events, is_current, is_same_book, is_same_roster }
 import ./spec/record_rules { net }
+import ./spec/restore_rules { has_same_events, is_same_book, is_same_roster }
+import ./spec/status_rules { is_current }
 
 must only panic explicitly
 

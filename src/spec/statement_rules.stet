@@ -1,4 +1,5 @@
-// What a statement and a person's entries have to say of a period. None of this runs.
+// What a statement and a person's entries have to say of a period, and the lemmas that prove it.
+// None of this runs.
 
 import ../book { Book }
 import ../event { EventKind }
@@ -7,7 +8,7 @@ import ../ledger { Column, Ledger }
 import ../period { Period }
 import ../record { Record }
 import ../statement { Entry, Row, Tallies, Tally }
-import ./deal_rules { behind, has_same_events, has_same_openings, is_same_book }
+import ./deal_rules { behind }
 import ./record_rules { net, recorded_change }
 
 // What's added is a change above zero, and what's taken back is one below.
@@ -264,50 +265,4 @@ pub proof fn row_ends_at(row: Row, period: Period, territory: Str, totals: Ledge
 proof fn nets_out(records: [Record], territory: Str, person: Str, column: Column) {
   claim added(records, territory, person, column) - taken_back(records, territory, person, column)
     == net(records, territory, person, column)
-}
-
-// The leads and the events settle what each period opened with.
-pub proof fn same_openings(a: Journal, b: Journal, book_a: Book, book_b: Book) {
-  require has_same_events(a, b), is_same_book(book_a, book_b)
-  require a.open.ends_at(book_a.ledger), b.open.ends_at(book_b.ledger)
-  claim has_same_openings(a, b)
-
-  prove book_a.ledger.is_same(book_b.ledger)
-
-  same_opening(a.open, b.open, book_a.ledger, book_b.ledger)
-  prove every at in 0..=a.closed.size {
-    a.period_at(at).opening.is_same(b.period_at(at).opening)
-  } by {
-    same_opening_at(a, b, at)
-  }
-}
-
-proof fn same_opening_at(a: Journal, b: Journal, at: Int) {
-  require has_same_events(a, b), a.open.opening.is_same(b.open.opening), 0 <= at <= a.closed.size
-  decreases a.closed.size - at
-  claim a.period_at(at).opening.is_same(b.period_at(at).opening)
-
-  if at < a.closed.size {
-    same_opening_at(a, b, at + 1)
-    same_opening(
-      a.period_at(at),
-      b.period_at(at),
-      a.period_at(at + 1).opening,
-      b.period_at(at + 1).opening,
-    )
-  }
-}
-
-proof fn same_opening(a: Period, b: Period, end_a: Ledger, end_b: Ledger) {
-  require a.records == b.records, a.ends_at(end_a), b.ends_at(end_b), end_a.is_same(end_b)
-  claim a.opening.is_same(b.opening)
-
-  prove every territory: Text, person: Text {
-    a.opening.amount(territory, person, :fair_share)
-        == b.opening.amount(territory, person, :fair_share)
-      and a.opening.amount(territory, person, :credit)
-        == b.opening.amount(territory, person, :credit)
-      and a.opening.amount(territory, person, :account_credit)
-        == b.opening.amount(territory, person, :account_credit)
-  }
 }
