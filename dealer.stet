@@ -54,7 +54,7 @@ pub type Dealer { roster: Roster, book: Book, journal: Journal }
       @book.leads.get(id) is some(lead) and lead.territory == was.territory
     }
   }
-  // Only a correction gives a lead another value.
+  // Only `correct_value` gives a lead another value.
   claim every pub method except [correct_value] {
     every id, was in (old @book).leads { @book.leads.get(id)?.value == was.value }
   }
@@ -435,8 +435,8 @@ export fn Dealer.correct_value(edit self, lead: Str, value: Value) fails Refusal
 
   found = @live_lead(lead)
   if found.value == value { return }
-  corrected = found.corrected_to(value)
-  @journal.record_correction(@book.lead(lead), corrected)
+  corrected = found.with_corrected_value(value)
+  @journal.record_value_correction(@book.lead(lead), corrected)
   @book.put(corrected)
 }
 

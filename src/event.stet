@@ -29,13 +29,13 @@ pub data Correction { old_value: Value, new_value: Value }
 // An event in a lead's history.
 pub data Event {
   kind: EventKind,
-  // It's none just for a disqualified or corrected lead that nobody owned or had on offer.
+  // It's none just if nobody held a lead when it was disqualified or its value was corrected.
   person: Text?,
   // The name of its period, or none if that's still open.
   period: Text?,
   // Only an offer has these.
   terms: Terms?,
-  // Only a correction has this.
+  // Only a value correction has this.
   correction: Correction? = none,
 }
 

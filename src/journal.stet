@@ -6,7 +6,7 @@ import ./ledger { Column, Ledger }
 import ./notice { Refusal }
 import ./period { Period }
 import ./record { Record }
-import ./spec/history_rules { correction, fact, story }
+import ./spec/history_rules { value_correction, fact, story }
 import ./spec/notice_rules { misses_in_a_row }
 import ./spec/record_rules { due_change, due_difference, net }
 
@@ -96,11 +96,11 @@ pub fn Journal.record(edit self, kind: EventKind, lead: Lead, take terms: Terms?
   @add(Record.new(kind, lead, terms))
 }
 
-pub fn Journal.record_correction(edit self, was: Lead, now: Lead) {
+pub fn Journal.record_value_correction(edit self, was: Lead, now: Lead) {
   proved require was.is_balanced() and now.is_balanced()
   proved require was.territory == now.territory and was.holder() == now.holder()
   claim @has_grown_from(old self)
-  claim story(self, now.id) == story(old self, now.id) + [correction(was, now)]
+  claim story(self, now.id) == story(old self, now.id) + [value_correction(was, now)]
   claim every territory: Text, person: Text, column: Column {
     net(@open.records, territory, person, column)
       == net(old @open.records, territory, person, column)
@@ -111,7 +111,7 @@ pub fn Journal.record_correction(edit self, was: Lead, now: Lead) {
     other == now.id or @open.records_of(other) == (old @open).records_of(other)
   }
 
-  @add(Record.of_correction(was, now))
+  @add(Record.of_value_correction(was, now))
 }
 
 // The open period of `was` has joined the closed ones under this name, and nothing has happened

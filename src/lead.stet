@@ -17,7 +17,7 @@ pub data Offer {
   line: List<Candidate>,
   // The rest of the territory's people.
   excluded: Map<Text, Exclusion>,
-  // What the lead was worth when the offer was made, or none if it hasn't been corrected since.
+  // What the lead was worth when the offer was made, or none if that hasn't been corrected since.
   original_value: Value? = none,
 }
 
@@ -72,7 +72,7 @@ pub fn Lead.holder(self) -> Str? { @owner() else @open_offer()?.person }
 
 // Returns the lead at another value. If it has an offer, the same people share the new value, at
 // the weights that they had then.
-pub fn Lead.corrected_to(self, value: Value) -> Lead {
+pub fn Lead.with_corrected_value(self, value: Value) -> Lead {
   proved require @is_sound()
   claim result.is_sound() and is_corrected(self, result, value)
 

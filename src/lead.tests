@@ -14,7 +14,7 @@ fn offered(value: Value, weights: [u16]) -> Lead {
 
 fn offer_of(lead: Lead) -> Offer { lead.open_offer() else panic("the lead is on offer") }
 
-test "a corrected offer is shared as at its latest value, and explained as at its first" (
+test "an offer is shared as at its lead's latest value, and explained as at its first" (
   weight: u16,
   others: List<u16>,
   first: Value,
@@ -24,7 +24,7 @@ test "a corrected offer is shared as at its latest value, and explained as at it
   original = offered(first, weights)
   var lead = copy original
   for value in corrections {
-    lead = lead.corrected_to(value)
+    lead = lead.with_corrected_value(value)
     expect lead.value == value
     expect offer_of(lead) == Offer { ..offer_of(offered(value, weights)), original_value: first }
     expect explain(lead, offer_of(lead)) == explain(original, offer_of(original))

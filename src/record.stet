@@ -9,7 +9,7 @@ import ./turn { Value }
 
 must only panic explicitly
 
-// A lead's value and stake just before a correction.
+// A lead's value and stake just before its value was corrected.
 pub data Replaced { value: Value, stake: Stake }
 
 // An event as it's kept. It never changes, so it doesn't refer to the lead as that stands now.
@@ -21,7 +21,7 @@ pub data Record {
   person: Text?,
   terms: Terms?,
   stake: Stake,
-  // Only a correction has this. What it has at stake is the difference from it.
+  // Only a value correction has this. It adds its own stake, and takes this one back.
   replaced: Replaced? = none,
 }
 
@@ -46,7 +46,7 @@ pub fn Record.new(kind: EventKind, lead: Lead, take terms: Terms?) -> Record {
   }
 }
 
-pub fn Record.of_correction(was: Lead, now: Lead) -> Record {
+pub fn Record.of_value_correction(was: Lead, now: Lead) -> Record {
   proved require was.is_balanced() and now.is_balanced()
   proved require was.territory == now.territory and was.holder() == now.holder()
   claim every territory: Text, person: Text, column: Column {

@@ -25,7 +25,7 @@ type OldStatus =
   | assigned(owner: Text)
   | disqualified
 
-// An offer had no original value until there were corrections.
+// An offer had no original value until values could be corrected.
 data OldOffer {
   person: Text,
   deadline: Moment,

@@ -74,7 +74,7 @@ fn declined_in_the_north() -> Dealer {
   dealer
 }
 
-test "a corrected lead keeps its passes, and its earlier events stay in the old territory" {
+test "a lead keeps its passes in a new territory, and its earlier events stay in the old one" {
   var dealer = declined_in_the_north()
   dealer.correct_territory("L1", "south")
   expect dealer.deal(start, window) is [:offered("L1", "cy", _, explanation)] and explanation == """

@@ -37,7 +37,7 @@ pub spec fn fact(kind: EventKind, lead: Lead) -> Fact {
   Fact { kind, person, territory: lead.territory, value: lead.value }
 }
 
-pub spec fn correction(was: Lead, now: Lead) -> Fact {
+pub spec fn value_correction(was: Lead, now: Lead) -> Fact {
   Fact { ..fact(:corrected, now), old_value: was.value }
 }
 
@@ -49,7 +49,7 @@ pub spec fn story(journal: Journal, id: Str) -> [Fact] {
 // What must have happened for one call to take a lead from one state to the other. A pass is a
 // decline or a missed deadline, and an offer that ends without one was withdrawn.
 pub spec fn facts_between(was: Lead, now: Lead) -> [Fact] {
-  if was.value != now.value { return [correction(was, now)] }
+  if was.value != now.value { return [value_correction(was, now)] }
   if identical(was.status, now.status) { return [] }
   if now.status is :disqualified { return [fact(:disqualified, was)] }
   if now.status is :accepted(_) { return [fact(:accepted, now)] }

@@ -79,7 +79,7 @@ pub spec fn due_change(
   }
 }
 
-// The change that a correction has to record: what the lead now adds, less what it added before.
+// The change that a value correction has to record: what the lead now adds, less what it added.
 pub spec fn due_difference(
   was: Lead,
   now: Lead,

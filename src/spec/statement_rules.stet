@@ -28,8 +28,8 @@ pub spec fn own_count(records: [Record], territory: Str, person: Str, kind: Even
   records.count(record => is_own(record, territory, person, kind))
 }
 
-// What an event's lead is given as worth in the event's period. That's the value of its last
-// correction there, even if that came after the event.
+// What an event's lead is given as worth in the event's period. That's the value that it was last
+// corrected to there, even if that came after the event.
 pub spec fn worth(record: Record, period: Period) -> Int {
   opaque
 

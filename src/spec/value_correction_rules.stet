@@ -1,4 +1,4 @@
-// What a correction has to do to a lead, and the lemmas that prove it. None of this runs.
+// What correcting its value has to do to a lead, and the lemmas that prove it. None of this runs.
 
 import ../lead { Lead, Offer }
 import ../turn { Value, adds_up, is_same, is_shared_by_weight }

@@ -109,7 +109,7 @@ fn a_hundred_thousand_leads_stay_fair_and_survive_a_restart() {
 }
 
 #[test]
-fn a_hundred_thousand_corrections_add_up_and_survive_a_restart() {
+fn a_hundred_thousand_value_corrections_add_up_and_survive_a_restart() {
     let mut dealer = team();
     for n in 0..100_000 {
         report(&mut dealer, n);
