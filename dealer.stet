@@ -9,10 +9,10 @@
 import ./src/book { Book }
 import ./src/checksum
 import ./src/dealing
-import ./src/event { Event, EventKind }
+import ./src/event { Event }
 import ./src/explanation { explain }
 import ./src/journal { Journal }
-import ./src/lead { Lead, Offer, Status }
+import ./src/lead { Lead }
 import ./src/ledger { Ledger, Totals }
 import ./src/notice { Notice, Refusal }
 import ./src/roster { Roster, Weight }
@@ -210,6 +210,8 @@ export fn Dealer.add_lead(edit self, new: NewLead) -> List<Notice> fails Refusal
 
   claim if succeeds { @book.is_after_put(old @book, @book.leads[new.id]) }
 
+  // `assign` refuses a blank owner too, but by then the lead would have been added. A blank owner
+  // also comes before any other refusal.
   if new.account_owner is some(name) and name.is_blank() { fail :blank_owner }
   if @book.leads.has(new.id) { fail :duplicate_lead }
   @book.put(Lead { id: new.id, territory: new.territory, value: new.value, status: :queued })
@@ -234,22 +236,24 @@ export fn Dealer.assign(edit self, lead: Str, owner: Str) -> List<Notice> fails 
   }
 
   if owner.is_blank() { fail :blank_owner }
-  found = @unowned_lead(lead)
-  var notices = List<Notice>(), status = Status.assigned(owner)
+  found = @book.unowned_lead(lead)
+  assigned = Notice.assigned(lead, owner, is_away: @roster.is_away(owner))
+  var notices = List<Notice>()
   if found.open_offer() is some(offer) {
     // Someone who got the lead by turn keeps its credit, or this would hand them a free turn.
     if offer.person == owner {
-      status = :accepted(offer)
-    } else {
-      notices.push(:withdrawn(lead, person: offer.person))
-      @journal.record(:withdrawn, @book.lead(lead))
+      @book.set_status(lead, :accepted(offer))
+      @journal.record(:accepted, @book.lead(lead))
+      return [assigned]
     }
+
+    notices.push(:withdrawn(lead, person: offer.person))
+    @journal.record(:withdrawn, @book.lead(lead))
   }
 
-  kind: EventKind = if status is :accepted(_) { :accepted } else { :assigned }
-  @book.set_status(lead, status)
-  @journal.record(kind, @book.lead(lead))
-  notices + [:assigned(lead, owner, is_away: @roster.is_away(owner))]
+  @book.set_status(lead, :assigned(owner))
+  @journal.record(:assigned, @book.lead(lead))
+  notices + [assigned]
 }
 
 // Ends the offers whose deadlines have come. Then offers each queued lead, oldest first, to the
@@ -336,7 +340,7 @@ export fn Dealer.accept(edit self, lead: Str, person: Str, now: Moment) fails Re
     @book.is_after_put(old @book, Lead { ..found, status: :accepted(open) })
   }
 
-  offer = @offer_to(lead, person)
+  offer = @book.offer_to(lead, person)
   if now >= offer.deadline { fail :too_late(offer.deadline) }
   @book.set_status(lead, :accepted(offer))
   @journal.record(:accepted, @book.lead(lead))
@@ -352,7 +356,7 @@ export fn Dealer.decline(edit self, lead: Str, person: Str) fails Refusal {
       and @book.is_after_put(old @book, @book.leads[lead])
   }
 
-  _ = @offer_to(lead, person)
+  _ = @book.offer_to(lead, person)
   @journal.record(:declined, @book.lead(lead))
   @book.pass_on(lead, person, :declined)
 }
@@ -367,7 +371,7 @@ export fn Dealer.offer_again(edit self, lead: Str) fails Refusal {
     passes.is_empty() and @book.is_after_put(old @book, Lead { ..found, status: :queued, passes })
   }
 
-  found = @live_lead(lead)
+  found = @book.live_lead(lead)
   if found.status is not :stalled { fail :not_stalled }
   @book.put(Lead { ..found, status: :queued, passes: Map() })
 }
@@ -382,7 +386,7 @@ export fn Dealer.disqualify(edit self, lead: Str) -> List<Notice> fails Refusal 
     @book.is_after_put(old @book, Lead { ..found, status: :disqualified })
   }
 
-  holder: Text? = @live_lead(lead).holder()
+  holder: Text? = @book.live_lead(lead).holder()
   @journal.record(:disqualified, @book.lead(lead))
   @book.set_status(lead, :disqualified)
   if holder is some(person) { [:disqualified(lead, person)] } else { [] }
@@ -433,7 +437,7 @@ export fn Dealer.correct_value(edit self, lead: Str, value: Value) fails Refusal
     }
   }
 
-  found = @live_lead(lead)
+  found = @book.live_lead(lead)
   if found.value == value { return }
   corrected = found.with_corrected_value(value)
   @journal.record_value_correction(@book.lead(lead), corrected)
@@ -457,28 +461,10 @@ export fn Dealer.correct_territory(edit self, lead: Str, territory: Str) fails R
 
   claim @book.ledger.is_same(old @book.ledger) and identical(@journal, old @journal)
 
-  found = @unowned_lead(lead)
+  found = @book.unowned_lead(lead)
   if found.open_offer() is some(offer) { fail :on_offer(offer.person) }
   if found.territory == territory { return }
   @book.put(Lead { ..found, territory, status: :queued })
-}
-
-fn Dealer.offer_to(self, id: Str, person: Str) -> read Offer fails Refusal {
-  offer = @unowned_lead(id).open_offer() else fail :no_open_offer
-  if offer.person != person { fail :no_open_offer }
-  offer
-}
-
-fn Dealer.unowned_lead(self, id: Str) -> read Lead fails Refusal {
-  lead = @live_lead(id)
-  if lead.owner() is some(owner) { fail :already_owned(owner) }
-  lead
-}
-
-fn Dealer.live_lead(self, id: Str) -> read Lead fails Refusal {
-  lead = @book.leads.get(id) else fail :unknown_lead
-  if lead.status is :disqualified { fail :already_disqualified }
-  lead
 }
 
 // Returns a lead and its status, or none if it was never reported.

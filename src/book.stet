@@ -1,8 +1,9 @@
 // Every lead, along with the totals and the indexes that follow from them. All changes go through
 // `put`, which keeps those in step.
 
-import ./lead { Lead, Pass, Status }
+import ./lead { Lead, Offer, Pass, Status }
 import ./ledger { Ledger }
+import ./notice { Refusal }
 
 must only panic explicitly
 
@@ -78,6 +79,25 @@ pub fn Book.put(edit self, take lead: Lead) {
 // Looks up an id that came from one of the indexes.
 pub fn Book.lead(self, id: Str) -> read Lead {
   @leads.get(id) else panic("an index only has the ids of leads")
+}
+
+// These three look up an id that came from the service. Each refuses all that the one before does.
+pub fn Book.live_lead(self, id: Str) -> read Lead fails Refusal {
+  lead = @leads.get(id) else fail :unknown_lead
+  if lead.status is :disqualified { fail :already_disqualified }
+  lead
+}
+
+pub fn Book.unowned_lead(self, id: Str) -> read Lead fails Refusal {
+  lead = @live_lead(id)
+  if lead.owner() is some(owner) { fail :already_owned(owner) }
+  lead
+}
+
+pub fn Book.offer_to(self, id: Str, person: Str) -> read Offer fails Refusal {
+  offer = @unowned_lead(id).open_offer() else fail :no_open_offer
+  if offer.person != person { fail :no_open_offer }
+  offer
 }
 
 pub fn Book.set_status(edit self, id: Str, take status: Status) {
