@@ -481,17 +481,7 @@ export fn Dealer.stalled_leads(self) -> List<Lead> {
   claim result.size == stalled.size
     and every at, id in stalled { identical(@book.leads.get(id), result[at]) }
 
-  ids = @book.oldest_first(@book.stalled.keys())
-  prove ids == stalled by {
-    prove @book.stalled.keys().all_distinct(id => id)
-    filter_same(
-      @book.leads.keys(),
-      id => @book.stalled.keys().has(id),
-      id => @book.leads.get(id)?.status is some(:stalled),
-    )
-  }
-
-  ids.map(id => @book.lead(id))
+  @book.ids_by_age(@book.stalled).map(id => @book.lead(id))
 }
 
 // Returns the explanation that came with a lead's open or accepted offer, or none if it has

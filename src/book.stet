@@ -147,6 +147,16 @@ pub fn Book.on_offer_to(self, person: Str) -> List<Text> {
   @deadlines.keys().filter(id => @lead(id).open_offer()?.person == person)
 }
 
+// Returns the ids in `queued` or in `stalled`, oldest first.
+pub fn Book.ids_by_age(self, index: Set<Text>) -> List<Text> {
+  proved require every id in index { @leads.has(id) }
+  claim result == @leads.keys().filter(id => index.has(id))
+
+  prove index.keys().all_distinct(id => id)
+  proof filter_same(@leads.keys(), id => index.keys().has(id), id => index.has(id))
+  @oldest_first(index.keys())
+}
+
 pub fn Book.oldest_first(self, take ids: List<Text>) -> List<Text> {
   claim every id: Text { result.has(id) == (old ids).has(id) }
   claim result.all_distinct(id => id) == (old ids).all_distinct(id => id)

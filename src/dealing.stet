@@ -45,12 +45,7 @@ pub fn deal_queued(
   claim book.leads.keys() == (old book).leads.keys()
 
   var notices = List<Notice>()
-  ids = book.oldest_first(book.queued.keys())
-  prove ids == book.leads.keys().filter(id => book.queued.has(id)) by {
-    prove book.queued.keys().all_distinct(id => id)
-    filter_same(book.leads.keys(), id => book.queued.keys().has(id), id => book.queued.has(id))
-  }
-
+  ids = book.ids_by_age(book.queued)
   for at, id in ids {
     invariant book.leads.keys() == (old book).leads.keys()
 
