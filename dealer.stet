@@ -13,7 +13,7 @@ import ./src/event { Event }
 import ./src/explanation { explain }
 import ./src/journal { Journal }
 import ./src/lead { Lead }
-import ./src/ledger { Ledger, Totals }
+import ./src/ledger { Ledger }
 import ./src/notice { Notice, Refusal }
 import ./src/roster { Roster, Weight }
 import ./src/snapshot { BadSnapshot }
@@ -26,8 +26,9 @@ import ./src/spec/standings_rules
 import ./src/spec/statement_rules
 import ./src/spec/status_rules
 import ./src/spec/value_correction_rules
+import ./src/standings { Standing }
 import ./src/statement { Entry, Row }
-import ./src/turn { Amount, Value }
+import ./src/turn { Value }
 
 must only panic explicitly
 
@@ -491,56 +492,21 @@ export fn Dealer.explanation(self, lead: Str) -> Text? {
   explain(found, try found.credited_offer())
 }
 
-// A person's line in a territory's fairness record.
-pub data Standing {
-  person: Text,
-  weight: Weight,
-  is_away: Bool,
-  totals: Totals,
-  // Their fair share less their credit. It's negative if they're ahead.
-  behind: Amount,
-}
-
 // Returns a territory's fairness record, in order of name. It has everyone with a weight there, and
 // anyone else who has a share or a credit there.
 export fn Dealer.standings(self, territory: Str) -> List<Standing> {
   claim every row in result {
-    row.totals == @book.ledger.totals_of(territory, row.person)
-      and row.behind == deal_rules.behind(@book.ledger, territory, row.person)
-      and row.weight == @roster.weight(territory, row.person)
-      and row.is_away == @roster.is_away(row.person)
+    standings_rules.is_true_standing(row, @roster, @book.ledger, territory)
   }
 
   // Nobody is left out of the record, or counted twice.
-  claim every person: Text {
-    result.any(row => row.person == person)
-      == (@roster.weight(territory, person) > 0
-        or @book.ledger.totals_of(territory, person) != Totals {})
-  }
-
+  claim standings_rules.has_right_people(result, @roster, @book.ledger, territory)
   claim result.all_distinct(row => row.person)
 
   // The books balance: what people were credited with is what people were due.
   claim result.sum(row => row.behind) == 0
 
-  people = Set.of(@roster.members(territory) + @book.ledger.people(territory)).keys().sorted()
-  proof standings_rules.books_balance(@book, territory, people)
-  rows = people.map(person => {
-    totals = @book.ledger.totals_of(territory, person)
-    Standing {
-      person,
-      weight: @roster.weight(territory, person),
-      is_away: @roster.is_away(person),
-      totals,
-      behind: totals.behind(),
-    }
-  })
-
-  prove rows.map(row => row.person) == people
-  prove every person: Text { rows.any(row => row.person == person) == people.has(person) }
-  prove rows.map(row => row.behind)
-    == people.map(person => deal_rules.behind(@book.ledger, territory, person))
-  rows
+  standings.rows(@roster, @book, territory)
 }
 
 // Closes the open period by naming it, and opens the next. It ends no offer and moves nobody's

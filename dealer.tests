@@ -259,9 +259,9 @@ test "the standings show everyone with a weight or a record" {
   expect rows.map(row => (row.person, row.weight, row.is_away, row.behind / 1_000_000))
     == [("ann", 0, false, -250), ("bob", 0, false, 0), ("cy", 1, true, 250)]
   expect rows.map(row => row.totals) == [
-    Totals { fair_share: 750_000_000, credit: 1_000_000_000 },
-    Totals { account_credit: 50_000_000 },
-    Totals { fair_share: 250_000_000 },
+    ledger.Totals { fair_share: 750_000_000, credit: 1_000_000_000 },
+    ledger.Totals { account_credit: 50_000_000 },
+    ledger.Totals { fair_share: 250_000_000 },
   ]
 
   expect dealer.standings("south").is_empty()

@@ -1,4 +1,4 @@
-// Reads a period's records as an account of one territory.
+// Reads a period's records as one territory's statement, or as one person's entries.
 
 import ./event { EventKind, describe }
 import ./ledger { Column, Ledger, Totals, add }

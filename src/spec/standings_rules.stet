@@ -1,13 +1,41 @@
-// Proves that the books balance: in a territory, what people were credited with is what people were
-// due. None of this runs.
+// What a territory's standings have to say, and the lemmas that prove that they balance. None of
+// this runs.
 
 import ../book { Book }
 import ../lead { Lead, share_in }
-import ../ledger { Totals }
+import ../ledger { Ledger, Totals }
+import ../roster { Roster }
+import ../standings { Standing }
 import ../turn { Candidate }
 import ./deal_rules { behind }
 
-// This holds of any list that has everyone with a record in the territory, once each.
+pub spec fn is_true_standing(
+  row: Standing,
+  roster: Roster,
+  ledger: Ledger,
+  territory: Str,
+) -> Bool {
+  row.totals == ledger.totals_of(territory, row.person)
+    and row.behind == behind(ledger, territory, row.person)
+    and row.weight == roster.weight(territory, row.person)
+    and row.is_away == roster.is_away(row.person)
+}
+
+// The rows are of just the people who have a weight or a total in the territory.
+pub spec fn has_right_people(
+  rows: [Standing],
+  roster: Roster,
+  ledger: Ledger,
+  territory: Str,
+) -> Bool {
+  every person: Text {
+    rows.any(row => row.person == person)
+      == (roster.weight(territory, person) > 0 or ledger.totals_of(territory, person) != Totals {})
+  }
+}
+
+// What people were credited with is what people were due. This holds of any list that has everyone
+// with a record in the territory, once each.
 pub proof fn books_balance(book: Book, territory: Str, people: [Text]) {
   require people.all_distinct(person => person)
   require every person: Text {
