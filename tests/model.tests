@@ -7,7 +7,7 @@ import /src/event { Correction, Event, EventKind, Terms }
 import /src/lead { Pass }
 import /src/ledger { Totals }
 import /src/notice { Notice, Refusal }
-import /src/statement { Row, Tally }
+import /src/statement { Entry, Row, Tally }
 
 type Person = ann | bob | cy
 type Area = north | south
@@ -36,7 +36,7 @@ type Step =
   | decline(Number, Person)
   | offer_again(Number)
   | disqualify(Number)
-  | correct(Number, u16)
+  | correct_value(Number, u16)
   | correct_territory(Number, Area)
   | wait(minutes: Number)
   | set_clock_back(minutes: Number)
@@ -50,13 +50,13 @@ fn period_name(number: Number) -> Text {
   if number == 0 { "" } else { "month {number}" }
 }
 
-type Entry {
+type ModelLead {
   id: Text,
   area: Area,
   value: Int,
   owner: Person? = none,
   offer: (Person, Moment)? = none,
-  is_closed: Bool = false,
+  is_disqualified: Bool = false,
   is_stalled: Bool = false,
   passed: Map<Person, Pass> = Map(),
   // These two are empty unless the lead counts as someone's turn. The weights are those of the
@@ -65,12 +65,12 @@ type Entry {
   explanation: Text? = none,
 }
 
-fn Entry.offered_to(self) -> Person? { @offer.map(offer => offer.0) }
+fn ModelLead.offered_to(self) -> Person? { @offer.map(offer => offer.0) }
 
-fn Entry.end_offer(edit self) { (@offer, @weights, @explanation) = (none, [], none) }
+fn ModelLead.end_offer(edit self) { (@offer, @weights, @explanation) = (none, [], none) }
 
 // These are worked out afresh from the lead's latest value.
-fn Entry.shares(self) -> List<(Person, Int)> {
+fn ModelLead.shares(self) -> List<(Person, Int)> {
   if @weights.is_empty() { return [] }
   holder = @owner else @offered_to() else panic("it's someone's turn")
   whole = @value * 1_000_000
@@ -95,9 +95,9 @@ type Happening {
 type Model {
   weights: Map<(Area, Person), Int> = Map(),
   away: Map<Person, Bool> = Map(),
-  entries: List<Entry> = [],
+  leads: List<ModelLead> = [],
   now: Moment = Moment.epoch(),
-  closed: List<Text> = [],
+  closed_periods: List<Text> = [],
   // How far behind each person was when each period was closed.
   behind_at_close: Map<(Int, Area, Person), Int> = Map(),
   // What each lead was worth then.
@@ -114,7 +114,7 @@ fn Model.note(
   take terms: Terms? = none,
   correction: Correction? = none,
 ) {
-  Entry { id, area, .. } = copy @entries[at]
+  ModelLead { id, area, .. } = copy @leads[at]
   changes = Person.all.map(each => {
     (due, credit, account_credit) = @totals(area, each)
     noted = added_up(@diary.filter(it => it.area == area).map(it => it.changes[Int(each)]))
@@ -130,7 +130,7 @@ fn Model.note(
     area,
     kind,
     person,
-    period: @closed.size,
+    period: @closed_periods.size,
     terms,
     correction,
     changes,
@@ -147,16 +147,16 @@ fn added_up(changes: [Totals]) -> Totals {
 
 // A closed period gives a lead's value at the close, and the open one gives today's.
 fn Model.worth(self, id: Text, period: Int) -> Int {
-  entry = @entries.first_where(each => each.id == id) else panic("no lead is lost")
-  @value_at_close.get((period, id)) else entry.value
+  lead = @leads.first_where(each => each.id == id) else panic("no lead is lost")
+  @value_at_close.get((period, id)) else lead.value
 }
 
-fn Model.entries_of(self, area: Area, period: Int, person: Person) -> List<statement.Entry> {
-  var found = List<statement.Entry>()
+fn Model.entries_of(self, area: Area, period: Int, person: Person) -> List<Entry> {
+  var found = List<Entry>()
   for it in @diary {
     change = it.changes[Int(person)]
     if it.area == area and it.period == period and (it.person == person or change != Totals {}) {
-      found.push(statement.Entry {
+      found.push(Entry {
         lead: it.lead,
         value: @worth(it.lead, period),
         kind: it.kind,
@@ -205,7 +205,7 @@ fn Model.history(self, id: Str) -> List<Event> {
     Event {
       kind: it.kind,
       person: it.person?.name,
-      period: @closed.get(it.period),
+      period: @closed_periods.get(it.period),
       terms: it.terms,
       correction: it.correction,
     }
@@ -223,23 +223,23 @@ fn Model.weight(self, area: Area, person: Person) -> Int { @weights.get((area, p
 
 fn Model.is_away(self, person: Person) -> Bool { @away.get(person) == true }
 
-fn Model.eligible(self, entry: Entry) -> List<Person> {
+fn Model.eligible(self, lead: ModelLead) -> List<Person> {
   Person.all.filter(person => {
-    @weight(entry.area, person) > 0 and not @is_away(person) and not entry.passed.has(person)
+    @weight(lead.area, person) > 0 and not @is_away(person) and not lead.passed.has(person)
   })
 }
 
 // Returns a fair share, a credit and an account credit, in millionths.
 fn Model.totals(self, area: Area, person: Person) -> (Int, Int, Int) {
   var due = 0, by_turn = 0, by_account = 0
-  for entry in @entries {
-    if entry.area != area { continue }
-    for (who, share) in entry.shares() {
+  for lead in @leads {
+    if lead.area != area { continue }
+    for (who, share) in lead.shares() {
       if who == person { due += share }
     }
 
-    if (entry.owner else entry.offered_to()) != person { continue }
-    if entry.weights.is_empty() { by_account += entry.value } else { by_turn += entry.value }
+    if (lead.owner else lead.offered_to()) != person { continue }
+    if lead.weights.is_empty() { by_account += lead.value } else { by_turn += lead.value }
   }
 
   (due, by_turn * 1_000_000, by_account * 1_000_000)
@@ -248,13 +248,13 @@ fn Model.totals(self, area: Area, person: Person) -> (Int, Int, Int) {
 // Each of these returns what people should be told.
 fn Model.deal(edit self, until: Moment) -> List<Notice> {
   var told = List<Notice>()
-  for at in 0..@entries.size {
-    edit entry = @entries[at]
-    (person, deadline) = entry.offer else continue
+  for at in 0..@leads.size {
+    edit lead = @leads[at]
+    (person, deadline) = lead.offer else continue
     if @now < deadline { continue }
-    entry.end_offer()
-    entry.passed[person] = :missed_deadline
-    id = copy entry.id
+    lead.end_offer()
+    lead.passed[person] = :missed_deadline
+    id = copy lead.id
     @note(at, :missed, person)
     missed_in_a_row = @missed_in_a_row(person)
     notice = Notice.expired(lead: id, person: person.name, missed_in_a_row)
@@ -262,31 +262,31 @@ fn Model.deal(edit self, until: Moment) -> List<Notice> {
     told.push(notice)
   }
 
-  for at in 0..@entries.size { told += @deal_entry(at, until) }
+  for at in 0..@leads.size { told += @deal_lead(at, until) }
 
   told
 }
 
-fn Model.deal_entry(edit self, at: Int, until: Moment) -> List<Notice> {
-  entry = copy @entries[at]
-  if entry.is_closed or entry.owner is not none or entry.offer is not none { return [] }
-  people = @eligible(entry)
-  @entries[at].is_stalled = people.is_empty()
+fn Model.deal_lead(edit self, at: Int, until: Moment) -> List<Notice> {
+  lead = copy @leads[at]
+  if lead.is_disqualified or lead.owner is not none or lead.offer is not none { return [] }
+  people = @eligible(lead)
+  @leads[at].is_stalled = people.is_empty()
   if people.is_empty() {
-    return if entry.is_stalled { [] } else { [:stalled(lead: entry.id)] }
+    return if lead.is_stalled { [] } else { [:stalled(lead: lead.id)] }
   }
 
   line = people.sorted_by(person => {
-    (-@behind(entry.area, person), -@weight(entry.area, person), person.name)
+    (-@behind(lead.area, person), -@weight(lead.area, person), person.name)
   })
 
   best = line[0]
-  explanation = @explain(entry, line)
-  @entries[at].weights = people.map(person => (person, @weight(entry.area, person)))
-  @entries[at].offer = (best, until)
-  @entries[at].explanation = explanation
+  explanation = @explain(lead, line)
+  @leads[at].weights = people.map(person => (person, @weight(lead.area, person)))
+  @leads[at].offer = (best, until)
+  @leads[at].explanation = explanation
   @note(at, :offered, best, Terms { deadline: until, explanation })
-  [:offered(lead: entry.id, person: best.name, deadline: until, explanation)]
+  [:offered(lead: lead.id, person: best.name, deadline: until, explanation)]
 }
 
 fn Model.behind(self, area: Area, person: Person) -> Int {
@@ -295,8 +295,8 @@ fn Model.behind(self, area: Area, person: Person) -> Int {
 }
 
 // This is called just before the offer is made, so its figures are the ones that decided it.
-fn Model.explain(self, entry: Entry, line: [Person]) -> Text {
-  area = entry.area
+fn Model.explain(self, lead: ModelLead, line: [Person]) -> Text {
+  area = lead.area
   tied = line.filter(person => @behind(area, person) == @behind(area, line[0]))
   reason = if line.size == 1 {
     "as the only eligible person"
@@ -313,7 +313,7 @@ fn Model.explain(self, entry: Entry, line: [Person]) -> Text {
   })
 
   places = if look_alike > tied.size { 6 } else { 2 }
-  var text = "{line[0].name} was offered this lead, worth {entry.value}, {reason}."
+  var text = "{line[0].name} was offered this lead, worth {lead.value}, {reason}."
   for person in line {
     place = in_words(@behind(area, person), places)
     text += "\n- {person.name} (weight {@weight(area, person)}) was {place}"
@@ -321,7 +321,7 @@ fn Model.explain(self, entry: Entry, line: [Person]) -> Text {
 
   for person in Person.all {
     if @weight(area, person) == 0 or line.has(person) { continue }
-    text += "\n- {person.name} " + match entry.passed.get(person) {
+    text += "\n- {person.name} " + match lead.passed.get(person) {
       _ if @is_away(person) => "was away"
       some(:declined) => "had declined it"
       some(:missed_deadline) => "had missed its deadline"
@@ -346,13 +346,13 @@ fn in_words(behind: Int, places: Int) -> Text {
 
 fn Model.follow_roster(edit self) -> List<Notice> {
   var told = List<Notice>()
-  for at in 0..@entries.size {
-    people = @eligible(@entries[at])
-    edit entry = @entries[at]
-    if not people.is_empty() { entry.is_stalled = false }
-    if entry.offered_to() is some(person) and not people.has(person) {
-      entry.end_offer()
-      told.push(:withdrawn(lead: entry.id, person: person.name))
+  for at in 0..@leads.size {
+    people = @eligible(@leads[at])
+    edit lead = @leads[at]
+    if not people.is_empty() { lead.is_stalled = false }
+    if lead.offered_to() is some(person) and not people.has(person) {
+      lead.end_offer()
+      told.push(:withdrawn(lead: lead.id, person: person.name))
       @note(at, :withdrawn, person)
     }
   }
@@ -360,18 +360,18 @@ fn Model.follow_roster(edit self) -> List<Notice> {
   told
 }
 
-fn Model.id(self, back: Number) -> Text { "{@entries.size - 1 - back}" }
+fn Model.id(self, back: Number) -> Text { "{@leads.size - 1 - back}" }
 
 // Returns a lead's position, unless it's unknown or disqualified.
 fn Model.live(self, back: Number) -> Int fails Refusal {
-  at = @entries.find_where(entry => entry.id == @id(back)) else fail :unknown_lead
-  if @entries[at].is_closed { fail :already_disqualified }
+  at = @leads.find_where(lead => lead.id == @id(back)) else fail :unknown_lead
+  if @leads[at].is_disqualified { fail :already_disqualified }
   at
 }
 
 fn Model.unowned(self, back: Number) -> Int fails Refusal {
   at = @live(back)
-  if @entries[at].owner is some(owner) { fail :already_owned(owner: owner.name) }
+  if @leads[at].owner is some(owner) { fail :already_owned(owner: owner.name) }
   at
 }
 
@@ -390,87 +390,90 @@ fn Model.step(edit self, step: Step) -> List<Notice> fails Refusal {
       @away[person] = not is_available
       return @follow_roster()
     }
-    :add(area, value) => @entries.push(Entry { id: "{@entries.size}", area, value })
+    :add(area, value) => @leads.push(ModelLead { id: "{@leads.size}", area, value })
     :add_owned(area, value, owner) => {
-      @entries.push(Entry { id: "{@entries.size}", area, value, owner })
-      @note(@entries.size - 1, :assigned, owner)
+      @leads.push(ModelLead { id: "{@leads.size}", area, value, owner })
+      @note(@leads.size - 1, :assigned, owner)
       return [@assigned(0, owner)]
     }
-    :add_again(back) => if back < @entries.size { fail :duplicate_lead }
+    :add_again(back) => if back < @leads.size { fail :duplicate_lead }
     :add_blank(..) | :assign_blank(..) => fail :blank_owner
     :assign(back, owner) => {
       at = @unowned(back)
-      holder = @entries[at].offered_to()
+      holder = @leads[at].offered_to()
       var told = List<Notice>()
       if holder is some(person) and person != owner {
-        @entries[at].end_offer()
+        @leads[at].end_offer()
         told.push(:withdrawn(lead: @id(back), person: person.name))
         @note(at, :withdrawn, person)
       }
 
-      edit entry = @entries[at]
-      (entry.owner, entry.offer, entry.is_stalled) = (owner, none, false)
+      edit lead = @leads[at]
+      (lead.owner, lead.offer, lead.is_stalled) = (owner, none, false)
       @note(at, if holder == owner { :accepted } else { :assigned }, owner)
       return told + [@assigned(back, owner)]
     }
     :accept(back, person) => {
       at = @unowned(back)
-      edit entry = @entries[at]
-      (holder, deadline) = entry.offer else fail :no_open_offer
+      edit lead = @leads[at]
+      (holder, deadline) = lead.offer else fail :no_open_offer
       if holder != person { fail :no_open_offer }
       if now >= deadline { fail :too_late(deadline) }
-      (entry.owner, entry.offer) = (person, none)
+      (lead.owner, lead.offer) = (person, none)
       @note(at, :accepted, person)
     }
     :decline(back, person) => {
       at = @unowned(back)
-      edit entry = @entries[at]
-      if entry.offered_to() != person { fail :no_open_offer }
-      entry.end_offer()
-      entry.passed[person] = :declined
+      edit lead = @leads[at]
+      if lead.offered_to() != person { fail :no_open_offer }
+      lead.end_offer()
+      lead.passed[person] = :declined
       @note(at, :declined, person)
     }
     :offer_again(back) => {
-      edit entry = @entries[@live(back)]
-      if not entry.is_stalled { fail :not_stalled }
-      (entry.is_stalled, entry.passed) = (false, Map())
+      edit lead = @leads[@live(back)]
+      if not lead.is_stalled { fail :not_stalled }
+      (lead.is_stalled, lead.passed) = (false, Map())
     }
     :disqualify(back) => {
       at = @live(back)
-      edit entry = @entries[at]
-      holder = entry.owner else entry.offered_to()
-      entry.end_offer()
-      (entry.owner, entry.is_closed, entry.is_stalled) = (none, true, false)
+      edit lead = @leads[at]
+      holder = lead.owner else lead.offered_to()
+      lead.end_offer()
+      (lead.owner, lead.is_disqualified, lead.is_stalled) = (none, true, false)
       @note(at, :disqualified, holder)
       if holder is some(person) { return [:disqualified(lead: @id(back), person: person.name)] }
     }
-    :correct(back, new_value) => {
+    :correct_value(back, new_value) => {
       at = @live(back)
-      was = copy @entries[at]
+      was = copy @leads[at]
       if was.value == new_value { return [] }
-      @entries[at].value = new_value
+      @leads[at].value = new_value
       correction = Correction { old_value: was.value, new_value }
       @note(at, :corrected, was.owner else was.offered_to(), correction: correction)
     }
     :correct_territory(back, area) => {
-      edit entry = @entries[@unowned(back)]
-      if entry.offered_to() is some(person) { fail :on_offer(person: person.name) }
-      if entry.area != area { (entry.area, entry.is_stalled) = (area, false) }
+      edit lead = @leads[@unowned(back)]
+      if lead.offered_to() is some(person) { fail :on_offer(person: person.name) }
+      if lead.area != area { (lead.area, lead.is_stalled) = (area, false) }
     }
     :wait(minutes) => @now += 1m * minutes
     :set_clock_back(minutes) => @now -= 1m * minutes
     :deal(extra_minutes) => return @deal(now + shortest_window + 1m * extra_minutes)
     :close_period(number) => {
       if number == 0 { fail :empty_period_name }
-      if @closed.has(period_name(number)) { fail :duplicate_period }
+      if @closed_periods.has(period_name(number)) { fail :duplicate_period }
       for area in Area.all {
         for person in Person.all {
-          @behind_at_close[(@closed.size, area, person)] = @behind(area, person)
+          @behind_at_close[(@closed_periods.size, area, person)] = @behind(area, person)
         }
       }
 
-      for entry in @entries { @value_at_close[(@closed.size, entry.id)] = entry.value }
-      @closed.push(period_name(number))
+      for lead in @leads {
+        @value_at_close[(@closed_periods.size, lead.id)] = lead.value
+      }
+
+      @closed_periods.push(period_name(number))
     }
     :restart => {}
   }
@@ -480,7 +483,7 @@ fn Model.step(edit self, step: Step) -> List<Notice> fails Refusal {
 
 // The model only supplies the time and the ids.
 fn perform(edit dealer: Dealer, model: Model, step: Step) -> List<Notice> {
-  id = "{model.entries.size}"
+  id = "{model.leads.size}"
   match step {
     :weigh(area, person, weight) => return dealer.set_weight(area.name, person.name, u32(weight))
     :set_available(person, is_available) => return dealer.set_available(person.name, is_available)
@@ -490,12 +493,12 @@ fn perform(edit dealer: Dealer, model: Model, step: Step) -> List<Notice> {
     :add_owned(area, value, owner) => {
       return dealer.add_lead(NewLead { id, territory: area.name, value, account_owner: owner.name })
     }
-    :add_again(back) => if back < model.entries.size {
+    :add_again(back) => if back < model.leads.size {
       again = NewLead { id: model.id(back), territory: "west", value: 7, account_owner: "ann" }
       return dealer.add_lead(again)
     }
     :add_blank(back, owner) => {
-      lead = "{model.entries.size - back}"
+      lead = "{model.leads.size - back}"
       return dealer.add_lead(NewLead {
         id: lead,
         territory: "north",
@@ -509,7 +512,7 @@ fn perform(edit dealer: Dealer, model: Model, step: Step) -> List<Notice> {
     :decline(back, person) => dealer.decline(model.id(back), person.name)
     :offer_again(back) => dealer.offer_again(model.id(back))
     :disqualify(back) => return dealer.disqualify(model.id(back))
-    :correct(back, value) => dealer.correct_value(model.id(back), value)
+    :correct_value(back, value) => dealer.correct_value(model.id(back), value)
     :correct_territory(back, area) => dealer.correct_territory(model.id(back), area.name)
     :wait(_) | :set_clock_back(_) => {}
     :deal(extra_minutes) => return dealer.deal(model.now, shortest_window + 1m * extra_minutes)
@@ -540,33 +543,33 @@ fn compare(steps: [Step]) -> Text {
       }
     }
 
-    expect dealer.next_deadline() == model.entries.filter_map(entry => entry.offer?.1).min()
-    expect dealer.closed_periods() == model.closed
+    expect dealer.next_deadline() == model.leads.filter_map(lead => lead.offer?.1).min()
+    expect dealer.closed_periods() == model.closed_periods
     expect dealer.stalled_leads()
-      == model.entries.filter(entry => entry.is_stalled).filter_map(entry => dealer.lead(entry.id))
-    for entry in model.entries {
-      compare_lead(dealer, entry)
-      expect dealer.history(entry.id) == model.history(entry.id)
+      == model.leads.filter(lead => lead.is_stalled).filter_map(lead => dealer.lead(lead.id))
+    for lead in model.leads {
+      compare_lead(dealer, lead)
+      expect dealer.history(lead.id) == model.history(lead.id)
     }
 
     for area in Area.all {
       compare_standings(dealer, model, area)
-      for period in 0..=model.closed.size { compare_period(dealer, model, area, period) }
+      for period in 0..=model.closed_periods.size { compare_period(dealer, model, area, period) }
     }
   }
 
   said
 }
 
-fn compare_lead(dealer: Dealer, entry: Entry) {
-  lead = dealer.lead(entry.id) else panic("no lead is lost")
-  expect lead.value == entry.value and lead.territory == entry.area.name
-  expect lead.owner() == entry.owner?.name
-  expect lead.open_offer()?.person == entry.offered_to()?.name
-  expect (lead.status is :stalled) == entry.is_stalled
-  expect lead.passes.size == entry.passed.size
-  for person, pass in entry.passed { expect lead.passes.get(person.name) == pass }
-  expect dealer.explanation(entry.id) == entry.explanation
+fn compare_lead(dealer: Dealer, expected: ModelLead) {
+  lead = dealer.lead(expected.id) else panic("no lead is lost")
+  expect lead.value == expected.value and lead.territory == expected.area.name
+  expect lead.owner() == expected.owner?.name
+  expect lead.open_offer()?.person == expected.offered_to()?.name
+  expect (lead.status is :stalled) == expected.is_stalled
+  expect lead.passes.size == expected.passed.size
+  for person, pass in expected.passed { expect lead.passes.get(person.name) == pass }
+  expect dealer.explanation(expected.id) == expected.explanation
 }
 
 fn compare_standings(dealer: Dealer, model: Model, area: Area) {
@@ -588,7 +591,7 @@ fn compare_standings(dealer: Dealer, model: Model, area: Area) {
 }
 
 fn compare_period(dealer: Dealer, model: Model, area: Area, period: Int) {
-  name: Text? = model.closed.get(period)
+  name: Text? = model.closed_periods.get(period)
   rows = Person.all.map(person => model.row(area, period, person))
   expect dealer.statement(area.name, name) == rows.filter(row => row != Row { person: row.person })
   for person in Person.all {
@@ -644,7 +647,7 @@ fn busy_month(seed: Int) -> List<Step> {
   }
 
   for _ in 0..40 {
-    steps.insert(rng.below(steps.size), :correct(rng.below(6), busy_value(edit rng)))
+    steps.insert(rng.below(steps.size), :correct_value(rng.below(6), busy_value(edit rng)))
   }
 
   for _ in 0..30 {
