@@ -245,7 +245,7 @@ fn Model.totals(self, area: Area, person: Person) -> (Int, Int, Int) {
   (due, by_turn * 1_000_000, by_account * 1_000_000)
 }
 
-// Each of these returns what people should be told.
+// Here and below, a list of notices is what people should be told.
 fn Model.deal(edit self, until: Moment) -> List<Notice> {
   var told = List<Notice>()
   for at in 0..@leads.size {
@@ -379,8 +379,95 @@ fn Model.assigned(self, back: Number, owner: Person) -> Notice {
   :assigned(lead: @id(back), owner: owner.name, is_away: @is_away(owner))
 }
 
+fn Model.add_lead(edit self, area: Area, value: Int, owner: Person?) -> List<Notice> {
+  @leads.push(ModelLead { id: "{@leads.size}", area, value, owner })
+  person = owner else return []
+  @note(@leads.size - 1, :assigned, person)
+  [@assigned(0, person)]
+}
+
+fn Model.assign(edit self, back: Number, owner: Person) -> List<Notice> fails Refusal {
+  at = @unowned(back)
+  holder = @leads[at].offered_to()
+  var told = List<Notice>()
+  if holder is some(person) and person != owner {
+    @leads[at].end_offer()
+    told.push(:withdrawn(lead: @id(back), person: person.name))
+    @note(at, :withdrawn, person)
+  }
+
+  edit lead = @leads[at]
+  (lead.owner, lead.offer, lead.is_stalled) = (owner, none, false)
+  @note(at, if holder == owner { :accepted } else { :assigned }, owner)
+  told + [@assigned(back, owner)]
+}
+
+fn Model.accept(edit self, back: Number, person: Person) fails Refusal {
+  at = @unowned(back)
+  (holder, deadline) = @leads[at].offer else fail :no_open_offer
+  if holder != person { fail :no_open_offer }
+  if @now >= deadline { fail :too_late(deadline) }
+  edit lead = @leads[at]
+  (lead.owner, lead.offer) = (person, none)
+  @note(at, :accepted, person)
+}
+
+fn Model.decline(edit self, back: Number, person: Person) fails Refusal {
+  at = @unowned(back)
+  edit lead = @leads[at]
+  if lead.offered_to() != person { fail :no_open_offer }
+  lead.end_offer()
+  lead.passed[person] = :declined
+  @note(at, :declined, person)
+}
+
+fn Model.offer_again(edit self, back: Number) fails Refusal {
+  edit lead = @leads[@live(back)]
+  if not lead.is_stalled { fail :not_stalled }
+  (lead.is_stalled, lead.passed) = (false, Map())
+}
+
+fn Model.disqualify(edit self, back: Number) -> List<Notice> fails Refusal {
+  at = @live(back)
+  edit lead = @leads[at]
+  holder = lead.owner else lead.offered_to()
+  lead.end_offer()
+  (lead.owner, lead.is_disqualified, lead.is_stalled) = (none, true, false)
+  @note(at, :disqualified, holder)
+  person = holder else return []
+  [:disqualified(lead: @id(back), person: person.name)]
+}
+
+fn Model.correct_value(edit self, back: Number, new_value: Int) fails Refusal {
+  at = @live(back)
+  was = copy @leads[at]
+  if was.value == new_value { return }
+  @leads[at].value = new_value
+  correction = Correction { old_value: was.value, new_value }
+  @note(at, :corrected, was.owner else was.offered_to(), correction: correction)
+}
+
+fn Model.correct_territory(edit self, back: Number, area: Area) fails Refusal {
+  edit lead = @leads[@unowned(back)]
+  if lead.offered_to() is some(person) { fail :on_offer(person: person.name) }
+  if lead.area != area { (lead.area, lead.is_stalled) = (area, false) }
+}
+
+fn Model.close_period(edit self, number: Number) fails Refusal {
+  if number == 0 { fail :empty_period_name }
+  if @closed_periods.has(period_name(number)) { fail :duplicate_period }
+  period = @closed_periods.size
+  for area in Area.all {
+    for person in Person.all {
+      @behind_at_close[(period, area, person)] = @behind(area, person)
+    }
+  }
+
+  for lead in @leads { @value_at_close[(period, lead.id)] = lead.value }
+  @closed_periods.push(period_name(number))
+}
+
 fn Model.step(edit self, step: Step) -> List<Notice> fails Refusal {
-  now = @now
   match step {
     :weigh(area, person, weight) => {
       @weights[(area, person)] = weight
@@ -390,91 +477,21 @@ fn Model.step(edit self, step: Step) -> List<Notice> fails Refusal {
       @away[person] = not is_available
       return @follow_roster()
     }
-    :add(area, value) => @leads.push(ModelLead { id: "{@leads.size}", area, value })
-    :add_owned(area, value, owner) => {
-      @leads.push(ModelLead { id: "{@leads.size}", area, value, owner })
-      @note(@leads.size - 1, :assigned, owner)
-      return [@assigned(0, owner)]
-    }
+    :add(area, value) => return @add_lead(area, value, none)
+    :add_owned(area, value, owner) => return @add_lead(area, value, owner)
     :add_again(back) => if back < @leads.size { fail :duplicate_lead }
     :add_blank(..) | :assign_blank(..) => fail :blank_owner
-    :assign(back, owner) => {
-      at = @unowned(back)
-      holder = @leads[at].offered_to()
-      var told = List<Notice>()
-      if holder is some(person) and person != owner {
-        @leads[at].end_offer()
-        told.push(:withdrawn(lead: @id(back), person: person.name))
-        @note(at, :withdrawn, person)
-      }
-
-      edit lead = @leads[at]
-      (lead.owner, lead.offer, lead.is_stalled) = (owner, none, false)
-      @note(at, if holder == owner { :accepted } else { :assigned }, owner)
-      return told + [@assigned(back, owner)]
-    }
-    :accept(back, person) => {
-      at = @unowned(back)
-      edit lead = @leads[at]
-      (holder, deadline) = lead.offer else fail :no_open_offer
-      if holder != person { fail :no_open_offer }
-      if now >= deadline { fail :too_late(deadline) }
-      (lead.owner, lead.offer) = (person, none)
-      @note(at, :accepted, person)
-    }
-    :decline(back, person) => {
-      at = @unowned(back)
-      edit lead = @leads[at]
-      if lead.offered_to() != person { fail :no_open_offer }
-      lead.end_offer()
-      lead.passed[person] = :declined
-      @note(at, :declined, person)
-    }
-    :offer_again(back) => {
-      edit lead = @leads[@live(back)]
-      if not lead.is_stalled { fail :not_stalled }
-      (lead.is_stalled, lead.passed) = (false, Map())
-    }
-    :disqualify(back) => {
-      at = @live(back)
-      edit lead = @leads[at]
-      holder = lead.owner else lead.offered_to()
-      lead.end_offer()
-      (lead.owner, lead.is_disqualified, lead.is_stalled) = (none, true, false)
-      @note(at, :disqualified, holder)
-      if holder is some(person) { return [:disqualified(lead: @id(back), person: person.name)] }
-    }
-    :correct_value(back, new_value) => {
-      at = @live(back)
-      was = copy @leads[at]
-      if was.value == new_value { return [] }
-      @leads[at].value = new_value
-      correction = Correction { old_value: was.value, new_value }
-      @note(at, :corrected, was.owner else was.offered_to(), correction: correction)
-    }
-    :correct_territory(back, area) => {
-      edit lead = @leads[@unowned(back)]
-      if lead.offered_to() is some(person) { fail :on_offer(person: person.name) }
-      if lead.area != area { (lead.area, lead.is_stalled) = (area, false) }
-    }
+    :assign(back, owner) => return @assign(back, owner)
+    :accept(back, person) => @accept(back, person)
+    :decline(back, person) => @decline(back, person)
+    :offer_again(back) => @offer_again(back)
+    :disqualify(back) => return @disqualify(back)
+    :correct_value(back, value) => @correct_value(back, value)
+    :correct_territory(back, area) => @correct_territory(back, area)
     :wait(minutes) => @now += 1m * minutes
     :set_clock_back(minutes) => @now -= 1m * minutes
-    :deal(extra_minutes) => return @deal(now + shortest_window + 1m * extra_minutes)
-    :close_period(number) => {
-      if number == 0 { fail :empty_period_name }
-      if @closed_periods.has(period_name(number)) { fail :duplicate_period }
-      for area in Area.all {
-        for person in Person.all {
-          @behind_at_close[(@closed_periods.size, area, person)] = @behind(area, person)
-        }
-      }
-
-      for lead in @leads {
-        @value_at_close[(@closed_periods.size, lead.id)] = lead.value
-      }
-
-      @closed_periods.push(period_name(number))
-    }
+    :deal(extra_minutes) => return @deal(@now + shortest_window + 1m * extra_minutes)
+    :close_period(number) => @close_period(number)
     :restart => {}
   }
 
