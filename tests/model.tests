@@ -658,46 +658,31 @@ test "the busy months have every kind of reason, notice and refusal" {
 
 fn busy_month(seed: Int) -> List<Step> {
   var rng = random.new(seed)
-  var steps = List.filled_by(300, _ => busy_step(edit rng))
-  for _ in 0..8 {
-    steps.insert(rng.below(steps.size), :close_period(rng.below(6)))
-  }
-
-  for _ in 0..40 {
-    steps.insert(rng.below(steps.size), :correct_value(rng.below(6), busy_value(edit rng)))
-  }
-
-  for _ in 0..30 {
-    steps.insert(rng.below(steps.size), :correct_territory(rng.below(4), Area.all[rng.below(2)]))
-  }
-
-  for blank in Blank.all {
-    steps.insert(rng.below(steps.size), :add_blank(rng.below(2), blank))
-    steps.insert(rng.below(steps.size), :assign_blank(rng.below(4), blank))
-  }
-
-  steps
+  List.filled_by(440, _ => busy_step(edit rng))
 }
-
-fn busy_value(edit rng: random.Rng) -> u16 { u16([0, 1, 100, 100, 7000][rng.below(5)]) }
 
 fn busy_step(edit rng: random.Rng) -> Step {
   area = Area.all[rng.below(2)]
   person = Person.all[rng.below(3)]
   back = rng.below(4)
-  value = busy_value(edit rng)
-  match rng.below(31) {
+  value = u16([0, 1, 100, 100, 7000][rng.below(5)])
+  blank = Blank.all[rng.below(4)]
+  match rng.below(44) {
     0..=2 => :weigh(area, person, rng.below(4))
     3..=4 => :set_available(person, rng.below(3) > 0)
     5..=7 => :add(area, value)
     8 => if rng.below(2) == 0 { :add_owned(area, value, person) } else { :assign(back, person) }
-    9..=12 => :accept(back, person)
-    13..=17 => :decline(back, person)
-    18..=19 => :offer_again(back)
-    20 => :disqualify(back)
-    21..=22 => :wait(minutes: rng.below(6))
-    23 => :restart
-    24 => if rng.below(2) == 0 { :add_again(back) } else { :set_clock_back(minutes: back) }
+    9..=14 => :accept(back, person)
+    15..=19 => :decline(back, person)
+    20..=22 => :offer_again(back)
+    23 => :disqualify(back)
+    24..=26 => :wait(minutes: rng.below(6))
+    27 => :restart
+    28 => if rng.below(2) == 0 { :add_again(back) } else { :set_clock_back(minutes: back) }
+    29 => :close_period(rng.below(6))
+    30..=33 => :correct_value(rng.below(6), value)
+    34..=36 => :correct_territory(back, area)
+    37 => if rng.below(2) == 0 { :add_blank(back % 2, blank) } else { :assign_blank(back, blank) }
     else => :deal(extra_minutes: rng.below(5))
   }
 }
