@@ -8,7 +8,7 @@ use std::error::Error;
 use std::io::stdin;
 use std::process::ExitCode;
 use std::time::{Duration, SystemTime};
-use stet_dealer::{Dealer, Lead, NewLead, Notice, Pass, AMOUNT_PER_UNIT};
+use stet_dealer::{Dealer, NewLead, Notice};
 
 type Result<T> = std::result::Result<T, Box<dyn Error>>;
 
@@ -48,9 +48,9 @@ impl Desk {
             ["disqualify", lead] => send(dealer.disqualify(lead)?),
             ["correct", lead, value] => dealer.correct_value(lead, value.parse()?)?,
             ["territory", lead, territory] => dealer.correct_territory(lead, territory)?,
-            ["stalled"] => print_stalled(&dealer.stalled_leads()?),
+            ["stalled"] => report::print_stalled(&dealer.stalled_leads()?),
             ["wait", minutes] => self.wait(minutes.parse()?)?,
-            ["standings", territory] => self.print_standings(territory)?,
+            ["standings", territory] => report::print_standings(&dealer.standings(territory)?),
             ["close", name] => dealer.close_period(name)?,
             ["periods"] => dealer.closed_periods()?.iter().for_each(|name| println!("  {name}")),
             ["history", lead] => {
@@ -86,23 +86,6 @@ impl Desk {
         self.now = end;
         Ok(())
     }
-
-    fn print_standings(&self, territory: &str) -> Result<()> {
-        let units = |amount: i128| amount as f64 / AMOUNT_PER_UNIT as f64;
-        println!("  person  weight  fair share      credit      behind    accounts");
-        for row in self.dealer.standings(territory)? {
-            println!(
-                "  {:<6} {:>7} {:>11.2} {:>11.2} {:>11.2} {:>11.2}",
-                row.person,
-                row.weight,
-                units(row.totals.fair_share),
-                units(row.totals.credit),
-                units(row.behind),
-                units(row.totals.account_credit),
-            );
-        }
-        Ok(())
-    }
 }
 
 fn send(notices: Vec<Notice>) {
@@ -110,21 +93,6 @@ fn send(notices: Vec<Notice>) {
         println!("  {notice}");
         if let Notice::Offered { explanation, .. } = &notice {
             explanation.lines().for_each(|line| println!("    {line}"));
-        }
-    }
-}
-
-fn print_stalled(leads: &[Lead]) {
-    if leads.is_empty() {
-        println!("  No lead is stalled.");
-    }
-    for lead in leads {
-        println!("  {} is stalled in {}, worth {}", lead.id, lead.territory, lead.value);
-        for (person, pass) in &lead.passes {
-            match pass {
-                Pass::Declined => println!("    {person} declined it"),
-                Pass::MissedDeadline => println!("    {person} missed its deadline"),
-            }
         }
     }
 }

@@ -1,6 +1,37 @@
-//! Prints the answers to a complaint, in a form that can be shown to a rep.
+//! Prints the library's reports, in a form that can be shown to a rep.
 
-use stet_dealer::{Entry, Event, Row, Totals, AMOUNT_PER_UNIT};
+use stet_dealer::{Entry, Event, Lead, Pass, Row, Standing, Totals, AMOUNT_PER_UNIT};
+
+pub fn print_standings(rows: &[Standing]) {
+    let units = |amount: i128| amount as f64 / AMOUNT_PER_UNIT as f64;
+    println!("  person  weight  fair share      credit      behind    accounts");
+    for row in rows {
+        println!(
+            "  {:<6} {:>7} {:>11.2} {:>11.2} {:>11.2} {:>11.2}",
+            row.person,
+            row.weight,
+            units(row.totals.fair_share),
+            units(row.totals.credit),
+            units(row.behind),
+            units(row.totals.account_credit),
+        );
+    }
+}
+
+pub fn print_stalled(leads: &[Lead]) {
+    if leads.is_empty() {
+        println!("  No lead is stalled.");
+    }
+    for lead in leads {
+        println!("  {} is stalled in {}, worth {}", lead.id, lead.territory, lead.value);
+        for (person, pass) in &lead.passes {
+            match pass {
+                Pass::Declined => println!("    {person} declined it"),
+                Pass::MissedDeadline => println!("    {person} missed its deadline"),
+            }
+        }
+    }
+}
 
 pub fn print_history(lead: &str, events: &[Event]) {
     if events.is_empty() {

@@ -1,7 +1,7 @@
 //! Checks the library with many leads, and with many threads.
 
 use std::collections::HashMap;
-use std::sync::{Barrier, Mutex};
+use std::sync::{Barrier, Mutex, MutexGuard};
 use std::thread;
 use std::time::{Duration, Instant, SystemTime};
 use stet_dealer::{Dealer, EventKind, NewLead, Notice, Status, AMOUNT_PER_UNIT};
@@ -171,53 +171,86 @@ fn a_hundred_thousand_stalled_leads_are_listed_and_corrected() {
     assert_balanced(&dealer, total_value);
 }
 
+/// One of the reps who share a dealer, each on a thread of their own. Every call takes the lock
+/// afresh, so the others can get in between any two.
+struct Racer<'a> {
+    number: u32,
+    dealer: &'a Mutex<Dealer>,
+}
+
+impl Racer<'_> {
+    fn name(&self) -> String {
+        format!("rep{}", self.number)
+    }
+
+    fn dealer(&self) -> MutexGuard<'_, Dealer> {
+        self.dealer.lock().unwrap()
+    }
+
+    /// Starts each round together with the others. Returns the leads that this rep accepted.
+    fn run(&self, barrier: &Barrier, values: &[i64]) -> Vec<String> {
+        let mut won = Vec::new();
+        for round in 0..PEOPLE {
+            barrier.wait();
+            let _ = self.dealer().close_period(&format!("round {round}"));
+            self.mistype_and_correct_value(&round.to_string(), values[round as usize]);
+            won.extend((0..values.len()).map(|id| id.to_string()).filter(|lead| self.answer(lead)));
+        }
+        won
+    }
+
+    /// Deals, and then answers for a lead, whoever has it. Every third rep declines, so offers move
+    /// while the others reach for them. Returns whether this rep got the lead.
+    fn answer(&self, lead: &str) -> bool {
+        offers(&mut self.dealer(), START);
+        if self.number % 3 == 0 {
+            let _ = self.dealer().decline(lead, &self.name());
+            self.mistype_and_correct_territory(lead);
+            return false;
+        }
+        self.dealer().accept(lead, &self.name(), START).is_ok()
+    }
+
+    fn mistype_and_correct_value(&self, lead: &str, true_value: i64) {
+        for value in [i64::from(self.number), true_value] {
+            self.dealer().correct_value(lead, value).unwrap();
+        }
+    }
+
+    fn mistype_and_correct_territory(&self, lead: &str) {
+        for territory in ["North", "north"] {
+            let _ = self.dealer().correct_territory(lead, territory);
+        }
+    }
+}
+
+fn assert_accepted_only_by(dealer: &Dealer, lead: &str, person: &str) {
+    let status = dealer.lead(lead).unwrap().unwrap().status;
+    assert!(matches!(status, Status::Accepted(offer) if offer.person == person));
+
+    let history = dealer.history(lead).unwrap().unwrap();
+    let accepted = history.iter().filter(|event| event.kind == EventKind::Accepted);
+    assert_eq!(accepted.map(|event| event.person.as_deref()).collect::<Vec<_>>(), [Some(person)]);
+}
+
 #[test]
-fn when_everyone_grabs_at_every_lead_each_gets_one_owner() {
+fn racing_answers_closes_and_corrections_leave_each_lead_one_owner_and_the_books_balanced() {
     let mut dealer = team();
     let values: Vec<i64> = (0..200).map(|n| report(&mut dealer, n)).collect();
-    let dealer = Mutex::new(dealer);
-    let barrier = Barrier::new(PEOPLE as usize);
-    let wins = Mutex::new(Vec::new());
+    let shared = Mutex::new(dealer);
+    let racers: Vec<Racer> = (0..PEOPLE).map(|number| Racer { number, dealer: &shared }).collect();
+    let barrier = Barrier::new(racers.len());
 
-    // Some threads decline, and every thread deals, so offers move while others reach for them.
-    // They also race to close each period, and to mistype a lead's value or territory and put it
-    // right.
-    thread::scope(|scope| {
-        for n in 0..PEOPLE {
-            let (dealer, barrier, wins, values) = (&dealer, &barrier, &wins, &values);
-            scope.spawn(move || {
-                let person = format!("rep{n}");
-                for round in 0..PEOPLE {
-                    barrier.wait();
-                    let _ = dealer.lock().unwrap().close_period(&format!("round {round}"));
-                    for value in [i64::from(n), values[round as usize]] {
-                        dealer.lock().unwrap().correct_value(&round.to_string(), value).unwrap();
-                    }
-                    for lead in (0..200).map(|id| id.to_string()) {
-                        offers(&mut dealer.lock().unwrap(), START);
-                        if n % 3 == 0 {
-                            let _ = dealer.lock().unwrap().decline(&lead, &person);
-                            for territory in ["North", "north"] {
-                                let _ = dealer.lock().unwrap().correct_territory(&lead, territory);
-                            }
-                        } else if dealer.lock().unwrap().accept(&lead, &person, START).is_ok() {
-                            wins.lock().unwrap().push((lead, person.clone()));
-                        }
-                    }
-                }
-            });
-        }
+    let wins: Vec<Vec<String>> = thread::scope(|scope| {
+        let threads: Vec<_> =
+            racers.iter().map(|racer| scope.spawn(|| racer.run(&barrier, &values))).collect();
+        threads.into_iter().map(|thread| thread.join().unwrap()).collect()
     });
 
-    let (dealer, wins) = (dealer.into_inner().unwrap(), wins.into_inner().unwrap());
-    assert_eq!(wins.len(), 200);
-    for (lead, person) in wins {
-        let status = dealer.lead(&lead).unwrap().unwrap().status;
-        assert!(matches!(status, Status::Accepted(offer) if offer.person == person));
-
-        let history = dealer.history(&lead).unwrap().unwrap();
-        let accepted = history.iter().filter(|event| event.kind == EventKind::Accepted);
-        assert_eq!(accepted.map(|event| event.person.clone()).collect::<Vec<_>>(), [Some(person)]);
+    let dealer = shared.lock().unwrap();
+    assert_eq!(wins.iter().flatten().count(), 200);
+    for (racer, won) in racers.iter().zip(&wins) {
+        won.iter().for_each(|lead| assert_accepted_only_by(&dealer, lead, &racer.name()));
     }
     assert_eq!(dealer.closed_periods().unwrap().len(), PEOPLE as usize);
     assert_reconciled(&dealer);
