@@ -1,24 +1,34 @@
 # Sales Lead Dealer
-A library, for a Rust sales service, that offers incoming leads by territory and weighted turn. It
-keeps a fairness record that survives vacations, declined offers and leads that prove worthless.
-The service keeps the customer records, the messages and the clock.
+This library decides which sales rep is offered each incoming lead, and keeps the record that
+answers the complaint that the good leads go to someone else. A sales service written in Rust calls
+it. The service keeps the customer records, sends the messages and supplies the time.
+
+It makes three promises, and [each is proved](#whats-proved):
+
+1. A lead has at most one owner or open offer.
+2. An unowned lead goes to the eligible person who is furthest behind, and time away builds up no
+   claim.
+3. A disqualified lead reverses exactly the credit that it was given.
 
 ## How a lead is dealt
-A lead from an owned account goes straight to its owner. Any other is offered to the **eligible**
-person who is furthest **behind**, with a deadline and an explanation.
+A lead from an owned account goes straight to its owner. It's totaled as **account credit**, and
+uses nobody's turn. Any other lead is offered to the **eligible** person who is furthest **behind**,
+with a deadline and an explanation.
 
 - Someone is eligible if they have a weight in the lead's territory, aren't away, and haven't
-  declined this lead or missed its deadline.
-- An offer adds the lead's value to its holder's **credit**, and divides the same value by weight
-  among the **fair shares** of everyone eligible. Behind is fair share less credit.
+  **passed** on this lead by declining it or missing its deadline.
+- An offer adds the lead's estimated value to its holder's **credit**, and divides the same value by
+  weight among the **fair shares** of everyone eligible. A person is behind by their fair share less
+  their credit. Each territory has its own totals, which are never reset.
 - If the offer isn't accepted, or the lead is disqualified later, those same amounts are taken back.
-- If the lead's value is corrected, those amounts become what the same offer would have added at
-  the new value. The lead stays where it is.
+- If the lead's value is corrected, the same people share the new value, at the weights that they
+  had then. The lead stays where it is.
 
-NOTES.md has the smaller rules, and the choices that the owner may want to change.
+[NOTES.md](NOTES.md) has the smaller rules.
 
 ## Try it
-Build the crate, and run the small caller in hosts/rust/ on a sample day. It prints
+You need `stet` and `cargo`. From this folder, these commands build the library as a Rust crate, and
+run the small service in hosts/rust/ on a sample day. It prints
 [hosts/rust/day.out](hosts/rust/day.out).
 
 ```sh
@@ -27,7 +37,14 @@ cargo run --quiet --manifest-path hosts/rust/Cargo.toml < hosts/rust/day.txt
 ```
 
 ## Use it
-Add `stet_dealer = { path = "dist/rust" }` to your dependencies.
+Once the crate is built, start a service of your own beside this folder:
+
+```sh
+cargo new ../my_service
+cargo add --manifest-path ../my_service/Cargo.toml --path dist/rust
+```
+
+Put this program in ../my_service/src/main.rs. It reports one lead, deals it and accepts the offer.
 
 ```rust
 use std::time::{Duration, SystemTime};
@@ -44,16 +61,30 @@ fn main() -> Result<(), Box<dyn std::error::Error>> {
         account_owner: None,
     })?;
 
-    for notice in dealer.deal(SystemTime::now(), Duration::from_secs(1800).into())? {
+    // A real service would use SystemTime::now().
+    let now = SystemTime::UNIX_EPOCH + Duration::from_secs(1_800_000_000);
+    let time_to_answer = Duration::from_secs(30 * 60);
+    for notice in dealer.deal(now, time_to_answer.into())? {
         println!("{notice}");
         if let Notice::Offered { lead, person, explanation, .. } = notice {
             println!("{explanation}");
-            dealer.accept(&lead, &person, SystemTime::now())?;
+            dealer.accept(&lead, &person, now)?;
         }
     }
     Ok(())
 }
 ```
+
+Then `cargo run --quiet --manifest-path ../my_service/Cargo.toml` prints:
+
+```text
+L1 is offered to ann until 2027-01-15T08:30:00.000Z
+ann was offered this lead, worth 9000, in a tie that went to the larger weight.
+- ann (weight 2) was level
+- bob (weight 1) was level
+```
+
+These are the calls, and [dealer.stet](dealer.stet) describes each one.
 
 | To | Call |
 |-|-|
@@ -76,20 +107,13 @@ fn main() -> Result<(), Box<dyn std::error::Error>> {
 - **Send on the notices** that a call returns, but store what `save` returns first, so that a crash
   can't forget an offer that someone has seen. Where that's too slow, log each call with its time,
   and save now and then. The same calls always give the same results.
-- **Report someone away if they stop answering.** The dealer can't know that they've gone, and a
-  miss costs no turn, so leads keep waiting for that person until the service reports them away.
-  Each notice of a miss gives how many offers in a row they've missed, as `missed_in_a_row` and in
-  its text.
-- **Check an account owner's name before you report it.** A blank one is refused, but a misspelled
-  one can't be told from a real one. It takes the lead for good, since an owned lead never changes
-  hands.
 - **A value** is a whole number, in any one unit. Shares and totals are in millionths of that unit.
 - **Threads** can share a dealer in a `Mutex`.
 
 ## Find a lead that's stuck
-A lead stalls, with one notice, when nobody is eligible for it. `stalled_leads` lists those of all
-territories, oldest first, each with its id, territory, value and `passes`, the people who let it
-go.
+A lead stalls, with one notice, when nobody is eligible for it, and is queued again when someone is.
+`stalled_leads` lists those of all territories, oldest first, each with its id, territory, value and
+`passes`, the people who let it go.
 
 - If everyone let it go, `offer_again` gives it another round.
 - If its territory is wrong, `correct_territory` queues it in the right one. It keeps its value, its
@@ -101,19 +125,43 @@ period as `Some("Jan")` and the open one as `None`, and an event gives its perio
 
 - `history(lead)` lists a lead's events: offered, accepted, declined, missed, withdrawn, assigned,
   disqualified and corrected. An offer has its deadline, and its explanation word for word. A
-  correction has the old and new values. It's `None` for a lead that was never reported.
+  corrected event has the old and new values. A lead that was never reported gives `None`.
 - `statement(territory, period)` has a row for each person: how far behind they were at the start
   and the end, what was added and what was taken back, and the count and value of their own events
   of each kind. Its amounts are all in millionths, including those values.
 - `entries(territory, period, person)` backs up a row, with each event that was theirs or changed
   their totals, and the signed change that it made.
 
-A reversal or a correction shows in the period when it happens, so a closed one never changes. In
-that period's statement and entries, all of a corrected lead's events give its new value, though the
-amounts that they added stay as they were. **Correct a typo before you close its period,** or that
-period goes on showing the mistyped value.
+A reversal or a corrected value shows in the period when it happens, so a closed one never changes.
+In that period's statement and entries, all of the lead's events give its new value, though the
+amounts that they added stay as they were.
 
 [hosts/rust/src/report.rs](hosts/rust/src/report.rs) prints all three for a rep.
+
+## Limits
+- **Someone who stops answering goes on getting offers.** A miss costs no turn, so leads keep
+  waiting for that person until the service reports them away. Each notice of a miss gives how many
+  offers in a row they've missed, as `missed_in_a_row` and in its text.
+- **`set_available` succeeds for a misspelled name.** Names are compared exactly, and needn't be
+  registered. So if you report "Ann" away, "ann" goes on getting offers.
+- **A misspelled account owner takes the lead for good,** since an owned lead never changes hands.
+  Only a blank name is refused, so check the name before you report it.
+- **A closed period goes on showing a mistyped value,** so correct a typo before you close.
+- **A disqualified lead's mistyped value can't be corrected.** It no longer affects anyone's turn,
+  but statements go on showing it.
+- **A deal with the clock far ahead leaves far deadlines,** which stay when the clock is put right.
+  Reporting the holder away and then back frees the offer, along with any others that they hold.
+  The offers that the deal ended stay missed.
+- **A late retry of a correction or a decline can undo newer work.** The dealer can't tell a retry
+  from a new call. A correction that's sent again replaces a newer one, and a decline that's sent
+  again after `offer_again` can end the same person's new offer.
+- **Missed offers are costly in a large team,** since each offer records everyone's share and no
+  call drops old events. With 200 reps in a territory, none of them reported away, 500 leads and 30
+  minutes to answer, one unanswered weekend made 64,000 offers. That left a snapshot of 690 MB, and
+  memory peaked at 4.4 GB while it was saved. With 20 reps, the snapshot was 11 MB.
+- **A snapshot's checksum catches accidents, and not forgery.** `restore` doesn't check that the
+  saved events agree with the leads. A snapshot from the earliest versions has no checksum, so
+  damage to one can go unnoticed. It's still restored, and the next `save` adds a checksum.
 
 ## Time and size
 The dealer keeps every lead and every event in memory. These figures are for one territory of 20
@@ -140,109 +188,56 @@ Correcting a value takes about 5 µs. It adds about 430 bytes to a snapshot, and
 statement. Correcting a territory takes under 1 µs.
 
 ## What's proved
-These are claimed of the calls that the service makes, in dealer.stet, and hold for every call that
-returns. They hold of any dealer that `restore` returns, too.
+`stet prove` proves the claims in dealer.stet. They hold for every call that returns, on a new
+dealer or a restored one. The three promises come first.
 
-**Ownership**
-- A lead has at most one owner or open offer. An owned lead never changes hands, and a disqualified
-  one never comes back.
-- An offer's holder can accept it before its deadline, and nobody else can. `assign` can still give
-  them the lead after the deadline.
-- A new lead that's reported with an account owner goes to that person, unless the name is blank,
-  and moves nobody's turn.
-- No call gives a lead to an account owner whose name is empty or only white space. One in an older
-  snapshot keeps the lead.
+1. **A lead has at most one owner or open offer.** Only an offer's holder can accept it. An owned
+   lead never changes hands, and a disqualified one never comes back.
+2. **An unowned lead goes to the eligible person who is furthest behind.** A deal takes the leads
+   oldest first, and counts the offers that it has already made. A tie goes to the larger weight,
+   and then by name. **Time away builds up no claim.** While someone is away, their fair share and
+   credit change only if an earlier offer that they shared in is taken back, or its lead's value is
+   corrected.
+3. **A disqualified lead reverses exactly the credit that it was given,** along with its fair
+   shares, and can't do so twice. So does an offer that ends without being accepted.
 
-**Dealing**
-- A deal ends every overdue offer, and offers every queued lead unless nobody is eligible. No call
-  drops a lead, leaves one stalled that someone could take, or leaves an offer with someone who is
-  no longer eligible. `next_deadline` is the earliest deadline of an open offer.
-- A new offer's deadline is exactly the deal's time plus the time to answer. Each of those two is
-  first cut to whole microseconds, by the Rust crate.
-- Leads are dealt oldest first. Each goes to the eligible person who is then furthest behind,
-  counting the offers made earlier in the same deal. A tie goes to the larger weight, then by name.
-- The people who share in an offer are exactly those who are eligible. Their shares follow their
-  weights, and add up to the lead's value.
-- An offer records each eligible person's weight and how far behind they were, and a true reason for
-  each other person in the territory.
-- A deal returns one notice for each lead that it offers or stalls, with the right person and
-  deadline.
-- A deal returns one notice for each offer that it ends, oldest lead first, with the right person.
-  Its count is of that person's misses since their last acceptance or decline, in all periods and
-  territories, up to and including that notice.
-- The list of stalled leads has every stalled lead once, as it stands, and no other. It's oldest
-  first.
-- A decline or a missed deadline bars its holder from that lead and nobody else, and forgets no
-  earlier pass. `offer_again` clears the passes of one stalled lead, and touches no other.
+These are proved too:
 
-**The fairness record**
-- From when someone goes away until they're back, their fair share and their credit change only if
-  an earlier offer that they shared in is taken back, or its lead's value is corrected.
-- The totals in the standings are the sums of what each lead adds as it now stands. A decline or a
-  disqualification takes back exactly what that lead had added, and can't do so twice.
-- The standings list everyone with a weight or a total in the territory, once each. They balance:
-  the fair shares add up to the same as the credits.
-
-**Correcting a value**
-- However often a lead is corrected, it adds to the standings just what the same offer or assignment
-  would have added at its latest value.
-- A correction changes no fair share or credit of anyone who wasn't eligible for the lead's offer.
-  Their turn can still come sooner or later, since the others' totals move.
-- A correction never changes who has a lead. The lead keeps its status, its deadline, its place in
-  the queue and its passes, and no other lead is touched.
-- A corrected lead's offer gets new shares. It still records the value that it was made at, and each
-  person's weight and how far behind they were then.
-- A correction is refused if, and only if, it's for an unknown or disqualified lead. Giving the
-  value that a lead already has changes nothing, and any other is recorded with both values.
-
-**Correcting a territory**
-- It's refused unless the lead is queued or stalled, and never otherwise. Giving the territory that
-  the lead already has changes nothing.
-- Any other queues the lead there, with the same value, age and passes, and touches no other lead.
-- It never changes who has a lead, anyone's totals, a history or any period. No other call changes a
-  lead's territory.
-
-**Periods, histories and statements**
-- Closing is refused if, and only if, the name is empty or used. It moves the open period, as it is,
-  to the end of the closed ones, and touches no lead and no total.
-- No call changes a closed period, and its statement and entries come from it alone.
-- A history is a lead's events from every period, in order, and it only grows. Each call adds the
-  events that it caused to the open period, with the right kind and person, and adds no others. An
-  offer's event has the same deadline and explanation as its notice.
-- The changes that a period's events record add up to the change in each person's three totals.
-- A row's start, plus its net fair share, less its net credit, is its end. That's the next period's
-  start, or today's standing for the open period. Someone with no row starts and ends level.
-- A row's amounts and counts are those of the period's events. Rows are in order of name, and a
-  person has one if, and only if, something in it isn't zero.
-- A person's entries are just the events that were theirs or changed their totals, in order. They
-  add up to every amount and count in their row.
-- The values beside the counts, and a lead's worth in entries, are those of the lead's last
-  correction in the period, if it has one there.
-- A statement or a list of entries is refused if, and only if, the period is unknown.
-
-**Everything else stays as it was**
-- Only `set_weight` and `set_available` change the roster, each just for its one person. They queue
-  the offers that this person can no longer take and the stalled leads that they now can, and touch
-  no other lead.
-- A refused call changes nothing.
-- `restore` accepts whatever `save` returned, with the same roster, the same leads in the same
-  order, and the same periods, events and starting figures. It refuses such a snapshot if any one
-  byte has changed. Both rest on the standard library's claims about its byte format and its CRC-32.
+- **Deals.** A deal ends every overdue offer, and offers every queued lead unless nobody is
+  eligible. Its notices give the right leads, people, deadlines and counts of misses. A deadline is
+  the deal's time plus the time to answer, once the crate has cut each to whole microseconds.
+- **Waiting leads.** No call drops a lead, leaves one stalled that someone could take, or leaves an
+  offer with someone who isn't eligible. `stalled_leads` lists just the stalled ones, oldest first.
+- **Account owners.** A new lead that's reported with an account owner goes to that person, unless
+  the name is blank. No call assigns a lead to a blank name, though an older snapshot may have one.
+- **Standings.** An offer is shared by weight among just the eligible people. Each total is the sum
+  of what the leads now add to it, and a territory's fair shares add up to its credits.
+- **Corrections.** A lead with a corrected value counts just as the same offer or assignment would
+  have at that value. Correcting a territory moves no total. Neither changes who has a lead.
+- **Histories and statements.** A history only grows, by just the events that happened, and a closed
+  period never changes. A statement's rows agree with its period's events, and end where the next
+  period starts, or at today's standings. A person's entries add up to their row.
+- **Refusals.** A refused call changes nothing.
+- **Restarts.** `restore` accepts whatever `save` returned, with the same roster, leads, periods and
+  events. It refuses such a snapshot if any one byte has changed. Both rest on the standard
+  library's claims about its byte format and its CRC-32.
 
 The proofs stop at the edge of the library. They take the service's word for the time, for who is
 away and for who owns an account, and a snapshot's word for what happened before it was saved. They
 cover the figures behind an explanation but not its text, and not the generated Rust crate.
 
 ## What's only tested
-- The text of each explanation, the kind of each refusal, the notices other than a deal's, the order
-  of the standings, and that a restored dealer goes on to give the same answers. These are compared
-  in full with a slow model, in tests/model.tests, among three people in two territories. So are all
-  histories, statements and entries, after every call.
-- The order of the events of different leads within one call, which the same model checks.
-- That an explanation's figures, as they read, lead to the same person for the same reason, and that
-  `explanation` reads the same after a correction.
-- How notices, refusals, events and entries read, that turns follow the weights over a long run,
-  that a snapshot from an earlier version is restored, and the Rust caller.
+`stet test --scripts` runs the tests, including those in Rust.
+
+A slow model, in tests/model.tests, is compared with the dealer after every call, among three people
+in two territories. It checks the text of each explanation, the kind of each refusal, the notices
+other than a deal's, the order of the standings, and the order of different leads' events within one
+call. It also checks that a restored dealer goes on to give the same answers.
+
+Other tests check that turns follow the weights over a long run, that an explanation's figures as
+they read lead to the same person, and that an explanation reads the same after a value is
+corrected. They also cover how notices, refusals, events and entries read, the Rust caller, and
+restoring the snapshots from earlier versions in tests/old_snapshots.tests.
 
 ## What's checked at run time
 - A negative value is rejected. So is a time to answer that isn't positive, or is too long to hold,
@@ -252,9 +247,6 @@ cover the figures behind an explanation but not its text, and not the generated 
   offer that isn't to the first in its line, or whose line is out of order, repeats someone, has
   someone who was left out or has the wrong shares. It also refuses an open offer to someone who
   isn't eligible, and a stalled lead that someone could take. It refuses a period whose name is
-  empty or used, and an event with a negative or impossibly large share. It doesn't check that the
-  saved events agree with the leads.
-- The checksum catches accidents, and not forgery. A snapshot from the earliest versions has none,
-  so damage to one can go unnoticed. It's still restored, and the next `save` adds a checksum.
+  empty or used, and an event with a negative or impossibly large share.
 - The library panics if a total outgrows 128 bits, which would take ten trillion leads of the
   largest value, or if an entry in one of its own indexes isn't what it expects.
